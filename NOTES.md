@@ -1,0 +1,15 @@
+# Notes
+
+## Open questions about the spec
+- **Which definition of a percentile?** The nearest rank: of n observations, the p-th percentile is the ⌈p·n/100⌉-th fastest, and the 0th is the fastest. Nothing is interpolated.
+- **Can "the same buckets in any order" hold when memory runs short?** Not if buckets are combined only at the moment that memory fills, since that moment depends on the order. So each host's minute gets an equal share of the memory, which depends only on how many there are. One that's over its share is coarsened even if others leave theirs unused.
+- **Should the data survive a restart, and for how long?** It's saved to disk, and kept until the operator says otherwise. A collector that's full refuses reports, and doesn't drop old ones.
+- **Who may report and read?** Anyone who can reach the ports. The spec has no accounts, so this is for a private network.
+
+## Rules that must always hold
+1. Merging never gains or loses an observation.
+2. A report counts once, however often it arrives, and one that was acknowledged as saved survives a crash.
+3. The same reports give the same buckets, in whatever order they arrive.
+4. The true percentile lies within the bounds that I'm told.
+5. An answer is never finer than the coarsest histogram that went into it.
+6. A host's true share of the slow tail lies within the bounds that I'm told.
