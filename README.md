@@ -1,0 +1,26 @@
+# Fleet latency percentiles
+A collector that merges latency histograms from many hosts.
+
+## Reports
+A host sends each histogram in one UDP datagram. Numbers are big-endian, and only the scale is signed.
+
+| Bytes | Field |
+|-|-|
+| 4 | `FLH1` |
+| 4 | The minute, counted from the start of 1970 in UTC |
+| 8 | The report's id, which the host chooses |
+| 1 + n | The service's name, after its length. A name is printable ASCII with no spaces |
+| 1 + n | The host's name, in the same form |
+| 1 | The scale, from -2 to 8 |
+| 2 | The number of buckets that follow |
+| 6 each | A bucket's index (2 bytes) and count (4 bytes), in rising order of index |
+
+At scale s, bucket i holds the latencies from 2^(i / 2^s) to 2^((i + 1) / 2^s) nanoseconds. Bucket 0 reaches down to zero, and the last one ends at 2^48 ns, or about 78 hours. So a bucket is 0.27% wide at scale 8 and 9% at scale 3, and at scale 0 it spans a doubling.
+
+The acknowledgment is `FLA1`, then the report's minute, id, service and host as they were sent, and then one byte:
+
+| Status | Meaning |
+|-|-|
+| 0 saved | It's counted, and on disk |
+| 1 try again | It couldn't be saved just now |
+| 2 invalid | It breaks the format above |

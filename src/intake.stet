@@ -1,0 +1,50 @@
+// Receives the hosts' datagrams, and acknowledges each report once it's on disk.
+import net
+import tasks
+import server/rules
+import ./reports { Report, Status }
+import ./state { database }
+
+const max_datagram_size = 65_535
+
+// Reports that wait for the disk together share one sync. Any more wait in the socket's buffer.
+const max_reports_in_progress = 1_024
+
+data Datagram { sender: net.Peer, bytes: List<u8> }
+
+// Runs until it's canceled, or the socket fails.
+pub fn serve(socket: net.Socket) {
+  tasks.workers<Datagram>(
+    max_tasks: max_reports_in_progress,
+    limits: tasks.request_limits,
+    () => next_datagram(socket),
+    datagram => handle_datagram(socket, datagram),
+  )
+}
+
+fn next_datagram(socket: net.Socket) -> tasks.Next<Datagram> {
+  var bytes = List<u8>()
+  match Udp.receive(socket, edit bytes, max_datagram_size) {
+    :ok(_, sender) => :ok(Datagram { sender, bytes })
+    :refused | :timed_out => :not_yet
+    :closed | :canceled | :malformed => :done
+  }
+}
+
+fn handle_datagram(socket: net.Socket, datagram: Datagram) {
+  // Reply only to reports. Two servers that replied to each other's replies would never stop.
+  envelope = reports.open_envelope(datagram.bytes) else return
+  status = if envelope.report() is some(report) { save(report) } else { :invalid }
+
+  // If this is lost, the host sends its report again.
+  _ = Udp.reply(socket, datagram.sender, envelope.acknowledgment(status))
+}
+
+fn save(report: Report) -> Status {
+  database.change(rules.no_caller(), (state, _) => state.record(report)) catch e {
+    Log.line("can't save a report: {e}")
+    return :try_again
+  }
+
+  :saved
+}
