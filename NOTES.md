@@ -13,3 +13,8 @@
 4. The true percentile lies within the bounds that I'm told.
 5. An answer is never finer than the coarsest histogram that went into it.
 6. A host's true share of the slow tail lies within the bounds that I'm told.
+
+## Other rules
+- A report with no observations is acknowledged as saved, and has no effect. It doesn't use up its id.
+- A datagram that doesn't begin with a whole header, up to the host's name, gets no reply.
+- Names are case-sensitive.

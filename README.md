@@ -24,3 +24,8 @@ The acknowledgment is `FLA1`, then the report's minute, id, service and host as 
 | 0 saved | It's counted, and on disk |
 | 1 try again | It couldn't be saved just now |
 | 2 invalid | It breaks the format above |
+| 3 conflict | This id was already used for other contents |
+| 4 over quota | A host may send 1,000 reports and 2^32 - 1 observations for one service and minute |
+| 5 in the future | Its minute is more than a day ahead of the collector's clock |
+
+A host may send several reports for one service and minute, each with its own id and its own observations. If it gets status 1 or no reply, it should send the same bytes again, and they'll count once.

@@ -41,10 +41,9 @@ fn handle_datagram(socket: net.Socket, datagram: Datagram) {
 }
 
 fn save(report: Report) -> Status {
-  database.change(rules.no_caller(), (state, _) => state.record(report)) catch e {
+  now = reports.minute_of(Clock.now())
+  database.change(rules.no_caller(), (state, _) => state.record(report, now)) catch e {
     Log.line("can't save a report: {e}")
-    return :try_again
+    :try_again
   }
-
-  :saved
 }

@@ -1,6 +1,6 @@
 // These tests run the real main on a simulated network, disk and clock.
 import server/scenarios { udp_connect_to, write_bytes }
-import ./senders { Sent }
+import ./senders { Sent, noon }
 
 with scenarios
 
@@ -23,11 +23,15 @@ fn report(sent: Sent, socket: Str = "host") -> u8? {
 
 const saved: u8 = 0
 const invalid: u8 = 2
+const conflict: u8 = 3
+const in_the_future: u8 = 5
 
 test "a report is acknowledged, and a bad one is refused" {
   with_server(() => {
     expect report(Sent {}) == saved
     expect report(Sent { id: 2, scale: 9 }) == invalid
+    expect report(Sent { scale: 1 }) == conflict
+    expect report(Sent { minute: 60 * noon }) == in_the_future
   })
 }
 

@@ -1,5 +1,6 @@
 // The datagrams that hosts send, and the acknowledgments that they get. README.md has the layout.
 import cursor
+import xxh
 import ./histograms { Histogram }
 import ./scales { Position, Scale }
 
@@ -12,12 +13,27 @@ pub type Name = Text where 1 <= it.size <= 255 and it.bytes.all(byte => '!' <= b
 // Whole minutes since the start of 1970, in UTC.
 pub type Minute = Int
 
-pub data Report { service: Name, host: Name, minute: Minute, id: u64, histogram: Histogram }
+pub fn minute_of(time: Moment) -> Minute { time.seconds().floor_div(60) }
+
+// Tells a report from the others for the same service, minute and host. The digest shows whether an
+// id that's seen again is a repeat, or a host's mistake.
+pub data Receipt { id: u64, digest: u64 }
+
+pub data Report {
+  service: Name,
+  host: Name,
+  minute: Minute,
+  receipt: Receipt,
+  histogram: Histogram,
+}
 
 pub table Status | code: u8 {
   saved          | 0
   try_again      | 1
   invalid        | 2
+  conflict       | 3
+  over_quota     | 4
+  in_the_future  | 5
 }
 
 // A datagram whose header says which report it is. The rest hasn't been checked yet.
@@ -46,7 +62,7 @@ pub fn Envelope.report(self) -> Report? {
     service: try parse_name(@service),
     host: try parse_name(@host),
     minute: @minute,
-    id: @id,
+    receipt: Receipt { id: @id, digest: xxh.xxh64(@body) },
     histogram: try (parse_histogram(@body) catch _ { none }),
   }
 }

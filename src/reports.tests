@@ -16,7 +16,8 @@ test "a report is read field by field" {
     [0, 23, 0xff, 0xff, 0xff, 0xff],
   ])
   report = parse(datagram) else panic("it's valid")
-  expect report.service == "db" and report.host == "h" and report.minute == 258 and report.id == 7
+  expect report.service == "db" and report.host == "h" and report.minute == 258
+  expect report.receipt.id == 7
   expect report.histogram.scale == -1
   expect report.histogram.buckets
     == [Bucket { start: 4 * 512, count: 256 }, Bucket { start: 23 * 512, count: 0xffff_ffff }]

@@ -1,7 +1,8 @@
 // What a host does, written from README.md for the other tests to use.
+import ./reports { Report }
 
-// 2027-01-06T12:00Z
-pub const noon = 29_987_280
+// 2020-01-06T12:00Z, which is in the past for the simulated clock.
+pub const noon = 26_305_200
 
 // Each bucket is its index and its count.
 pub data Sent {
@@ -37,3 +38,8 @@ pub fn Sent.datagram(self) -> List<u8> {
 }
 
 pub fn Sent.acknowledgment(self, code: u8) -> List<u8> { concat(["FLA1", @header(), [code]]) }
+
+pub fn Sent.parsed(self) -> Report {
+  datagram = @datagram()
+  reports.open_envelope(datagram)?.report() else panic("the test's report is invalid")
+}
