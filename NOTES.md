@@ -18,3 +18,7 @@
 - A report with no observations is acknowledged as saved, and has no effect. It doesn't use up its id.
 - A datagram that doesn't begin with a whole header, up to the host's name, gets no reply.
 - Names are case-sensitive.
+- A named host with no reports isn't an error. It's just left out of `hosts`.
+- A time that isn't a whole minute is refused, and so is a period that's empty or backward.
+- An unknown command, or a line of over 1 MiB, closes the reader's connection. Other errors leave it open.
+- `--listen` can't have port 0, since UDP and TCP use the same number.

@@ -29,3 +29,15 @@ The acknowledgment is `FLA1`, then the report's minute, id, service and host as 
 | 5 in the future | Its minute is more than a day ahead of the collector's clock |
 
 A host may send several reports for one service and minute, each with its own id and its own observations. If it gets status 1 or no reply, it should send the same bytes again, and they'll count once.
+
+## Questions
+A reader connects to the same port over TCP, and sends one request on each line.
+
+    BUCKETS service from until [host …]
+
+`from` and `until` are whole minutes in RFC 3339, and `until` isn't included. With no hosts named, all of them count.
+
+The reply is `EMPTY` if there are no such observations, `ERR reason` for a bad request, or else `OK` and these fields:
+- `count` is the number of observations, and `hosts` is how many hosts they came from.
+- `scale` is the coarsest among their histograms, which is the one that they were merged at.
+- `lines`, if it's there, is how many more lines follow. BUCKETS has one for each bucket that isn't empty.

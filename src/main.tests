@@ -1,5 +1,5 @@
 // These tests run the real main on a simulated network, disk and clock.
-import server/scenarios { udp_connect_to, write_bytes }
+import server/scenarios { checkpoint, send_sigterm, udp_connect_to, write_bytes }
 import ./senders { Sent, noon }
 
 with scenarios
@@ -21,6 +21,12 @@ fn report(sent: Sent, socket: Str = "host") -> u8? {
   if reply == sent.acknowledgment(code) { code } else { none }
 }
 
+fn ask(request: Str) -> Text {
+  write_bytes("reader", "{request}\n", 1s).bytes().utf8_lossy()
+}
+
+const noon_hour = "2020-01-06T12:00:00Z 2020-01-06T13:00:00Z"
+
 const saved: u8 = 0
 const invalid: u8 = 2
 const conflict: u8 = 3
@@ -39,5 +45,56 @@ test "a datagram that isn't a report gets no reply" {
   with_server(() => {
     expect send_datagram("host", Sent {}.acknowledgment(saved)).is_empty()
     expect send_datagram("host", "FLH1").is_empty()
+  })
+}
+
+test "hosts' histograms are merged at the coarsest scale among those that were asked for" {
+  with_server(() => {
+    expect report(Sent { host: "fine", scale: 1, buckets: [(40, 3), (41, 4), (44, 1)] }) == saved
+    expect report(Sent { host: "coarse", scale: 0, buckets: [(20, 10)] }) == saved
+    expect ask("BUCKETS shop {noon_hour}") == """
+      OK count=18 hosts=2 scale=0 lines=2
+      index=20 low_ns=1048576 high_ns=2097152 count=17
+      index=22 low_ns=4194304 high_ns=8388608 count=1
+
+      """
+    expect ask("BUCKETS shop {noon_hour} fine absent") == """
+      OK count=8 hosts=1 scale=1 lines=3
+      index=40 low_ns=1048576 high_ns=1482911 count=3
+      index=41 low_ns=1482910 high_ns=2097152 count=4
+      index=44 low_ns=4194304 high_ns=5931642 count=1
+
+      """
+  })
+}
+
+test "a period includes its first minute and not its end, and only one service" {
+  with_server(() => {
+    for (offset, count) in [(-1, 1), (0, 10), (59, 100), (60, 1_000)] {
+      for service in ["sho", "shop", "shop2"] {
+        expect report(Sent { service, minute: noon + offset, buckets: [(20, count)] }) == saved
+      }
+    }
+
+    expect ask("BUCKETS shop {noon_hour}").starts_with("OK count=110 hosts=1 ")
+    expect ask("BUCKETS mail {noon_hour}") == "EMPTY\n"
+    expect ask("BUCKETS shop {noon_hour} absent") == "EMPTY\n"
+  })
+}
+
+test "a bad argument leaves the connection open, and an unknown command closes it" {
+  with_server(() => {
+    expect ask("BUCKETS shop") == "ERR missing_argument\n"
+    reply = write_bytes("reader", "HELLO\nBUCKETS shop {noon_hour}\n", 1s)
+    expect reply.bytes() == "ERR unknown_command\n" and reply.is_closed()
+  })
+}
+
+test "a shutdown doesn't wait for an idle reader" {
+  with_server(() => {
+    expect ask("BUCKETS shop {noon_hour}") == "EMPTY\n"
+    since = checkpoint()
+    send_sigterm()
+    expect since.exit_codes() == [0] and checkpoint().at - since.at < 1_000
   })
 }

@@ -49,3 +49,18 @@ fn Row.has_quota_for(self, report: Report) -> Bool {
   @receipts.size < max_reports_per_row
     and report.histogram.total <= max_observations_per_row - @histogram.total
 }
+
+pub type Hosts = all | only(Set<Name>)
+
+// The period includes the minute `from`, and stops before `until`.
+pub data Selection { service: Name, from: Minute, until: Minute, hosts: Hosts }
+
+// Calls `visit` with the host and the histogram of each selected row.
+pub fn State.each_histogram(self, selection: Selection, visit: fn(Name, Histogram)) {
+  Selection { service, from, until, hosts } = selection
+  for row in @rows.all().from((service, from)).before((service, until)) {
+    (_, _, host) = row.key()
+    if hosts is :only(names) and not names.has(host) { continue }
+    visit(host, row.value().histogram)
+  }
+}

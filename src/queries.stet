@@ -1,0 +1,19 @@
+// Works out the answers to readers' questions, from one snapshot of the state.
+import ./histograms { Histogram }
+import ./reports { Name }
+import ./scales
+import ./state { Selection, State }
+
+// The merged histogram of a selection, and how many hosts it came from.
+pub data Summary { histogram: Histogram, host_count: Size }
+
+// Returns none if the selection has no observations.
+pub fn summarize(state: State, selection: Selection) -> Summary? {
+  var merged = Histogram(scales.finest), hosts = Set<Name>()
+  state.each_histogram(selection, (host, histogram) => {
+    merged.merge(histogram)
+    hosts.add(host)
+  })
+
+  if merged.total == 0 { none } else { Summary { histogram: merged, host_count: hosts.size } }
+}

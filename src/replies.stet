@@ -1,0 +1,34 @@
+// Answers a request in text. A reply's first line says how many more follow.
+import ./histograms { Histogram }
+import ./queries { Summary }
+import ./requests { Request }
+import ./scales { Bounds }
+import ./state { State }
+
+pub fn answer(state: State, request: Request) -> Text {
+  summary = queries.summarize(state, request.selection) else return "EMPTY\n"
+  match request.question {
+    :buckets => listing(heading(summary), bucket_lines(summary.histogram))
+  }
+}
+
+fn heading(summary: Summary) -> Text {
+  Summary { histogram, host_count } = summary
+  "OK count={histogram.total} hosts={host_count} scale={histogram.scale}"
+}
+
+fn listing(first_line: Str, lines: [Text]) -> Text {
+  var text = "{first_line} lines={lines.size}\n"
+  for line in lines { text.add("{line}\n") }
+  text
+}
+
+fn bounds_text(bounds: Bounds) -> Text { "low_ns={bounds.low} high_ns={bounds.high}" }
+
+fn bucket_lines(histogram: Histogram) -> List<Text> {
+  histogram.buckets.map(bucket => {
+    index = bucket.start / scales.width(histogram.scale)
+    bounds = scales.bounds(bucket.start, histogram.scale)
+    "index={index} {bounds_text(bounds)} count={bucket.count}"
+  })
+}

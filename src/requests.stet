@@ -1,0 +1,43 @@
+// Parses a reader's request. README.md lists them.
+import time
+import ./reports { Minute, Name }
+import ./state { Selection }
+
+pub type Question = buckets
+
+pub data Request { question: Question, selection: Selection }
+
+// A reader is told the case's name.
+pub type Rejection = unknown_command | missing_argument | bad_name | bad_time | bad_period
+
+pub fn parse(line: [u8]) -> Request fails Rejection {
+  words = line.words().list()
+  match words[..] {
+    ["BUCKETS", ..] => Request { question: :buckets, selection: parse_selection(words[1..]) }
+    else => fail :unknown_command
+  }
+}
+
+fn parse_selection(words: [[u8]]) -> Selection fails Rejection {
+  [service, from, until, ..] = words else fail :missing_argument
+  hosts = words[3..].map(host => parse_name(host))
+  selection = Selection {
+    service: parse_name(service),
+    from: parse_minute(from),
+    until: parse_minute(until),
+    hosts: if hosts.is_empty() { :all } else { :only(Set.of(hosts)) },
+  }
+
+  if selection.until <= selection.from { fail :bad_period }
+  selection
+}
+
+fn parse_name(word: [u8]) -> Name fails Rejection { reports.parse_name(word) else fail :bad_name }
+
+// Rounding a time would answer for a period that the reader didn't ask about.
+fn parse_minute(word: [u8]) -> Minute fails Rejection {
+  moment = time.parse(word) else fail :bad_time
+  minute = reports.minute_of(moment)
+  if moment != Moment.from_seconds(minute * 60) { fail :bad_time }
+  minute
+}

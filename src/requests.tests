@@ -1,0 +1,26 @@
+import ./senders { noon }
+
+const period = "2020-01-06T12:00:00Z 2020-01-06T13:00:00Z"
+
+test "a selection has a service, a period and any hosts" {
+  all = Selection { service: "shop", from: noon, until: noon + 60, hosts: :all }
+  expect parse("BUCKETS shop {period}").selection == all
+  expect parse("BUCKETS shop 2020-01-06T13:00:00+01:00 2020-01-06T13:00:00Z").selection == all
+  expect parse("BUCKETS shop {period} b a b").selection.hosts == :only(Set.of<Name>(["a", "b"]))
+}
+
+expect parse("") fails :unknown_command
+expect parse("GET / HTTP/1.1") fails :unknown_command
+expect parse("BUCKETS shop 2020-01-06T12:00:00Z") fails :missing_argument
+expect parse("BUCKETS café {period}") fails :bad_name
+expect parse("BUCKETS shop {period} {"h".repeat(256)}") fails :bad_name
+expect parse("BUCKETS shop noon 2020-01-06T13:00:00Z") fails :bad_time
+expect parse("BUCKETS shop 2020-01-06T12:00:30Z 2020-01-06T13:00:00Z") fails :bad_time
+expect parse("BUCKETS shop 2020-01-06T12:00:00.5Z 2020-01-06T13:00:00Z") fails :bad_time
+expect parse("BUCKETS shop 2020-01-06T12:00:00Z 2020-01-06T12:00:00Z") fails :bad_period
+expect parse("BUCKETS shop 2020-01-06T13:00:00Z 2020-01-06T12:00:00Z") fails :bad_period
+
+test "the widest period is accepted" {
+  selection = parse("BUCKETS shop 0000-01-01T00:00:00Z 9999-12-31T23:59:00Z").selection
+  expect selection.from < 0 and selection.until > 4_000_000_000
+}
