@@ -33,11 +33,13 @@ A host may send several reports for one service and minute, each with its own id
 ## Questions
 A reader connects to the same port over TCP, and sends one request on each line.
 
+    PERCENTILE p service from until [host …]
     BUCKETS service from until [host …]
 
-`from` and `until` are whole minutes in RFC 3339, and `until` isn't included. With no hosts named, all of them count.
+`p` is from 0 to 100, with up to 15 decimal places. `from` and `until` are whole minutes in RFC 3339, and `until` isn't included. With no hosts named, all of them count.
 
 The reply is `EMPTY` if there are no such observations, `ERR reason` for a bad request, or else `OK` and these fields:
 - `count` is the number of observations, and `hosts` is how many hosts they came from.
 - `scale` is the coarsest among their histograms, which is the one that they were merged at.
+- `rank` is the percentile's place among the observations, fastest first. Its latency is from `low_ns` to `high_ns`, inclusive.
 - `lines`, if it's there, is how many more lines follow. BUCKETS has one for each bucket that isn't empty.

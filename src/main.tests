@@ -68,6 +68,19 @@ test "hosts' histograms are merged at the coarsest scale among those that were a
   })
 }
 
+// The average of the two hosts' own 99th percentiles would be over half a second.
+test "a percentile is that of the whole fleet's observations" {
+  with_server(() => {
+    expect report(Sent { host: "busy", buckets: [(20, 990)] }) == saved
+    expect report(Sent { host: "quiet", buckets: [(30, 10)] }) == saved
+    expect ask("PERCENTILE 99 shop {noon_hour}")
+      == "OK count=1000 hosts=2 scale=0 rank=990 low_ns=1048576 high_ns=2097152\n"
+    expect ask("PERCENTILE 99.01 shop {noon_hour}")
+      == "OK count=1000 hosts=2 scale=0 rank=991 low_ns=1073741824 high_ns=2147483648\n"
+    expect ask("PERCENTILE 99 mail {noon_hour}") == "EMPTY\n"
+  })
+}
+
 test "a period includes its first minute and not its end, and only one service" {
   with_server(() => {
     for (offset, count) in [(-1, 1), (0, 10), (59, 100), (60, 1_000)] {

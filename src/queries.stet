@@ -1,7 +1,8 @@
 // Works out the answers to readers' questions, from one snapshot of the state.
 import ./histograms { Histogram }
+import ./percentiles { Percentile }
 import ./reports { Name }
-import ./scales
+import ./scales { Position, Scale }
 import ./state { Selection, State }
 
 // The merged histogram of a selection, and how many hosts it came from.
@@ -16,4 +17,14 @@ pub fn summarize(state: State, selection: Selection) -> Summary? {
   })
 
   if merged.total == 0 { none } else { Summary { histogram: merged, host_count: hosts.size } }
+}
+
+// Where a percentile is: its rank, and the bucket that holds the observation with that rank.
+pub data Estimate { rank: Int, start: Position, scale: Scale }
+
+pub fn estimate(histogram: Histogram, percentile: Percentile) -> Estimate {
+  require histogram.total >= 1
+
+  rank = percentiles.nearest_rank(percentile, histogram.total)
+  Estimate { rank, start: percentiles.find_bucket(histogram, rank), scale: histogram.scale }
 }

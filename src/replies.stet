@@ -1,6 +1,6 @@
 // Answers a request in text. A reply's first line says how many more follow.
 import ./histograms { Histogram }
-import ./queries { Summary }
+import ./queries { Estimate, Summary }
 import ./requests { Request }
 import ./scales { Bounds }
 import ./state { State }
@@ -9,6 +9,10 @@ pub fn answer(state: State, request: Request) -> Text {
   summary = queries.summarize(state, request.selection) else return "EMPTY\n"
   match request.question {
     :buckets => listing(heading(summary), bucket_lines(summary.histogram))
+    :percentile(percentile) => {
+      estimate = queries.estimate(summary.histogram, percentile)
+      "{heading(summary)} {estimate_text(estimate)}\n"
+    }
   }
 }
 
@@ -24,6 +28,10 @@ fn listing(first_line: Str, lines: [Text]) -> Text {
 }
 
 fn bounds_text(bounds: Bounds) -> Text { "low_ns={bounds.low} high_ns={bounds.high}" }
+
+fn estimate_text(estimate: Estimate) -> Text {
+  "rank={estimate.rank} {bounds_text(scales.bounds(estimate.start, estimate.scale))}"
+}
 
 fn bucket_lines(histogram: Histogram) -> List<Text> {
   histogram.buckets.map(bucket => {

@@ -1,21 +1,38 @@
 // Parses a reader's request. README.md lists them.
 import time
+import ./percentiles { Percentile }
 import ./reports { Minute, Name }
 import ./state { Selection }
 
-pub type Question = buckets
+pub type Question = buckets | percentile(Percentile)
 
 pub data Request { question: Question, selection: Selection }
 
 // A reader is told the case's name.
-pub type Rejection = unknown_command | missing_argument | bad_name | bad_time | bad_period
+pub type Rejection =
+  | unknown_command
+  | missing_argument
+  | bad_name
+  | bad_time
+  | bad_period
+  | bad_percentile
 
 pub fn parse(line: [u8]) -> Request fails Rejection {
   words = line.words().list()
   match words[..] {
     ["BUCKETS", ..] => Request { question: :buckets, selection: parse_selection(words[1..]) }
+    ["PERCENTILE", percentile, ..] => Request {
+      question: :percentile(parse_percentile(percentile)),
+      selection: parse_selection(words[2..]),
+    }
+    ["PERCENTILE"] => fail :missing_argument
     else => fail :unknown_command
   }
+}
+
+fn parse_percentile(word: [u8]) -> Percentile fails Rejection {
+  text = word.utf8() else fail :bad_percentile
+  percentiles.parse(text) else fail :bad_percentile
 }
 
 fn parse_selection(words: [[u8]]) -> Selection fails Rejection {

@@ -12,6 +12,8 @@ test "a selection has a service, a period and any hosts" {
 expect parse("") fails :unknown_command
 expect parse("GET / HTTP/1.1") fails :unknown_command
 expect parse("BUCKETS shop 2020-01-06T12:00:00Z") fails :missing_argument
+expect parse("PERCENTILE") fails :missing_argument
+expect parse("PERCENTILE 101 shop {period}") fails :bad_percentile
 expect parse("BUCKETS café {period}") fails :bad_name
 expect parse("BUCKETS shop {period} {"h".repeat(256)}") fails :bad_name
 expect parse("BUCKETS shop noon 2020-01-06T13:00:00Z") fails :bad_time
