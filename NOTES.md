@@ -22,3 +22,4 @@
 - A time that isn't a whole minute is refused, and so is a period that's empty or backward.
 - An unknown command, or a line of over 1 MiB, closes the reader's connection. Other errors leave it open.
 - `--listen` can't have port 0, since UDP and TCP use the same number.
+- TAIL orders hosts by `at_least`, then by `at_most`, and then by name.

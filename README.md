@@ -34,6 +34,7 @@ A host may send several reports for one service and minute, each with its own id
 A reader connects to the same port over TCP, and sends one request on each line.
 
     PERCENTILE p service from until [host …]
+    TAIL p n service from until [host …]
     BUCKETS service from until [host …]
 
 `p` is from 0 to 100, with up to 15 decimal places. `from` and `until` are whole minutes in RFC 3339, and `until` isn't included. With no hosts named, all of them count.
@@ -43,3 +44,5 @@ The reply is `EMPTY` if there are no such observations, `ERR reason` for a bad r
 - `scale` is the coarsest among their histograms, which is the one that they were merged at.
 - `rank` is the percentile's place among the observations, fastest first. Its latency is from `low_ns` to `high_ns`, inclusive.
 - `lines`, if it's there, is how many more lines follow. BUCKETS has one for each bucket that isn't empty.
+
+The *tail* is the observations that are at least as slow as the percentile. TAIL gives the number of hosts that may have some, as `tail_hosts`, and a line for each of the `n` that have most. Of a host's `count` observations, from `at_least` to `at_most` are in the tail. The difference is those that share the percentile's own bucket.

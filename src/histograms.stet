@@ -16,6 +16,11 @@ pub Histogram is store.Row
 
 pub fn Histogram.new(scale: Scale) -> Histogram { Histogram { scale, buckets: [], total: 0 } }
 
+// Returns the number of observations in the buckets that start at `position` or later.
+pub fn Histogram.count_from(self, position: Int) -> Int {
+  @buckets.sum(bucket => if bucket.start >= position { bucket.count } else { 0 })
+}
+
 // Counts observations in the bucket that covers `position`.
 pub fn Histogram.add(edit self, position: Position, count: Count) {
   start = bucket_start(position, @scale)

@@ -81,6 +81,31 @@ test "a percentile is that of the whole fleet's observations" {
   })
 }
 
+test "the tail's hosts are listed with the largest supplier first, across minutes and scales" {
+  with_server(() => {
+    for sent in [
+      Sent { host: "fast", buckets: [(20, 80)] },
+      Sent { host: "near-b", buckets: [(25, 3)] },
+      Sent { host: "near-a", scale: 2, buckets: [(99, 4), (100, 1), (103, 2)] },
+      Sent { host: "slow", buckets: [(20, 5), (25, 1), (26, 1)] },
+      Sent { host: "slow", minute: noon + 1, scale: 1, buckets: [(52, 3)] },
+    ] {
+      expect report(sent) == saved
+    }
+
+    heading = "OK count=100 hosts=4 scale=0 rank=95 low_ns=33554432 high_ns=67108864 tail_hosts=3"
+    expect ask("TAIL 95 10 shop {noon_hour}") == """
+      {heading} lines=3
+      host=slow at_least=4 at_most=5 count=10
+      host=near-a at_least=0 at_most=3 count=7
+      host=near-b at_least=0 at_most=3 count=3
+
+      """
+    expect ask("TAIL 95 1 shop {noon_hour}")
+      == "{heading} lines=1\nhost=slow at_least=4 at_most=5 count=10\n"
+  })
+}
+
 test "a period includes its first minute and not its end, and only one service" {
   with_server(() => {
     for (offset, count) in [(-1, 1), (0, 10), (59, 100), (60, 1_000)] {

@@ -4,6 +4,7 @@ import ./queries { Estimate, Summary }
 import ./requests { Request }
 import ./scales { Bounds }
 import ./state { State }
+import ./tails { HostTail }
 
 pub fn answer(state: State, request: Request) -> Text {
   summary = queries.summarize(state, request.selection) else return "EMPTY\n"
@@ -12,6 +13,14 @@ pub fn answer(state: State, request: Request) -> Text {
     :percentile(percentile) => {
       estimate = queries.estimate(summary.histogram, percentile)
       "{heading(summary)} {estimate_text(estimate)}\n"
+    }
+    :tail(percentile, max_hosts) => {
+      estimate = queries.estimate(summary.histogram, percentile)
+      suppliers = tails.suppliers(state, request.selection, estimate)
+      listing(
+        "{heading(summary)} {estimate_text(estimate)} tail_hosts={suppliers.size}",
+        suppliers.first_items(max_hosts).map(tail_line),
+      )
     }
   }
 }
@@ -39,4 +48,9 @@ fn bucket_lines(histogram: Histogram) -> List<Text> {
     bounds = scales.bounds(bucket.start, histogram.scale)
     "index={index} {bounds_text(bounds)} count={bucket.count}"
   })
+}
+
+fn tail_line(tail: HostTail) -> Text {
+  HostTail { host, share } = tail
+  "host={host} at_least={share.at_least} at_most={share.at_most} count={share.total}"
 }

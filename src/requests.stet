@@ -4,7 +4,7 @@ import ./percentiles { Percentile }
 import ./reports { Minute, Name }
 import ./state { Selection }
 
-pub type Question = buckets | percentile(Percentile)
+pub type Question = buckets | percentile(Percentile) | tail(Percentile, max_hosts: Size)
 
 pub data Request { question: Question, selection: Selection }
 
@@ -16,6 +16,7 @@ pub type Rejection =
   | bad_time
   | bad_period
   | bad_percentile
+  | bad_host_count
 
 pub fn parse(line: [u8]) -> Request fails Rejection {
   words = line.words().list()
@@ -25,7 +26,11 @@ pub fn parse(line: [u8]) -> Request fails Rejection {
       question: :percentile(parse_percentile(percentile)),
       selection: parse_selection(words[2..]),
     }
-    ["PERCENTILE"] => fail :missing_argument
+    ["TAIL", percentile, max_hosts, ..] => Request {
+      question: :tail(parse_percentile(percentile), parse_host_count(max_hosts)),
+      selection: parse_selection(words[3..]),
+    }
+    ["PERCENTILE" | "TAIL", ..] => fail :missing_argument
     else => fail :unknown_command
   }
 }
@@ -33,6 +38,11 @@ pub fn parse(line: [u8]) -> Request fails Rejection {
 fn parse_percentile(word: [u8]) -> Percentile fails Rejection {
   text = word.utf8() else fail :bad_percentile
   percentiles.parse(text) else fail :bad_percentile
+}
+
+fn parse_host_count(word: [u8]) -> Size fails Rejection {
+  count = word.to_int() else fail :bad_host_count
+  Size.of(count) else fail :bad_host_count
 }
 
 fn parse_selection(words: [[u8]]) -> Selection fails Rejection {

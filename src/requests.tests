@@ -14,6 +14,9 @@ expect parse("GET / HTTP/1.1") fails :unknown_command
 expect parse("BUCKETS shop 2020-01-06T12:00:00Z") fails :missing_argument
 expect parse("PERCENTILE") fails :missing_argument
 expect parse("PERCENTILE 101 shop {period}") fails :bad_percentile
+expect parse("TAIL 99") fails :missing_argument
+expect parse("TAIL 99 shop {period}") fails :bad_host_count
+expect parse("TAIL 99 -1 shop {period}") fails :bad_host_count
 expect parse("BUCKETS café {period}") fails :bad_name
 expect parse("BUCKETS shop {period} {"h".repeat(256)}") fails :bad_name
 expect parse("BUCKETS shop noon 2020-01-06T13:00:00Z") fails :bad_time

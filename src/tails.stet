@@ -1,0 +1,48 @@
+// Finds the hosts that supply the slow tail, which is the observations that are at least as slow as
+// a percentile.
+import ./histograms { Histogram }
+import ./queries { Estimate }
+import ./reports { Name }
+import ./state { Selection, State }
+import ./scales
+
+// Of `total` observations, from `at_least` to `at_most` are in the tail. The difference is those in
+// the percentile's own bucket, which could be on either side of it.
+pub data TailShare { at_least: Int = 0, at_most: Int = 0, total: Int = 0 }
+
+pub data HostTail { host: Name, share: TailShare }
+
+// Each of the histogram's buckets has to lie inside one of the estimate's.
+pub fn tail_share(histogram: Histogram, estimate: Estimate) -> TailShare {
+  require estimate.scale <= histogram.scale
+
+  end = estimate.start + scales.width(estimate.scale)
+  TailShare {
+    at_least: histogram.count_from(end),
+    at_most: histogram.count_from(estimate.start),
+    total: histogram.total,
+  }
+}
+
+fn TailShare.add(edit self, other: TailShare) {
+  @at_least += other.at_least
+  @at_most += other.at_most
+  @total += other.total
+}
+
+// Returns the hosts that may have an observation in the tail, with the largest suppliers first. The
+// estimate has to come from the same state and selection.
+pub fn suppliers(state: State, selection: Selection, estimate: Estimate) -> List<HostTail> {
+  var shares = Map<Name, TailShare>()
+  state.each_histogram(selection, (host, histogram) => {
+    shares.get_or_insert(host, TailShare {}).add(tail_share(histogram, estimate))
+  })
+
+  var tails = List<HostTail>()
+  for host, share in shares {
+    if share.at_most > 0 { tails.push(HostTail { host, share }) }
+  }
+
+  tails.sort_by(tail => (-tail.share.at_least, -tail.share.at_most, tail.host[..]))
+  tails
+}
