@@ -2,6 +2,10 @@
 import server/store
 import ./scales { Position, Scale, bucket_start }
 
+// Any histogram can be shrunk to this, since the coarsest scale has only 12 buckets.
+pub const min_bucket_limit = 16
+
+pub type BucketLimit = Int where it >= min_bucket_limit
 pub type Count = Int where it >= 1
 pub data Bucket { start: Position, count: Count }
 
@@ -55,4 +59,9 @@ fn Histogram.coarsened(self, scale: Scale) -> Histogram {
 pub fn Histogram.merge(edit self, other: Histogram) {
   if other.scale < @scale { self = @coarsened(other.scale) }
   @add_all(other)
+}
+
+// Combines neighbors, no more than it has to, until there are at most `limit` buckets.
+pub fn Histogram.shrink(edit self, limit: BucketLimit) {
+  while @buckets.size > limit { self = @coarsened(@scale - 1) }
 }

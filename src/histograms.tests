@@ -20,3 +20,17 @@ test "neighbors are combined when the scales differ, whichever comes first" {
   merged.merge(second)
   expect merged == histogram(1, [(40, 13), (41, 5)])
 }
+
+test "shrinking stops at the first scale that fits" {
+  full = histogram(3, List.filled_by(64, i => (160 + i, 1)))
+  (limit, scale) = each((64, 3), (63, 2), (32, 2), (31, 1), (16, 1))
+  var shrunk = full
+  shrunk.shrink(limit)
+  expect shrunk.scale == scale and shrunk.total == 64
+}
+
+test "a histogram with every bucket in use can be shrunk to the smallest limit" {
+  var widest = histogram(8, List.filled_by(12_288, i => (i, 1)))
+  widest.shrink(min_bucket_limit)
+  expect widest == histogram(-2, List.filled_by(12, i => (i, 1_024)))
+}
