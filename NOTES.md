@@ -23,3 +23,5 @@
 - An unknown command, or a line of over 1 MiB, closes the reader's connection. Other errors leave it open.
 - `--listen` can't have port 0, since UDP and TCP use the same number.
 - TAIL orders hosts by `at_least`, then by `at_most`, and then by name.
+- Once the collector is full or a host is over its quota, which reports were refused does depend on their order. Rule 3 is about those that were saved.
+- Buckets that were combined to save memory are never split again.

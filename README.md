@@ -27,6 +27,7 @@ The acknowledgment is `FLA1`, then the report's minute, id, service and host as 
 | 3 conflict | This id was already used for other contents |
 | 4 over quota | A host may send 1,000 reports and 2^32 - 1 observations for one service and minute |
 | 5 in the future | Its minute is more than a day ahead of the collector's clock |
+| 6 full | The memory is used up, even with the buckets combined |
 
 A host may send several reports for one service and minute, each with its own id and its own observations. If it gets status 1 or no reply, it should send the same bytes again, and they'll count once.
 
@@ -46,3 +47,6 @@ The reply is `EMPTY` if there are no such observations, `ERR reason` for a bad r
 - `lines`, if it's there, is how many more lines follow. BUCKETS has one for each bucket that isn't empty.
 
 The *tail* is the observations that are at least as slow as the percentile. TAIL gives the number of hosts that may have some, as `tail_hosts`, and a line for each of the `n` that have most. Of a host's `count` observations, from `at_least` to `at_most` are in the tail. The difference is those that share the percentile's own bucket.
+
+## Memory
+The collector keeps a histogram for each service, minute and host. `--memory` says how much they may use, and is a quarter of the process's limit unless you set it lower. Each gets an equal share of buckets, rounded down to a power of two, and one that has more is coarsened until it fits. Once they can't all have 16 buckets, new reports are refused.

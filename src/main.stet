@@ -1,37 +1,58 @@
-// fleet-latency --listen HOST:PORT [--data DIR]
+// fleet-latency --listen HOST:PORT [--data DIR] [--memory SIZE]
 //
 // Collects latency histograms from many hosts. README.md describes the protocol.
 import cli
 import net
+import runtime
+import settings
 import system
 import tasks
 import server/listener
 import server/saved_state
+import ./budgets { Budget }
 import ./intake
 import ./state { database }
 import ./talk
+import ./upkeep
+
+// This is for a system that doesn't say how much memory it has.
+const assumed_memory_limit = 4 << 30
 
 data Options is cli.Cli {
   listen: net.Address,  // where hosts report over UDP, and readers ask over TCP
-  data: cli.File?,      // the folder that holds the histograms (data by default)
+  data: cli.File?,  // the folder that holds the histograms (data by default)
+  memory: Text?,  // how much the histograms may use, such as 512M (at most a quarter of the limit)
 }
 
-fn serve(address: net.Address) {
+// The store can take twice a row's size to hold it, and should stay under half of the limit.
+fn memory_budget(requested: Text?) -> Budget {
+  most = (runtime.read(:memory_limit) else assumed_memory_limit) / 4
+  size = requested else return Budget { bytes: most }
+  if settings.SizeBase.binary.parse_size(size) is some(bytes) and 0 < bytes <= most {
+    return Budget { bytes }
+  }
+
+  fail cli.invalid("fleet-latency", "--memory has to be a size from 1 to {most} bytes")
+}
+
+fn serve(address: net.Address, budget: Budget) {
   socket = net.listen_udp(address.host, address.port)
   has_listened = listener.serve(
     address.host,
     address.port,
     talk.options,
     port => Console.line("listening on {address.line_with_port(port)}"),
-    connection => talk.handle_connection(edit connection),
+    connection => talk.handle_connection(edit connection, budget),
     talk.send_goodbye,
-    background: () => receive_reports(socket),
+    background: () => {
+      _ = tasks.all(() => receive_reports(socket, budget), () => upkeep.run(budget))
+    },
   )
   if not has_listened { tasks.quit(1) }
 }
 
-fn receive_reports(socket: net.Socket) {
-  intake.serve(socket)
+fn receive_reports(socket: net.Socket, budget: Budget) {
+  intake.serve(socket, budget)
   if not tasks.is_canceled() {
     Log.line("the socket for reports has failed")
     tasks.quit(1)
@@ -47,8 +68,9 @@ fn main() {
     fail cli.invalid("fleet-latency", "--listen needs a port other than 0, to use for UDP and TCP")
   }
 
+  budget = memory_budget(options.memory)
   data: Path = options.data?.path() else "data"
   with saved_state.Store = database.open_in(data) {
-    database.upkeep().run(() => serve(options.listen))
+    database.upkeep().run(() => serve(options.listen, budget))
   }
 }

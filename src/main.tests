@@ -1,5 +1,7 @@
 // These tests run the real main on a simulated network, disk and clock.
-import server/scenarios { checkpoint, send_sigterm, udp_connect_to, write_bytes }
+import server/scenarios {
+  checkpoint, close, send_sigterm, start, udp_connect_to, wait, write_bytes,
+}
 import ./senders { Sent, noon }
 
 with scenarios
@@ -134,5 +136,23 @@ test "a shutdown doesn't wait for an idle reader" {
     since = checkpoint()
     send_sigterm()
     expect since.exit_codes() == [0] and checkpoint().at - since.at < 1_000
+  })
+}
+
+test "buckets that were combined to save memory stay so when there's more of it" {
+  with_server(() => {
+    start(["--listen", "127.0.0.1:8090", "--memory", "2K"])
+    buckets = List.filled_by(64, i => (160 + i, 1))
+    expect report(Sent { host: "a", scale: 3, buckets }) == saved
+    expect ask("BUCKETS shop {noon_hour} a").starts_with("OK count=64 hosts=1 scale=3 lines=64\n")
+
+    expect report(Sent { host: "b", scale: 3, buckets }) == saved
+    coarse = ask("BUCKETS shop {noon_hour} a")
+    expect coarse.starts_with("OK count=64 hosts=1 scale=2 lines=32\n")
+
+    wait(2s)
+    start(["--listen", "127.0.0.1:8090"])
+    close("reader")
+    expect ask("BUCKETS shop {noon_hour} a") == coarse
   })
 }

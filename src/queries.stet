@@ -3,15 +3,15 @@ import ./histograms { Histogram }
 import ./percentiles { Percentile }
 import ./reports { Name }
 import ./scales { Position, Scale }
-import ./state { Selection, State }
+import ./state { View }
 
 // The merged histogram of a selection, and how many hosts it came from.
 pub data Summary { histogram: Histogram, host_count: Size }
 
 // Returns none if the selection has no observations.
-pub fn summarize(state: State, selection: Selection) -> Summary? {
+pub fn summarize(view: View) -> Summary? {
   var merged = Histogram(scales.finest), hosts = Set<Name>()
-  state.each_histogram(selection, (host, histogram) => {
+  view.each_histogram((host, histogram) => {
     merged.merge(histogram)
     hosts.add(host)
   })

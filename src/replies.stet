@@ -1,14 +1,14 @@
 // Answers a request in text. A reply's first line says how many more follow.
 import ./histograms { Histogram }
 import ./queries { Estimate, Summary }
-import ./requests { Request }
+import ./requests { Question }
 import ./scales { Bounds }
-import ./state { State }
+import ./state { View }
 import ./tails { HostTail }
 
-pub fn answer(state: State, request: Request) -> Text {
-  summary = queries.summarize(state, request.selection) else return "EMPTY\n"
-  match request.question {
+pub fn answer(view: View, question: Question) -> Text {
+  summary = queries.summarize(view) else return "EMPTY\n"
+  match question {
     :buckets => listing(heading(summary), bucket_lines(summary.histogram))
     :percentile(percentile) => {
       estimate = queries.estimate(summary.histogram, percentile)
@@ -16,7 +16,7 @@ pub fn answer(state: State, request: Request) -> Text {
     }
     :tail(percentile, max_hosts) => {
       estimate = queries.estimate(summary.histogram, percentile)
-      suppliers = tails.suppliers(state, request.selection, estimate)
+      suppliers = tails.suppliers(view, estimate)
       listing(
         "{heading(summary)} {estimate_text(estimate)} tail_hosts={suppliers.size}",
         suppliers.first_items(max_hosts).map(tail_line),

@@ -34,6 +34,7 @@ pub table Status | code: u8 {
   conflict       | 3
   over_quota     | 4
   in_the_future  | 5
+  full           | 6
 }
 
 // A datagram whose header says which report it is. The rest hasn't been checked yet.

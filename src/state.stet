@@ -1,7 +1,8 @@
 // The saved histograms: one row for each service, minute and host.
 import server/saved_state
 import server/store
-import ./histograms { Histogram }
+import ./budgets { Budget, Usage }
+import ./histograms { Histogram, min_bucket_limit }
 import ./reports { Minute, Name, Receipt, Report, Status }
 
 const max_reports_per_row = 1_000
@@ -17,7 +18,20 @@ type RowKey = (Name, Minute, Name)
 
 data Row { histogram: Histogram, receipts: List<Receipt> }
 
-pub type State { rows: store.Table<RowKey, Row> = store.Table() }
+data RowIndexes { bucket_count: store.Index<Int> }
+
+RowIndexes is store.Indexes<RowKey, Row> {
+  fn add_keys(edit self, _key: RowKey, row: Row) {
+    size = row.histogram.buckets.size
+    if size > min_bucket_limit { @bucket_count.add(size) }
+  }
+}
+
+pub type State {
+  rows: store.Table<RowKey, Row, store.InMemory, RowIndexes> = store.Table(),
+  usage: Usage = Usage {},
+}
+
 pub State is store.Tables
 
 pub State is saved_state.Stored {
@@ -27,7 +41,7 @@ pub State is saved_state.Stored {
 pub const database = saved_state.Database<State>.new()
 
 // Merges a report into its row, unless it's there already. Any status but :saved changes nothing.
-pub fn State.record(edit self, report: Report, now: Minute) -> Status {
+pub fn State.record(edit self, report: Report, now: Minute, budget: Budget) -> Status {
   // With nothing to count, its scale mustn't make the answers any coarser.
   if report.histogram.total == 0 { return :saved }
 
@@ -39,7 +53,15 @@ pub fn State.record(edit self, report: Report, now: Minute) -> Status {
 
   if report.minute > now + max_minutes_ahead { return :in_the_future }
   if not row.has_quota_for(report) { return :over_quota }
+
+  var usage = @usage
+  if not @rows.has(key) { usage.add_row(report.service.size + report.host.size) }
+  usage.add_receipt()
+  if not budget.has_room_for(usage) { return :full }
+
+  @usage = usage
   row.histogram.merge(report.histogram)
+  row.histogram.shrink(budget.share(usage))
   row.receipts.push(report.receipt)
   @rows.put(key, row)
   :saved
@@ -50,17 +72,40 @@ fn Row.has_quota_for(self, report: Report) -> Bool {
     and report.histogram.total <= max_observations_per_row - @histogram.total
 }
 
+// Returns the keys of the largest rows that are over their share.
+fn State.oversized_rows(self, budget: Budget, max_rows: Size) -> List<RowKey> {
+  @rows.all_by(it => it.bucket_count).after(budget.share(@usage)).reversed().limit(max_rows).keys()
+}
+
+pub fn State.has_rows_to_shrink(self, budget: Budget) -> Bool {
+  not @oversized_rows(budget, 1).is_empty()
+}
+
+pub fn State.shrink_rows(edit self, budget: Budget, max_rows: Size) {
+  share = budget.share(@usage)
+  for key in @oversized_rows(budget, max_rows) {
+    _ = @rows.update(key, row => row.histogram.shrink(share))
+  }
+}
+
 pub type Hosts = all | only(Set<Name>)
 
 // The period includes the minute `from`, and stops before `until`.
 pub data Selection { service: Name, from: Minute, until: Minute, hosts: Hosts }
 
-// Calls `visit` with the host and the histogram of each selected row.
-pub fn State.each_histogram(self, selection: Selection, visit: fn(Name, Histogram)) {
-  Selection { service, from, until, hosts } = selection
-  for row in @rows.all().from((service, from)).before((service, until)) {
+// The selected rows, as they were at one moment.
+pub data View { state: Frozen<State>, budget: Budget, selection: Selection }
+
+// Calls `visit` with the host and the histogram of each row. A row that's waiting to be shrunk is
+// seen as it will be, so that an answer doesn't depend on how far that work has got.
+pub fn View.each_histogram(self, visit: fn(Name, Histogram)) {
+  Selection { service, from, until, hosts } = @selection
+  share = @budget.share(@state.usage)
+  for row in @state.rows.all().from((service, from)).before((service, until)) {
     (_, _, host) = row.key()
     if hosts is :only(names) and not names.has(host) { continue }
-    visit(host, row.value().histogram)
+    var histogram = row.value().histogram
+    histogram.shrink(share)
+    visit(host, histogram)
   }
 }

@@ -1,6 +1,10 @@
 import ./senders { Sent, noon }
 
-fn State.receive(edit self, sent: Sent) -> Status { @record(sent.parsed(), noon) }
+const plenty = Budget { bytes: 1 << 30 }
+
+fn State.receive(edit self, sent: Sent, budget: Budget = plenty) -> Status {
+  @record(sent.parsed(), noon, budget)
+}
 
 fn State.total(self) -> Int { @rows.all().values().sum(row => row.histogram.total) }
 
@@ -56,4 +60,45 @@ test "a report may be up to a day ahead of the clock" {
   expect state.receive(Sent { minute: noon + 1_440 }) == :saved
   expect state.receive(Sent { minute: noon + 1_441 }) == :in_the_future
   expect state.total() == 1
+}
+
+// It has room for two rows of 64 buckets, three of 32, or six of 16.
+const tight = Budget { bytes: 2_800 }
+
+fn wide(host: Str) -> Sent {
+  Sent { host, scale: 3, buckets: List.filled_by(64, i => (160 + i, 1)) }
+}
+
+fn State.saved_scales(self) -> List<Int> {
+  @rows.all().values().map(row => Int(row.histogram.scale))
+}
+
+fn State.seen_scales(self) -> List<Int> {
+  selection = Selection { service: "shop", from: noon, until: noon + 1, hosts: :all }
+  var seen = List<Int>()
+  View { state: Frozen.of(copy self), budget: tight, selection }.each_histogram(
+    (_, histogram) => seen.push(histogram.scale)
+  )
+  seen
+}
+
+test "rows are coarsened as others arrive, and readers don't see how far that has got" {
+  var state = State {}
+  for host in ["a", "b", "c", "d"] { expect state.receive(wide(host), tight) == :saved }
+  expect state.saved_scales() == [3, 3, 2, 1] and state.seen_scales() == [1, 1, 1, 1]
+
+  state.shrink_rows(tight, 2)
+  expect state.saved_scales() == [1, 1, 2, 1] and state.has_rows_to_shrink(tight)
+  state.shrink_rows(tight, 2)
+  expect state.saved_scales() == [1, 1, 1, 1] and not state.has_rows_to_shrink(tight)
+  expect state.total() == 4 * 64
+}
+
+test "when even the smallest shares don't fit, a new row is refused and nothing changes" {
+  var state = State {}
+  for host in ["a", "b", "c", "d", "e", "f"] { expect state.receive(wide(host), tight) == :saved }
+  usage = state.usage
+  expect state.receive(wide("g"), tight) == :full
+  expect state.receive(wide("a"), tight) == :saved
+  expect state.usage == usage and state.total() == 6 * 64
 }

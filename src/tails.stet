@@ -3,7 +3,7 @@
 import ./histograms { Histogram }
 import ./queries { Estimate }
 import ./reports { Name }
-import ./state { Selection, State }
+import ./state { View }
 import ./scales
 
 // Of `total` observations, from `at_least` to `at_most` are in the tail. The difference is those in
@@ -31,10 +31,10 @@ fn TailShare.add(edit self, other: TailShare) {
 }
 
 // Returns the hosts that may have an observation in the tail, with the largest suppliers first. The
-// estimate has to come from the same state and selection.
-pub fn suppliers(state: State, selection: Selection, estimate: Estimate) -> List<HostTail> {
+// estimate has to come from the same view.
+pub fn suppliers(view: View, estimate: Estimate) -> List<HostTail> {
   var shares = Map<Name, TailShare>()
-  state.each_histogram(selection, (host, histogram) => {
+  view.each_histogram((host, histogram) => {
     shares.get_or_insert(host, TailShare {}).add(tail_share(histogram, estimate))
   })
 

@@ -2,9 +2,10 @@
 import cores
 import net
 import server/listener
+import ./budgets { Budget }
 import ./replies
 import ./requests
-import ./state { database }
+import ./state { View, database }
 
 // This has room to name tens of thousands of hosts.
 const max_line_size = 1 << 20
@@ -15,7 +16,7 @@ pub const options: listener.Options = listener.Options {
   files_per_connection: 0,
 }
 
-pub fn handle_connection(edit connection: listener.Connection) {
+pub fn handle_connection(edit connection: listener.Connection, budget: Budget) {
   loop {
     connection.mark_idle()  // A shutdown doesn't wait for a connection that is between requests.
     line = connection.read_line(max_line_size)
@@ -28,9 +29,9 @@ pub fn handle_connection(edit connection: listener.Connection) {
     }
 
     // A long period takes a while to merge, and the hosts' reports mustn't wait for it.
-    snapshot = database.state()
-    reply =
-      cores.compute(() => replies.answer(snapshot, request)) else fail listener.EndReason.aborted
+    view = View { state: database.state(), budget, selection: request.selection }
+    reply = cores.compute(() => replies.answer(view, request.question))
+      else fail listener.EndReason.aborted
     connection.send(reply)
   }
 }
