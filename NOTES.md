@@ -25,3 +25,5 @@
 - TAIL orders hosts by `at_least`, then by `at_most`, and then by name.
 - Once the collector is full or a host is over its quota, which reports were refused does depend on their order. Rule 3 is about those that were saved.
 - Buckets that were combined to save memory are never split again.
+- `--keep` goes by the collector's clock. A late report that's already older than that is saved, and then removed within seconds.
+- Removing rows raises the others' share. So near that time, how far a row was coarsened can depend on whether its reports came before or after.

@@ -28,6 +28,7 @@ The acknowledgment is `FLA1`, then the report's minute, id, service and host as 
 | 4 over quota | A host may send 1,000 reports and 2^32 - 1 observations for one service and minute |
 | 5 in the future | Its minute is more than a day ahead of the collector's clock |
 | 6 full | The memory is used up, even with the buckets combined |
+| 7 expired | Its minute has been removed |
 
 A host may send several reports for one service and minute, each with its own id and its own observations. If it gets status 1 or no reply, it should send the same bytes again, and they'll count once.
 
@@ -50,3 +51,5 @@ The *tail* is the observations that are at least as slow as the percentile. TAIL
 
 ## Memory
 The collector keeps a histogram for each service, minute and host. `--memory` says how much they may use, and is a quarter of the process's limit unless you set it lower. Each gets an equal share of buckets, rounded down to a power of two, and one that has more is coarsened until it fits. Once they can't all have 16 buckets, new reports are refused.
+
+Nothing is removed unless you pass `--keep`, as in `--keep 168h` for a week. A question whose period starts before the oldest minute that's still whole then gets `ERR expired kept_from=TIME`.

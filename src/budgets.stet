@@ -17,9 +17,16 @@ pub data Budget { bytes: Size }
 pub data Usage { rows: Int = 0, fixed_bytes: Int = 0 }
 
 // A row's names are in its key, which each of two indexes repeats.
+fn row_bytes(name_bytes: Size) -> Int { bytes_per_row + 3 * name_bytes }
+
 pub fn Usage.add_row(edit self, name_bytes: Size) {
   @rows += 1
-  @fixed_bytes += bytes_per_row + 3 * name_bytes
+  @fixed_bytes += row_bytes(name_bytes)
+}
+
+pub fn Usage.remove_row(edit self, name_bytes: Size, receipts: Size) {
+  @rows -= 1
+  @fixed_bytes -= row_bytes(name_bytes) + receipts * bytes_per_receipt
 }
 
 pub fn Usage.add_receipt(edit self) { @fixed_bytes += bytes_per_receipt }

@@ -1,4 +1,4 @@
-// fleet-latency --listen HOST:PORT [--data DIR] [--memory SIZE]
+// fleet-latency --listen HOST:PORT [--data DIR] [--memory SIZE] [--keep DURATION]
 //
 // Collects latency histograms from many hosts. README.md describes the protocol.
 import cli
@@ -22,6 +22,7 @@ data Options is cli.Cli {
   listen: net.Address,  // where hosts report over UDP, and readers ask over TCP
   data: cli.File?,  // the folder that holds the histograms (data by default)
   memory: Text?,  // how much the histograms may use, such as 512M (at most a quarter of the limit)
+  keep: Duration?,  // how long to keep a minute after it ends, such as 168h (forever by default)
 }
 
 // The store can take twice a row's size to hold it, and should stay under half of the limit.
@@ -35,7 +36,7 @@ fn memory_budget(requested: Text?) -> Budget {
   fail cli.invalid("fleet-latency", "--memory has to be a size from 1 to {most} bytes")
 }
 
-fn serve(address: net.Address, budget: Budget) {
+fn serve(address: net.Address, budget: Budget, keep: Duration?) {
   socket = net.listen_udp(address.host, address.port)
   has_listened = listener.serve(
     address.host,
@@ -45,7 +46,7 @@ fn serve(address: net.Address, budget: Budget) {
     connection => talk.handle_connection(edit connection, budget),
     talk.send_goodbye,
     background: () => {
-      _ = tasks.all(() => receive_reports(socket, budget), () => upkeep.run(budget))
+      _ = tasks.all(() => receive_reports(socket, budget), () => upkeep.run(budget, keep))
     },
   )
   if not has_listened { tasks.quit(1) }
@@ -68,9 +69,13 @@ fn main() {
     fail cli.invalid("fleet-latency", "--listen needs a port other than 0, to use for UDP and TCP")
   }
 
+  if options.keep is some(keep) and keep <= 0s {
+    fail cli.invalid("fleet-latency", "--keep has to be more than 0")
+  }
+
   budget = memory_budget(options.memory)
   data: Path = options.data?.path() else "data"
   with saved_state.Store = database.open_in(data) {
-    database.upkeep().run(() => serve(options.listen, budget))
+    database.upkeep().run(() => serve(options.listen, budget, options.keep))
   }
 }

@@ -3,6 +3,7 @@ import server/scenarios {
   checkpoint, close, send_sigterm, start, udp_connect_to, wait, write_bytes,
 }
 import ./senders { Sent, noon }
+import ./reports
 
 with scenarios
 
@@ -33,6 +34,7 @@ const saved: u8 = 0
 const invalid: u8 = 2
 const conflict: u8 = 3
 const in_the_future: u8 = 5
+const expired: u8 = 7
 
 test "a report is acknowledged, and a bad one is refused" {
   with_server(() => {
@@ -154,5 +156,22 @@ test "buckets that were combined to save memory stay so when there's more of it"
     start(["--listen", "127.0.0.1:8090"])
     close("reader")
     expect ask("BUCKETS shop {noon_hour} a") == coarse
+  })
+}
+
+test "with --keep, an old minute is removed, and can't be reported again or asked about" {
+  with_server(() => {
+    now = reports.minute_of(Clock.now())
+    for minute in [noon, now] { expect report(Sent { minute }) == saved }
+    wait(2s)
+    expect ask("BUCKETS shop {noon_hour}").starts_with("OK count=1 ")
+
+    start(["--listen", "127.0.0.1:8090", "--keep", "24h"])
+    close("reader")
+    wait(2s)
+    expect report(Sent {}) == expired
+    expect ask("BUCKETS shop {noon_hour}") == "ERR expired kept_from=2020-01-06T12:01:00.000Z\n"
+    expect ask("BUCKETS shop 2020-01-06T12:01:00.000Z 9999-01-01T00:00:00Z")
+      .starts_with("OK count=1 ")
   })
 }

@@ -7,6 +7,11 @@ import ./state { View }
 import ./tails { HostTail }
 
 pub fn answer(view: View, question: Question) -> Text {
+  // An answer from the rows that are left would pass for the whole period's.
+  if view.state.kept_from is some(first) and view.selection.from < first {
+    return "ERR expired kept_from={Moment.from_seconds(first * 60)}\n"
+  }
+
   summary = queries.summarize(view) else return "EMPTY\n"
   match question {
     :buckets => listing(heading(summary), bucket_lines(summary.histogram))

@@ -35,6 +35,7 @@ pub table Status | code: u8 {
   over_quota     | 4
   in_the_future  | 5
   full           | 6
+  expired        | 7
 }
 
 // A datagram whose header says which report it is. The rest hasn't been checked yet.

@@ -18,10 +18,11 @@ type RowKey = (Name, Minute, Name)
 
 data Row { histogram: Histogram, receipts: List<Receipt> }
 
-data RowIndexes { bucket_count: store.Index<Int> }
+data RowIndexes { bucket_count: store.Index<Int>, minute: store.Index<Minute> }
 
 RowIndexes is store.Indexes<RowKey, Row> {
-  fn add_keys(edit self, _key: RowKey, row: Row) {
+  fn add_keys(edit self, key: RowKey, row: Row) {
+    @minute.add(key.1)
     size = row.histogram.buckets.size
     if size > min_bucket_limit { @bucket_count.add(size) }
   }
@@ -30,12 +31,33 @@ RowIndexes is store.Indexes<RowKey, Row> {
 pub type State {
   rows: store.Table<RowKey, Row, store.InMemory, RowIndexes> = store.Table(),
   usage: Usage = Usage {},
+  pub readonly kept_from: Minute? = none,  // just after the latest minute that has lost a row
 }
 
 pub State is store.Tables
 
 pub State is saved_state.Stored {
-  fn rules(_before: State, _after: State, edit _tx: saved_state.Tx) {}
+  // This runs after every change, and nothing is saved if a rule is broken.
+  fn rules(before: State, after: State, edit tx: saved_state.Tx) {
+    are_rows_intact = after.rows.all_changes(before.rows, (key, old_row, new_row) => {
+      earlier = old_row else return true
+      later = new_row else return after.has_expired(key.1)
+      later.can_follow(earlier)
+    })
+
+    tx.guard_rule(
+      "a row keeps its observations until it expires, and never gets finer",
+      are_rows_intact,
+    )
+  }
+}
+
+// Only a new report may change a row's total.
+fn Row.can_follow(self, earlier: Row) -> Bool {
+  gained = @histogram.total - earlier.histogram.total
+  has_new_report = @receipts.size > earlier.receipts.size
+  @histogram.scale <= earlier.histogram.scale
+    and if has_new_report { gained > 0 } else { gained == 0 }
 }
 
 pub const database = saved_state.Database<State>.new()
@@ -44,6 +66,9 @@ pub const database = saved_state.Database<State>.new()
 pub fn State.record(edit self, report: Report, now: Minute, budget: Budget) -> Status {
   // With nothing to count, its scale mustn't make the answers any coarser.
   if report.histogram.total == 0 { return :saved }
+
+  // Its receipt may be gone, so it could be a repeat.
+  if @has_expired(report.minute) { return :expired }
 
   key = (report.service, report.minute, report.host)
   var row = @rows.get(key) else Row { histogram: Histogram(report.histogram.scale), receipts: [] }
@@ -85,6 +110,25 @@ pub fn State.shrink_rows(edit self, budget: Budget, max_rows: Size) {
   share = budget.share(@usage)
   for key in @oversized_rows(budget, max_rows) {
     _ = @rows.update(key, row => row.histogram.shrink(share))
+  }
+}
+
+// Returns whether any of this minute's rows may have been removed.
+pub fn State.has_expired(self, minute: Minute) -> Bool {
+  @kept_from is some(first) and minute < first
+}
+
+pub fn State.has_rows_before(self, cutoff: Minute) -> Bool {
+  @rows.all_by(it => it.minute).before(cutoff).limit(1).count() > 0
+}
+
+// Removes the oldest rows. `kept_from` follows the rows and not the cutoff, so that a clock that
+// jumps ahead for a moment doesn't shut out the reports that are still to come.
+pub fn State.remove_rows_before(edit self, cutoff: Minute, max_rows: Size) {
+  for (key, row) in @rows.remove_range_by(it => it.minute, :before(cutoff), max_rows) {
+    (service, minute, host) = key
+    @usage.remove_row(service.size + host.size, row.receipts.size)
+    @kept_from = minute + 1
   }
 }
 

@@ -102,3 +102,20 @@ test "when even the smallest shares don't fit, a new row is refused and nothing 
   expect state.receive(wide("a"), tight) == :saved
   expect state.usage == usage and state.total() == 6 * 64
 }
+
+test "a minute counts as expired as soon as it has lost a row, and the memory is given back" {
+  var state = State {}
+  for sent in [Sent {}, Sent { id: 2 }, Sent { service: "mail" }, Sent { minute: noon + 5 }] {
+    expect state.receive(sent) == :saved
+  }
+
+  state.remove_rows_before(noon + 5, 1)
+  expect state.has_rows_before(noon + 5) and state.kept_from == noon + 1
+  expect state.receive(Sent { service: "mail" }) == :expired
+
+  state.remove_rows_before(noon + 5, 10)
+  expect not state.has_rows_before(noon + 5) and state.total() == 1
+
+  state.remove_rows_before(noon + 1_000_000, 10)
+  expect state.kept_from == noon + 6 and state.usage == Usage {}
+}
