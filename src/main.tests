@@ -1,6 +1,8 @@
 // These tests run the real main on a simulated network, disk and clock.
+import tasks
 import server/scenarios {
-  checkpoint, close, send_sigterm, start, udp_connect_to, wait, write_bytes,
+  checkpoint, close, power_loss, set_disk_fault, send_sigterm, start, udp_connect_to, wait,
+  write_bytes,
 }
 import ./senders { Sent, noon }
 import ./reports
@@ -31,6 +33,7 @@ fn ask(request: Str) -> Text {
 const noon_hour = "2020-01-06T12:00:00Z 2020-01-06T13:00:00Z"
 
 const saved: u8 = 0
+const try_again: u8 = 1
 const invalid: u8 = 2
 const conflict: u8 = 3
 const in_the_future: u8 = 5
@@ -173,5 +176,56 @@ test "with --keep, an old minute is removed, and can't be reported again or aske
     expect ask("BUCKETS shop {noon_hour}") == "ERR expired kept_from=2020-01-06T12:01:00.000Z\n"
     expect ask("BUCKETS shop 2020-01-06T12:01:00.000Z 9999-01-01T00:00:00Z")
       .starts_with("OK count=1 ")
+  })
+}
+
+test "reports and their repeats that arrive together each count once" {
+  with_server(() => {
+    statuses = simulate(only: [], () => tasks.map_index(4, i => {
+      report(Sent { id: u64(i % 2), scale: i % 2, buckets: [(20 << (i % 2), 5)] }, socket: "s{i}")
+    }))
+
+    expect statuses.all(status => status == saved)
+    expect ask("BUCKETS shop {noon_hour}").starts_with("OK count=10 hosts=1 scale=0 lines=1\n")
+  })
+}
+
+// Each report has its own digit of the total, which shows how many times it was counted.
+fn numbered(n: Int) -> Sent { Sent { id: u64(n), buckets: [(20, 10.pow(n))] } }
+
+fn total_count() -> Int {
+  reply = ask("PERCENTILE 50 shop {noon_hour}")
+  close("reader")  // The server may restart before the next call.
+  if reply == "EMPTY\n" { return 0 }
+  reply.words().get(1)?.trim_prefix("count=").to_int() else panic("the reply has no count")
+}
+
+test "whatever fails, a saved report is kept, and one that's sent again counts once" {
+  with_server(() => {
+    // The third is a repeat of the first, and mustn't be acknowledged before that one is on disk.
+    statuses = simulate(() => tasks.map_index(3, i => report(numbered(i % 2), socket: "s{i}")))
+    total = total_count()
+    for i, status in statuses {
+      if status == saved { expect total / 10.pow(i % 2) % 10 == 1 }
+    }
+
+    for n in 0..3 { expect report(numbered(n), socket: "again") == saved }
+    power_loss()
+    start([])
+    expect total_count() == 111
+  })
+}
+
+test "while the disk is full, hosts are told to try again and readers are still answered" {
+  with_server(() => {
+    expect report(numbered(0)) == saved
+    set_disk_fault(:full)
+    expect report(numbered(1)) == try_again
+    expect total_count() == 1
+
+    set_disk_fault(:ok)
+    wait(10s)
+    expect report(numbered(1)) == saved
+    expect total_count() == 11
   })
 }

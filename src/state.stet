@@ -60,6 +60,8 @@ fn Row.can_follow(self, earlier: Row) -> Bool {
     and if has_new_report { gained > 0 } else { gained == 0 }
 }
 
+pub fn State.new() -> State { State {} }
+
 pub const database = saved_state.Database<State>.new()
 
 // Merges a report into its row, unless it's there already. Any status but :saved changes nothing.

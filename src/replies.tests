@@ -1,0 +1,140 @@
+// These tests go from hosts' raw latencies to a reader's replies, and check the replies against
+// the latencies themselves.
+import big { Nat }
+import random
+import ./budgets { Budget }
+import ./senders { Sent, noon }
+import ./state { State }
+
+// The latencies that one host measured for one report, in nanoseconds.
+data Batch { host: Text, minute: Int, scale: Int, latencies: List<Int> }
+
+// This is floor(log2(latency) * 2^scale), worked out exactly.
+fn bucket_index(latency: Int, scale: Int) -> Int {
+  if latency == 0 { return 0 }
+  (Nat.from_u64(u64(latency)).pow(1 << max(scale, 0)).bit_length() - 1) >> max(-scale, 0)
+}
+
+fn Batch.sent(self, id: Int) -> Sent {
+  var counts = Map<Int, Int>()
+  for latency in @latencies { counts.increment(bucket_index(latency, @scale)) }
+  buckets = counts.map((index, count) => (index, count)).sorted()
+  Sent { host: @host, minute: @minute, id: u64(id), scale: @scale, buckets }
+}
+
+// Some fleets are narrow and have many ties, and others cover the whole range.
+fn random_fleet(edit rng: random.Rng) -> List<Batch> {
+  lowest_scale = rng.below(11) - 2
+  fewest_bits = rng.below(49)
+  spread = 1 + rng.below(min(49 - fewest_bits, 1 << rng.below(7)))
+  List.filled_by(1 + rng.below(8), _ => Batch {
+    host: "host-{rng.below(3)}",
+    minute: noon + rng.below(2),
+    scale: lowest_scale + rng.below(9 - lowest_scale),
+    latencies: List.filled_by(1 + rng.below(60), _ => {
+      limit = 1 << (fewest_bits + rng.below(spread))
+      if rng.below(8) == 0 { limit / 2 } else { rng.below(limit) }
+    }),
+  })
+}
+
+// The smallest of these leaves six rows 16 buckets each.
+fn random_budget(edit rng: random.Rng) -> Budget { Budget { bytes: 2_900 << rng.below(4) } }
+
+// Delivers the reports in a random order, with repeats, and with some shrinking between them.
+fn collect(fleet: [Batch], budget: Budget, edit rng: random.Rng) -> Frozen<State> {
+  var arrivals = List.filled_by(fleet.size + 2, i => fleet[i % fleet.size].sent(i % fleet.size))
+  rng.shuffle(edit arrivals)
+  var state = State.new()
+  for sent in arrivals {
+    expect state.record(sent.parsed(), noon, budget) == :saved
+    state.shrink_rows(budget, rng.below(2))
+  }
+
+  Frozen.of(state)
+}
+
+const period = "2020-01-06T12:00:00Z 2020-01-06T12:02:00Z"
+
+fn ask(state: Frozen<State>, budget: Budget, line: Str) -> Text {
+  request = requests.parse(line)
+  answer(View { state, budget, selection: request.selection }, request.question)
+}
+
+fn field(line: Str, name: Str) -> Int {
+  word = line.words().first_where(word => word.starts_with("{name}=")) else panic("no such field")
+  word.trim_prefix("{name}=").to_int() else panic("not a number")
+}
+
+// Returns the fastest latency that at least this many tenths of a percent don't exceed.
+fn true_percentile(latencies: [Int], tenths: Int) -> Int {
+  latencies.sorted()
+      .first_where(x => 1_000 * latencies.count(other => other <= x) >= tenths * latencies.size)
+    else panic("the slowest always qualifies")
+}
+
+test "the true percentile and each host's true tail are within the bounds" (seed: u64) {
+  var rng = random.new(seed)
+  fleet = random_fleet(edit rng)
+  budget = random_budget(edit rng)
+  state = collect(fleet, budget, edit rng)
+  hosts = [fleet[0].host, "host-{rng.below(3)}", "host-{rng.below(3)}"]
+  chosen = fleet.filter(batch => hosts.has(batch.host))
+  latencies = chosen.flat_map(batch => batch.latencies)
+
+  for tenths in [0, 500, 990, 1_000, rng.below(1_000)] {
+    truth = true_percentile(latencies, tenths)
+    reply = ask(state, budget, "TAIL {tenths / 10}.{tenths % 10} 3 shop {period} {hosts.join(" ")}")
+    lines = reply.lines()
+    expect field(lines[0], "count") == latencies.size
+    expect field(lines[0], "low_ns") <= truth <= field(lines[0], "high_ns")
+    expect chosen.all(batch => field(lines[0], "scale") <= batch.scale)
+
+    for host in hosts {
+      own = chosen.filter(batch => batch.host == host).flat_map(batch => batch.latencies)
+      in_tail = own.count(latency => latency >= truth)
+      if lines.first_where(line => line.starts_with("host={host} ")) is some(line) {
+        expect field(line, "at_least") <= in_tail <= field(line, "at_most")
+        expect field(line, "count") == own.size
+      } else {
+        expect in_tail == 0
+      }
+    }
+  }
+}
+
+test "the buckets are those that one host would have counted at the same scale" (seed: u64) {
+  var rng = random.new(seed)
+  fleet = random_fleet(edit rng)
+  budget = random_budget(edit rng)
+  reply = ask(collect(fleet, budget, edit rng), budget, "BUCKETS shop {period}")
+  lines = reply.lines()
+  whole = Batch {
+    ..fleet[0],
+    scale: field(lines[0], "scale"),
+    latencies: fleet.flat_map(batch => batch.latencies),
+  }
+
+  expect lines[1..].map(line => (field(line, "index"), field(line, "count")))
+    == whole.sent(0).buckets
+}
+
+test "with memory to spare, no more precision is lost than the coarsest host's" (seed: u64) {
+  var rng = random.new(seed)
+  fleet = random_fleet(edit rng)
+  plenty = Budget { bytes: 1 << 30 }
+  reply = ask(collect(fleet, plenty, edit rng), plenty, "PERCENTILE 50 shop {period}")
+  expect fleet.map(batch => batch.scale).min() == field(reply.trim(), "scale")
+}
+
+test "any two orders give the same buckets, even when memory is short" (seed: u64) {
+  var rng = random.new(seed)
+  fleet = random_fleet(edit rng)
+  budget = random_budget(edit rng)
+  first = collect(fleet, budget, edit rng)
+  second = collect(fleet, budget, edit rng)
+  for host in ["", "host-0", "host-1", "host-2"] {
+    line = "BUCKETS shop {period} {host}"
+    expect ask(first, budget, line) == ask(second, budget, line)
+  }
+}
