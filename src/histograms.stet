@@ -1,6 +1,6 @@
 // A histogram of latencies, and how two are merged. Only this module can change one.
 import server/store
-import ./scales { Position, Scale, bucket_start }
+import ./scales { Position, Scale, bucket_start, is_edge }
 
 // Any histogram can be shrunk to this, since the coarsest scale has only 12 buckets.
 pub const min_bucket_limit = 16
@@ -15,6 +15,15 @@ pub type Histogram {
   pub readonly buckets: List<Bucket>,
   pub readonly total: Int,
 }
+  claim @total == @buckets.sum(bucket => bucket.count)
+  claim every bucket in @buckets { is_edge(bucket.start, @scale) }
+  claim every i in 1..@buckets.size { @buckets[i - 1].start < @buckets[i].start }
+
+// The number of observations before an edge. Claims say where observations are in these terms,
+// since they mean the same at every scale that has the edge.
+pub spec fn count_before(buckets: [Bucket], edge: Int) -> Int {
+  buckets.sum(bucket => if bucket.start < edge { bucket.count } else { 0 })
+}
 
 pub Histogram is store.Row
 
@@ -27,6 +36,14 @@ pub fn Histogram.count_from(self, position: Int) -> Int {
 
 // Counts observations in the bucket that covers `position`.
 pub fn Histogram.add(edit self, position: Position, count: Count) {
+  claim @scale == old @scale and @total == old @total + count
+  claim every edge: Int {
+    if is_edge(edge, @scale) {
+      count_before(@buckets, edge)
+        == count_before(old @buckets, edge) + if position < edge { count } else { 0 }
+    }
+  }
+
   start = bucket_start(position, @scale)
   at = @buckets.partition_point(bucket => bucket.start < start)
   if at < @buckets.size and @buckets[at].start == start {
@@ -43,12 +60,38 @@ pub fn Histogram.add(edit self, position: Position, count: Count) {
 fn Histogram.add_all(edit self, other: Histogram) {
   require @scale <= other.scale
 
-  for bucket in other.buckets { @add(bucket.start, bucket.count) }
+  claim @scale == old @scale and @total == old @total + other.total
+  claim every edge: Int {
+    if is_edge(edge, @scale) {
+      count_before(@buckets, edge)
+        == count_before(old @buckets, edge) + count_before(other.buckets, edge)
+    }
+  }
+
+  for at, bucket in other.buckets {
+    invariant @scale == old @scale
+    invariant @total == old @total + other.buckets[..at].sum(each => each.count)
+    invariant every edge: Int {
+      if is_edge(edge, @scale) {
+        count_before(@buckets, edge)
+          == count_before(old @buckets, edge) + count_before(other.buckets[..at], edge)
+      }
+    }
+
+    @add(bucket.start, bucket.count)
+  }
 }
 
 // Returns the same observations, with neighboring buckets combined.
 fn Histogram.coarsened(self, scale: Scale) -> Histogram {
   require scale <= @scale
+
+  claim result.scale == scale and result.total == @total
+  claim every edge: Int {
+    if is_edge(edge, scale) {
+      count_before(result.buckets, edge) == count_before(@buckets, edge)
+    }
+  }
 
   var coarse = Histogram(scale)
   coarse.add_all(self)
@@ -57,11 +100,36 @@ fn Histogram.coarsened(self, scale: Scale) -> Histogram {
 
 // Adds the observations of `other`, and ends at the coarser of the two scales.
 pub fn Histogram.merge(edit self, other: Histogram) {
+  claim @scale == min(old @scale, other.scale) and @total == old @total + other.total
+  claim every edge: Int {
+    if is_edge(edge, @scale) {
+      count_before(@buckets, edge)
+        == count_before(old @buckets, edge) + count_before(other.buckets, edge)
+    }
+  }
+
   if other.scale < @scale { self = @coarsened(other.scale) }
   @add_all(other)
 }
 
 // Combines neighbors, no more than it has to, until there are at most `limit` buckets.
 pub fn Histogram.shrink(edit self, limit: BucketLimit) {
-  while @buckets.size > limit { self = @coarsened(@scale - 1) }
+  claim @buckets.size <= limit and @scale <= old @scale and @total == old @total
+  claim every edge: Int {
+    if is_edge(edge, @scale) {
+      count_before(@buckets, edge) == count_before(old @buckets, edge)
+    }
+  }
+
+  while @buckets.size > limit {
+    invariant @scale <= old @scale and @total == old @total
+    invariant every edge: Int {
+      if is_edge(edge, @scale) {
+        count_before(@buckets, edge) == count_before(old @buckets, edge)
+      }
+    }
+
+    proof scales.coarse_edges_are_fine_edges(max(@scale - 1, scales.coarsest), @scale)
+    self = @coarsened(@scale - 1)
+  }
 }

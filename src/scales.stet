@@ -33,9 +33,27 @@ pub table width(scale: Scale) -> Int {
   else => 1
 }
 
+// An edge is where one bucket ends and the next starts.
+pub spec fn is_edge(position: Int, scale: Scale) -> Bool {
+  0 <= position <= position_count and position % width(scale) == 0
+}
+
 // Returns where the bucket that covers `position` starts.
 pub fn bucket_start(position: Position, scale: Scale) -> Position {
+  claim is_edge(result, scale) and result <= position < result + width(scale)
+  claim every edge: Int {
+    if is_edge(edge, scale) { (result < edge) == (position < edge) }
+  }
+
   position - position % width(scale)
+}
+
+pub proof fn coarse_edges_are_fine_edges(coarse: Scale, fine: Scale) {
+  require coarse <= fine
+
+  claim every edge: Int {
+    if is_edge(edge, coarse) { is_edge(edge, fine) }
+  }
 }
 
 // The latencies that a bucket can hold, in nanoseconds. Both ends are included.
