@@ -25,12 +25,27 @@ pub spec fn count_before(buckets: [Bucket], edge: Int) -> Int {
   buckets.sum(bucket => if bucket.start < edge { bucket.count } else { 0 })
 }
 
+// Whether this is a true histogram of some observations, which the collector never sees.
+pub spec fn Histogram.describes(self, observations: [Position]) -> Bool {
+  @total == observations.size and every edge: Int {
+    if is_edge(edge, @scale) {
+      count_before(@buckets, edge) == observations.count(position => position < edge)
+    }
+  }
+}
+
 pub Histogram is store.Row
 
-pub fn Histogram.new(scale: Scale) -> Histogram { Histogram { scale, buckets: [], total: 0 } }
+pub fn Histogram.new(scale: Scale) -> Histogram {
+  claim result.scale == scale and result.describes([])
+
+  Histogram { scale, buckets: [], total: 0 }
+}
 
 // Returns the number of observations in the buckets that start at `position` or later.
 pub fn Histogram.count_from(self, position: Int) -> Int {
+  claim result == @total - count_before(@buckets, position)
+
   @buckets.sum(bucket => if bucket.start >= position { bucket.count } else { 0 })
 }
 
@@ -42,6 +57,10 @@ pub fn Histogram.add(edit self, position: Position, count: Count) {
       count_before(@buckets, edge)
         == count_before(old @buckets, edge) + if position < edge { count } else { 0 }
     }
+  }
+
+  claim every observations: List<Position> {
+    if (old self).describes(observations) and count == 1 { @describes(observations + [position]) }
   }
 
   start = bucket_start(position, @scale)
@@ -108,6 +127,12 @@ pub fn Histogram.merge(edit self, other: Histogram) {
     }
   }
 
+  claim every mine: List<Position> {
+    every theirs: List<Position> {
+      if (old self).describes(mine) and other.describes(theirs) { @describes(mine + theirs) }
+    }
+  }
+
   if other.scale < @scale { self = @coarsened(other.scale) }
   @add_all(other)
 }
@@ -119,6 +144,10 @@ pub fn Histogram.shrink(edit self, limit: BucketLimit) {
     if is_edge(edge, @scale) {
       count_before(@buckets, edge) == count_before(old @buckets, edge)
     }
+  }
+
+  claim every observations: List<Position> {
+    if (old self).describes(observations) { @describes(observations) }
   }
 
   while @buckets.size > limit {

@@ -1,6 +1,6 @@
 // Finds a percentile in a histogram.
-import ./histograms { Histogram }
-import ./scales { Position }
+import ./histograms { Histogram, count_before }
+import ./scales { Position, is_edge, width }
 
 // A percentage has 15 decimal places, and is kept as a whole number of those.
 type Percentage = Decimal(15)
@@ -13,6 +13,10 @@ pub fn parse(text: Str) -> Percentile? { Percentile.of((try Percentage.read(text
 pub fn nearest_rank(percentile: Percentile, total: Int) -> Int {
   require total >= 1
 
+  // It's the first rank that covers that much of the total.
+  claim 1 <= result <= total and result * hundred_percent >= percentile * total
+  claim result == 1 or (result - 1) * hundred_percent < percentile * total
+
   rank = (i128(total) * percentile + hundred_percent - 1) / hundred_percent
   max(Int(rank), 1)
 }
@@ -21,8 +25,15 @@ pub fn nearest_rank(percentile: Percentile, total: Int) -> Int {
 pub fn find_bucket(histogram: Histogram, rank: Int) -> Position {
   require 1 <= rank <= histogram.total
 
+  claim never panics
+  claim is_edge(result, histogram.scale)
+  claim count_before(histogram.buckets, result) < rank
+  claim rank <= count_before(histogram.buckets, result + width(histogram.scale))
+
   var seen = 0
-  for bucket in histogram.buckets {
+  for at, bucket in histogram.buckets {
+    invariant seen == histogram.buckets[..at].sum(each => each.count) and seen < rank
+
     seen += bucket.count
     if seen >= rank { return bucket.start }
   }

@@ -21,9 +21,31 @@ pub fn summarize(view: View) -> Summary? {
 
 // Where a percentile is: its rank, and the bucket that holds the observation with that rank.
 pub data Estimate { rank: Int, start: Position, scale: Scale }
+  where start % scales.width(scale) == 0
+
+// Whether `position` would have this rank, if the observations were sorted.
+spec fn has_rank(observations: [Position], position: Position, rank: Int) -> Bool {
+  observations.count(each => each < position) < rank <= observations.count(each => each <= position)
+}
+
+pub spec fn Estimate.covers(self, position: Position) -> Bool {
+  @start <= position < @start + scales.width(@scale)
+}
 
 pub fn estimate(histogram: Histogram, percentile: Percentile) -> Estimate {
   require histogram.total >= 1
+
+  claim result.rank == percentiles.nearest_rank(percentile, histogram.total)
+  claim result.scale == histogram.scale
+
+  // The true percentile is in that bucket, whichever observations the histogram came from.
+  claim every observations: List<Position> {
+    every truth: Position {
+      if histogram.describes(observations) and has_rank(observations, truth, result.rank) {
+        result.covers(truth)
+      }
+    }
+  }
 
   rank = percentiles.nearest_rank(percentile, histogram.total)
   Estimate { rank, start: percentiles.find_bucket(histogram, rank), scale: histogram.scale }

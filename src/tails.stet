@@ -4,7 +4,7 @@ import ./histograms { Histogram }
 import ./queries { Estimate }
 import ./reports { Name }
 import ./state { View }
-import ./scales
+import ./scales { Position }
 
 // Of `total` observations, from `at_least` to `at_most` are in the tail. The difference is those in
 // the percentile's own bucket, which could be on either side of it.
@@ -15,6 +15,16 @@ pub data HostTail { host: Name, share: TailShare }
 // Each of the histogram's buckets has to lie inside one of the estimate's.
 pub fn tail_share(histogram: Histogram, estimate: Estimate) -> TailShare {
   require estimate.scale <= histogram.scale
+
+  // Wherever in its bucket the percentile is, the host's true tail is within the bounds.
+  claim every observations: List<Position> {
+    every truth: Position {
+      if histogram.describes(observations) and estimate.covers(truth) {
+        observations.count(each => each > truth) >= result.at_least
+          and observations.count(each => each >= truth) <= result.at_most
+      }
+    }
+  }
 
   end = estimate.start + scales.width(estimate.scale)
   TailShare {
