@@ -1,4 +1,6 @@
 // A histogram of latencies, and how two are merged. Only this module can change one.
+part proofs/histograms
+
 import server/store
 import ./scales { Position, Scale, bucket_start, is_edge }
 
@@ -32,6 +34,36 @@ pub spec fn Histogram.describes(self, observations: [Position]) -> Bool {
       count_before(@buckets, edge) == observations.count(position => position < edge)
     }
   }
+}
+
+// The buckets that these observations need at a scale.
+pub spec fn occupied_starts(observations: [Position], scale: Scale) -> [Position] {
+  claim result.all_distinct(start => start)
+  claim every position in observations { result.has(bucket_start(position, scale)) }
+  claim every start in result {
+    any position in observations { bucket_start(position, scale) == start }
+  }
+
+  last = observations.last() else return []
+  earlier = occupied_starts(observations[..observations.size - 1], scale)
+  if earlier.has(bucket_start(last, scale)) {
+    earlier
+  } else {
+    earlier + [bucket_start(last, scale)]
+  }
+}
+
+// Whether this has been coarsened only as far as it had to be: to `ceiling`, which is the coarsest
+// scale that its observations arrived at, or else because the next finer one is over the limit.
+pub spec fn Histogram.is_as_fine_as_fits(
+  self,
+  observations: [Position],
+  ceiling: Scale,
+  limit: Int,
+) -> Bool {
+  @describes(observations)
+    and @scale <= ceiling
+    and (@scale == ceiling or occupied_starts(observations, @scale + 1).size > limit)
 }
 
 pub Histogram is store.Row
@@ -133,6 +165,18 @@ pub fn Histogram.merge(edit self, other: Histogram) {
     }
   }
 
+  claim every mine: List<Position> {
+    every theirs: List<Position> {
+      every ceiling: Scale {
+        every limit: Int {
+          if (old self).is_as_fine_as_fits(mine, ceiling, limit) and other.describes(theirs) {
+            @is_as_fine_as_fits(mine + theirs, min(ceiling, other.scale), limit)
+          }
+        }
+      }
+    }
+  }
+
   if other.scale < @scale { self = @coarsened(other.scale) }
   @add_all(other)
 }
@@ -150,8 +194,22 @@ pub fn Histogram.shrink(edit self, limit: BucketLimit) {
     if (old self).describes(observations) { @describes(observations) }
   }
 
+  claim every observations: List<Position> {
+    every ceiling: Scale {
+      if (old self).is_as_fine_as_fits(observations, ceiling, limit) {
+        @is_as_fine_as_fits(observations, ceiling, limit)
+      }
+    }
+  }
+
   while @buckets.size > limit {
     invariant @scale <= old @scale and @total == old @total
+    invariant every observations: List<Position> {
+      if (old self).describes(observations) and @scale < old @scale {
+        occupied_starts(observations, @scale + 1).size > limit
+      }
+    }
+
     invariant every edge: Int {
       if is_edge(edge, @scale) {
         count_before(@buckets, edge) == count_before(old @buckets, edge)
@@ -159,6 +217,35 @@ pub fn Histogram.shrink(edit self, limit: BucketLimit) {
     }
 
     proof scales.coarse_edges_are_fine_edges(max(@scale - 1, scales.coarsest), @scale)
+    prove every observations: List<Position> {
+      if @describes(observations) { occupied_starts(observations, @scale).size > limit }
+    } by {
+      size_is_as_needed(self, observations)
+    }
+
     self = @coarsened(@scale - 1)
   }
+}
+
+// `merge` and `shrink` both keep a histogram as fine as fits, and a lower limit leaves it so. This
+// shows that there's only one such histogram within the limit, in whatever order they were called.
+pub proof fn order_does_not_matter(
+  a: Histogram,
+  b: Histogram,
+  first_order: [Position],
+  second_order: [Position],
+  ceiling: Scale,
+  limit: Int,
+) {
+  require is_permutation(first_order, second_order)
+  require a.is_as_fine_as_fits(first_order, ceiling, limit), a.buckets.size <= limit
+  require b.is_as_fine_as_fits(second_order, ceiling, limit), b.buckets.size <= limit
+
+  claim a == b
+
+  describes_any_order(a, first_order, second_order)
+  describes_any_order(b, second_order, first_order)
+  no_finer_one_fits(a, b, first_order, ceiling, limit)
+  no_finer_one_fits(b, a, second_order, ceiling, limit)
+  one_histogram_for_each_scale(a, b, first_order)
 }

@@ -1,0 +1,163 @@
+// The lemmas behind `order_does_not_matter`.
+part of histograms
+
+// A bucket is there exactly when an observation falls in it.
+proof fn buckets_are_the_occupied_ones(
+  histogram: Histogram,
+  observations: [Position],
+  start: Position,
+) {
+  require histogram.describes(observations), is_edge(start, histogram.scale)
+
+  claim (any bucket in histogram.buckets { bucket.start == start })
+    == (any position in observations { bucket_start(position, histogram.scale) == start })
+
+  spec end = start + scales.width(histogram.scale)
+  count_at_start(histogram, start)
+  prove observations.count(position => position < end)
+      - observations.count(position => position < start)
+    == observations.count(position => bucket_start(position, histogram.scale) == start)
+}
+
+spec fn count_at(buckets: [Bucket], start: Int) -> Int {
+  claim result >= 0
+  claim (result > 0) == (any bucket in buckets { bucket.start == start })
+
+  buckets.sum(bucket => if bucket.start == start { bucket.count } else { 0 })
+}
+
+proof fn count_at_start(histogram: Histogram, start: Position) {
+  require is_edge(start, histogram.scale)
+
+  claim is_edge(start + scales.width(histogram.scale), histogram.scale)
+  claim count_at(histogram.buckets, start)
+    == count_before(histogram.buckets, start + scales.width(histogram.scale))
+      - count_before(histogram.buckets, start)
+}
+
+proof fn starts_are_in_order(histogram: Histogram) {
+  claim every i in 0..histogram.buckets.size {
+    every j in 0..i { histogram.buckets[j].start < histogram.buckets[i].start }
+  }
+}
+
+proof fn size_is_as_needed(histogram: Histogram, observations: [Position]) {
+  require histogram.describes(observations)
+
+  claim histogram.buckets.size == occupied_starts(observations, histogram.scale).size
+
+  spec occupied = occupied_starts(observations, histogram.scale)
+  spec starts = histogram.buckets.map(bucket => bucket.start)
+  starts_are_in_order(histogram)
+  prove every bucket in histogram.buckets { occupied.has(bucket.start) } by {
+    buckets_are_the_occupied_ones(histogram, observations, bucket.start)
+  }
+
+  prove every start in occupied { starts.has(start) } by {
+    buckets_are_the_occupied_ones(histogram, observations, start)
+  }
+
+  pigeonhole(histogram.buckets, bucket => bucket.start, occupied)
+  pigeonhole(occupied, start => start, starts)
+}
+
+proof fn more_observations_need_more(some_of: [Position], others: [Position], scale: Scale) {
+  about occupied_starts(some_of + others, scale)
+  claim occupied_starts(some_of, scale).size <= occupied_starts(some_of + others, scale).size
+
+  pigeonhole(
+    occupied_starts(some_of, scale),
+    start => start,
+    occupied_starts(some_of + others, scale),
+  )
+}
+
+proof fn same_fine_bucket(a: Position, b: Position, coarse: Scale, fine: Scale) {
+  require coarse <= fine
+
+  claim if bucket_start(a, fine) == bucket_start(b, fine) {
+    bucket_start(a, coarse) == bucket_start(b, coarse)
+  }
+}
+
+proof fn finer_scales_need_more(observations: [Position], coarse: Scale, fine: Scale) {
+  require coarse <= fine
+
+  claim occupied_starts(observations, coarse).size <= occupied_starts(observations, fine).size
+
+  if observations.last() is some(last) {
+    spec rest = observations[..observations.size - 1]
+    finer_scales_need_more(rest, coarse, fine)
+    prove every other in rest {
+      if bucket_start(other, fine) == bucket_start(last, fine) {
+        bucket_start(other, coarse) == bucket_start(last, coarse)
+      }
+    } by {
+      same_fine_bucket(other, last, coarse, fine)
+    }
+  }
+}
+
+proof fn no_finer_one_fits(
+  a: Histogram,
+  b: Histogram,
+  observations: [Position],
+  ceiling: Scale,
+  limit: Int,
+) {
+  require a.is_as_fine_as_fits(observations, ceiling, limit)
+  require b.describes(observations), b.scale <= ceiling, b.buckets.size <= limit
+
+  claim b.scale <= a.scale
+
+  if a.scale < b.scale {
+    size_is_as_needed(b, observations)
+    finer_scales_need_more(observations, a.scale + 1, b.scale)
+  }
+}
+
+proof fn own_count(histogram: Histogram, bucket: Bucket) {
+  require histogram.buckets.has(bucket)
+
+  claim count_at(histogram.buckets, bucket.start) == bucket.count
+
+  starts_are_in_order(histogram)
+}
+
+proof fn has_each_bucket(a: Histogram, b: Histogram, observations: [Position], bucket: Bucket) {
+  require a.describes(observations), b.describes(observations), a.scale == b.scale
+  require a.buckets.has(bucket)
+
+  claim b.buckets.has(bucket)
+
+  count_at_start(a, bucket.start)
+  count_at_start(b, bucket.start)
+  own_count(a, bucket)
+  if b.buckets.first_where(other => other.start == bucket.start) is some(other) {
+    own_count(b, other)
+  }
+}
+
+proof fn one_histogram_for_each_scale(a: Histogram, b: Histogram, observations: [Position]) {
+  require a.describes(observations), b.describes(observations), a.scale == b.scale
+
+  claim a.buckets == b.buckets
+
+  starts_are_in_order(a)
+  starts_are_in_order(b)
+  prove every bucket in a.buckets { b.buckets.has(bucket) } by {
+    has_each_bucket(a, b, observations, bucket)
+  }
+
+  prove every bucket in b.buckets { a.buckets.has(bucket) } by {
+    has_each_bucket(b, a, observations, bucket)
+  }
+
+  same_members_sorted(a.buckets, b.buckets, (x, y) => x.start < y.start)
+}
+
+proof fn describes_any_order(histogram: Histogram, first: [Position], second: [Position]) {
+  require histogram.describes(first), is_permutation(first, second)
+
+  claim histogram.describes(second)
+}
