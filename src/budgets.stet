@@ -38,6 +38,10 @@ pub fn Budget.has_room_for(self, usage: Usage) -> Bool {
 
 // Returns how many buckets each row may have. It's a power of two, so that it seldom changes.
 pub fn Budget.share(self, usage: Usage) -> BucketLimit {
+  claim result == min_bucket_limit
+    or usage.rows < 1
+    or usage.fixed_bytes + usage.rows * result * bytes_per_bucket <= @bytes
+
   affordable = (@bytes - usage.fixed_bytes) / (max(usage.rows, 1) * bytes_per_bucket)
 
   // A restart with a smaller budget can leave too little even for the smallest share.
