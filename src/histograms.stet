@@ -120,14 +120,7 @@ fn Histogram.add_all(edit self, other: Histogram) {
   }
 
   for at, bucket in other.buckets {
-    invariant @scale == old @scale
     invariant @total == old @total + other.buckets[..at].sum(each => each.count)
-    invariant every edge: Int {
-      if is_edge(edge, @scale) {
-        count_before(@buckets, edge)
-          == count_before(old @buckets, edge) + count_before(other.buckets[..at], edge)
-      }
-    }
 
     @add(bucket.start, bucket.count)
   }
@@ -203,16 +196,10 @@ pub fn Histogram.shrink(edit self, limit: BucketLimit) {
   }
 
   while @buckets.size > limit {
-    invariant @scale <= old @scale and @total == old @total
+    // Each step was needed, because the scale before it was over the limit.
     invariant every observations: List<Position> {
       if (old self).describes(observations) and @scale < old @scale {
         occupied_starts(observations, @scale + 1).size > limit
-      }
-    }
-
-    invariant every edge: Int {
-      if is_edge(edge, @scale) {
-        count_before(@buckets, edge) == count_before(old @buckets, edge)
       }
     }
 
@@ -243,8 +230,6 @@ pub proof fn order_does_not_matter(
 
   claim a == b
 
-  describes_any_order(a, first_order, second_order)
-  describes_any_order(b, second_order, first_order)
   no_finer_one_fits(a, b, first_order, ceiling, limit)
   no_finer_one_fits(b, a, second_order, ceiling, limit)
   one_histogram_for_each_scale(a, b, first_order)

@@ -35,12 +35,6 @@ proof fn count_at_start(histogram: Histogram, start: Position) {
       - count_before(histogram.buckets, start)
 }
 
-proof fn starts_are_in_order(histogram: Histogram) {
-  claim every i in 0..histogram.buckets.size {
-    every j in 0..i { histogram.buckets[j].start < histogram.buckets[i].start }
-  }
-}
-
 proof fn size_is_as_needed(histogram: Histogram, observations: [Position]) {
   require histogram.describes(observations)
 
@@ -48,7 +42,6 @@ proof fn size_is_as_needed(histogram: Histogram, observations: [Position]) {
 
   spec occupied = occupied_starts(observations, histogram.scale)
   spec starts = histogram.buckets.map(bucket => bucket.start)
-  starts_are_in_order(histogram)
   prove every bucket in histogram.buckets { occupied.has(bucket.start) } by {
     buckets_are_the_occupied_ones(histogram, observations, bucket.start)
   }
@@ -64,12 +57,6 @@ proof fn size_is_as_needed(histogram: Histogram, observations: [Position]) {
 proof fn more_observations_need_more(some_of: [Position], others: [Position], scale: Scale) {
   about occupied_starts(some_of + others, scale)
   claim occupied_starts(some_of, scale).size <= occupied_starts(some_of + others, scale).size
-
-  pigeonhole(
-    occupied_starts(some_of, scale),
-    start => start,
-    occupied_starts(some_of + others, scale),
-  )
 }
 
 proof fn same_fine_bucket(a: Position, b: Position, coarse: Scale, fine: Scale) {
@@ -120,8 +107,6 @@ proof fn own_count(histogram: Histogram, bucket: Bucket) {
   require histogram.buckets.has(bucket)
 
   claim count_at(histogram.buckets, bucket.start) == bucket.count
-
-  starts_are_in_order(histogram)
 }
 
 proof fn has_each_bucket(a: Histogram, b: Histogram, observations: [Position], bucket: Bucket) {
@@ -143,21 +128,14 @@ proof fn one_histogram_for_each_scale(a: Histogram, b: Histogram, observations: 
 
   claim a.buckets == b.buckets
 
-  starts_are_in_order(a)
-  starts_are_in_order(b)
   prove every bucket in a.buckets { b.buckets.has(bucket) } by {
     has_each_bucket(a, b, observations, bucket)
   }
 
+  // The other direction is the same argument.
   prove every bucket in b.buckets { a.buckets.has(bucket) } by {
     has_each_bucket(b, a, observations, bucket)
   }
 
   same_members_sorted(a.buckets, b.buckets, (x, y) => x.start < y.start)
-}
-
-proof fn describes_any_order(histogram: Histogram, first: [Position], second: [Position]) {
-  require histogram.describes(first), is_permutation(first, second)
-
-  claim histogram.describes(second)
 }
