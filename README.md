@@ -50,6 +50,6 @@ The reply is `EMPTY` if there are no such observations, `ERR reason` for a bad r
 The *tail* is the observations that are at least as slow as the percentile. TAIL gives the number of hosts that may have some, as `tail_hosts`, and a line for each of the `n` that have most. Of a host's `count` observations, from `at_least` to `at_most` are in the tail. The difference is those that share the percentile's own bucket.
 
 ## Memory
-The collector keeps a histogram for each service, minute and host. `--memory` says how much they may use, and is a quarter of the process's limit unless you set it lower. Each gets an equal share of buckets, rounded down to a power of two, and one that has more is coarsened until it fits. Once they can't all have 16 buckets, new reports are refused.
+The collector keeps a histogram for each service, minute and host. `--memory` says how much they may use, and is a quarter of the process's limit unless you set it lower. Each gets an equal share of buckets, rounded down to a power of two, and one that has more is coarsened until it fits. Once they can't all have 16 buckets, new reports are refused. The log says whenever the share changes.
 
 Nothing is removed unless you pass `--keep`, as in `--keep 168h` for a week. A question whose period starts before the oldest minute that's still whole then gets `ERR expired kept_from=TIME`.

@@ -155,7 +155,9 @@ test "buckets that were combined to save memory stay so when there's more of it"
     coarse = ask("BUCKETS shop {noon_hour} a")
     expect coarse.starts_with("OK count=64 hosts=1 scale=2 lines=32\n")
 
+    since = checkpoint()
     wait(2s)
+    expect since.log_lines().any(line => line.contains("may now have 32 buckets"))
     start(["--listen", "127.0.0.1:8090"])
     close("reader")
     expect ask("BUCKETS shop {noon_hour} a") == coarse

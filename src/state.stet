@@ -2,7 +2,7 @@
 import server/saved_state
 import server/store
 import ./budgets { Budget, Usage }
-import ./histograms { Histogram, min_bucket_limit }
+import ./histograms { BucketLimit, Histogram, min_bucket_limit }
 import ./reports { Minute, Name, Receipt, Report, Status }
 
 const max_reports_per_row = 1_000
@@ -99,9 +99,11 @@ fn Row.has_quota_for(self, report: Report) -> Bool {
     and report.histogram.total <= max_observations_per_row - @histogram.total
 }
 
+pub fn State.share(self, budget: Budget) -> BucketLimit { budget.share(@usage) }
+
 // Returns the keys of the largest rows that are over their share.
 fn State.oversized_rows(self, budget: Budget, max_rows: Size) -> List<RowKey> {
-  @rows.all_by(it => it.bucket_count).after(budget.share(@usage)).reversed().limit(max_rows).keys()
+  @rows.all_by(it => it.bucket_count).after(@share(budget)).reversed().limit(max_rows).keys()
 }
 
 pub fn State.has_rows_to_shrink(self, budget: Budget) -> Bool {
@@ -109,7 +111,7 @@ pub fn State.has_rows_to_shrink(self, budget: Budget) -> Bool {
 }
 
 pub fn State.shrink_rows(edit self, budget: Budget, max_rows: Size) {
-  share = budget.share(@usage)
+  share = @share(budget)
   for key in @oversized_rows(budget, max_rows) {
     _ = @rows.update(key, row => row.histogram.shrink(share))
   }
@@ -146,7 +148,7 @@ pub data View { state: Frozen<State>, budget: Budget, selection: Selection }
 // seen as it will be, so that an answer doesn't depend on how far that work has got.
 pub fn View.each_histogram(self, visit: fn(Name, Histogram)) {
   Selection { service, from, until, hosts } = @selection
-  share = @budget.share(@state.usage)
+  share = @state.share(@budget)
   for row in @state.rows.all().from((service, from)).before((service, until)) {
     (_, _, host) = row.key()
     if hosts is :only(names) and not names.has(host) { continue }

@@ -2,7 +2,9 @@
 import tasks
 import server/rules
 import ./budgets { Budget }
+import ./histograms { min_bucket_limit }
 import ./reports { Minute }
+import ./scales
 import ./state { database }
 
 // Reports wait while a batch is changed. Even with the largest rows, one is far below the store's
@@ -11,8 +13,21 @@ const rows_per_batch = 100
 
 // Runs until it's canceled. With no `keep`, nothing is ever removed.
 pub fn run(budget: Budget, keep: Duration?) {
+  var logged_share = scales.position_count
   while tasks.sleep(1s) is :woke {
     free_memory(budget, keep) catch e { Log.line("can't free memory: {e}") }
+
+    // A share that's larger than any histogram isn't news.
+    share = min(database.state().share(budget), scales.position_count)
+    if share != logged_share { log_share(share) }
+    logged_share = share
+  }
+}
+
+fn log_share(share: Int) {
+  Log.line("memory: each host's minute may now have {share} buckets")
+  if share == min_bucket_limit {
+    Log.line("memory: that's the fewest, so reports will be refused once the memory is full")
   }
 }
 
