@@ -1,5 +1,39 @@
 # Fleet latency percentiles
-A collector that merges latency histograms from many hosts.
+A collector that merges latency histograms from many hosts into true fleetwide percentiles. Hosts send histograms over UDP, each at a resolution of its own. Readers ask over TCP for any percentile of any hosts and period, and get bounds on it, and the hosts that supply the slow tail.
+
+## Running it
+    stet build
+    tmp/main --listen 127.0.0.1:9000 --data data
+
+It saves what it's sent in the data folder. There's no sign-in, so keep it on a private network. This Python plays two hosts and a reader:
+
+```python
+import collections, socket, struct
+
+def report(host, scale, latencies_ns):
+    counts = collections.Counter((ns ** 2**scale).bit_length() - 1 for ns in latencies_ns)
+    minute, report_id = 29_453_760, 1  # 2026-01-01T00:00Z
+    datagram = b"FLH1" + struct.pack(">IQ", minute, report_id)
+    datagram += b"\4shop" + bytes([len(host)]) + host + struct.pack(">bH", scale, len(counts))
+    datagram += b"".join(struct.pack(">HI", *bucket) for bucket in sorted(counts.items()))
+    udp = socket.socket(type=socket.SOCK_DGRAM)
+    udp.settimeout(2)
+    udp.sendto(datagram, ("127.0.0.1", 9000))
+    assert udp.recv(1024)[-1] == 0
+
+report(b"web-1", 6, [2_000_000] * 900 + [40_000_000] * 5)
+report(b"web-2", 3, [3_000_000] * 80 + [40_000_000] * 7 + [900_000_000] * 8)
+
+tcp = socket.create_connection(("127.0.0.1", 9000))
+tcp.sendall(b"TAIL 99 10 shop 2026-01-01T00:00:00Z 2026-01-01T01:00:00Z\n")
+tcp.shutdown(socket.SHUT_WR)
+print(tcp.makefile().read(), end="")
+```
+```
+OK count=1000 hosts=2 scale=3 rank=990 low_ns=39903169 high_ns=43514715 tail_hosts=2 lines=2
+host=web-2 at_least=8 at_most=15 count=95
+host=web-1 at_least=0 at_most=5 count=905
+```
 
 ## Reports
 A host sends each histogram in one UDP datagram. Numbers are big-endian, and only the scale is signed.
@@ -32,6 +66,8 @@ The acknowledgment is `FLA1`, then the report's minute, id, service and host as 
 
 A host may send several reports for one service and minute, each with its own id and its own observations. If it gets status 1 or no reply, it should send the same bytes again, and they'll count once.
 
+A datagram may be as large as UDP allows, but one over about 1,400 bytes is likelier to be lost, so split a large histogram into several reports.
+
 ## Questions
 A reader connects to the same port over TCP, and sends one request on each line.
 
@@ -50,6 +86,25 @@ The reply is `EMPTY` if there are no such observations, `ERR reason` for a bad r
 The *tail* is the observations that are at least as slow as the percentile. TAIL gives the number of hosts that may have some, as `tail_hosts`, and a line for each of the `n` that have most. Of a host's `count` observations, from `at_least` to `at_most` are in the tail. The difference is those that share the percentile's own bucket.
 
 ## Memory
-The collector keeps a histogram for each service, minute and host. `--memory` says how much they may use, and is a quarter of the process's limit unless you set it lower. Each gets an equal share of buckets, rounded down to a power of two, and one that has more is coarsened until it fits. Once they can't all have 16 buckets, new reports are refused. The log says whenever the share changes.
+The collector keeps a histogram for each service, minute and host. `--memory` says how much they may use, and is a quarter of the process's limit (`STET_MEMORY`, or else the container's or the machine's) unless you set it lower. Each gets an equal share of buckets, rounded down to a power of two, and one that has more is coarsened until it fits. Once they can't all have 16 buckets, new reports are refused. The log says whenever the share changes.
 
 Nothing is removed unless you pass `--keep`, as in `--keep 168h` for a week. A question whose period starts before the oldest minute that's still whole then gets `ERR expired kept_from=TIME`.
+
+With `--memory 512M` and short names, about 1.1 million histograms fit. In one such run, the collector took 15,000 reports a second, used under 170 MB, and found a percentile of them all in 0.3 s.
+
+## What's proved
+These are proved for the functions that merge, shrink and read a histogram. In them, a latency is known by its bucket at the finest scale.
+- Merging and shrinking never gain or lose an observation, and each stays in the bucket that covers it.
+- A merged histogram has the coarser of the two scales, and shrinking never makes one finer.
+- Merging and shrinking go no coarser than they have to, and that leaves only one possible result. So the same observations, coarsest scale and final share give the same buckets in any order.
+- The rank is the nearest rank, and the observation with that rank is in the bucket that's chosen for it.
+- A histogram's true number of observations in the tail is within the bounds that are worked out for it.
+- A share of more than 16 buckets fits in `--memory`, by the collector's estimate of its own use.
+
+One rule is checked on every change, and nothing is saved if it's broken. A saved histogram never gets finer, its total changes only by rising with a new report, and it's removed only once its minute is marked as expired.
+
+The rest is only tested:
+- Turning a bucket into nanoseconds. Every edge is compared with exact arithmetic.
+- Reading datagrams and requests, choosing the rows for a question, adding up each host's tail, and writing the reply. Random fleets go through all of that, and the replies are compared with their raw latencies.
+- That the share doesn't depend on the order of the reports, and that old minutes expire.
+- That a repeated report counts once and a saved one is kept, through simulated races, crashes and disk faults.
