@@ -88,6 +88,8 @@ The *tail* is the observations that are at least as slow as the percentile. TAIL
 ## Memory
 The collector keeps a histogram for each service, minute and host. `--memory` says how much they may use, and is a quarter of the process's limit (`STET_MEMORY`, or else the container's or the machine's) unless you set it lower. Each gets an equal share of buckets, rounded down to a power of two, and one that has more is coarsened until it fits. Once they can't all have 16 buckets, new reports are refused. The log says whenever the share changes.
 
+Readers use the memory that's left. A large question waits until there's enough for its answer, and gets `ERR busy` if that takes too long, or if the reader closes its sending side meanwhile. A new connection also gets `ERR busy` if there are too many. A reader that stops reading a large reply is disconnected after a minute, or after two seconds if memory is short. So a reply is whole only when its last line has arrived, with the newline.
+
 Nothing is removed unless you pass `--keep`, as in `--keep 168h` for a week. A question whose period starts before the oldest minute that's still whole then gets `ERR expired kept_from=TIME`.
 
 With `--memory 512M` and short names, about 1.1 million histograms fit. In one such run, the collector took 15,000 reports a second, used under 170 MB, and found a percentile of them all in 0.3 s.

@@ -17,7 +17,7 @@ pub data Budget { bytes: Size }
 pub data Usage { rows: Int = 0, fixed_bytes: Int = 0 }
 
 // A row's names are in its key, which each of two indexes repeats.
-fn row_bytes(name_bytes: Size) -> Int { bytes_per_row + 3 * name_bytes }
+pub fn row_bytes(name_bytes: Size) -> Int { bytes_per_row + 3 * name_bytes }
 
 pub fn Usage.add_row(edit self, name_bytes: Size) {
   @rows += 1

@@ -18,9 +18,24 @@ pub type Rejection =
   | bad_percentile
   | bad_host_count
 
-pub fn parse(line: [u8]) -> Request fails Rejection {
-  words = line.words().list()
-  match words[..] {
+// The longest command has six words before its hosts.
+const words_through_first_host = 7
+
+pub fn parse(line: [u8]) -> Request fails Rejection { parse_words(line.words().list()) }
+
+// Leaves out all but the first few hosts, so that it needs little memory.
+pub fn parse_start(line: [u8]) -> Request fails Rejection {
+  var words = List<[u8]>()
+  for word in line.words() {
+    if words.size == words_through_first_host { break }
+    words.push(word)
+  }
+
+  parse_words(words)
+}
+
+fn parse_words(words: [[u8]]) -> Request fails Rejection {
+  match words {
     ["BUCKETS", ..] => Request { question: :buckets, selection: parse_selection(words[1..]) }
     ["PERCENTILE", percentile, ..] => Request {
       question: :percentile(parse_percentile(percentile)),

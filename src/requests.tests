@@ -29,3 +29,10 @@ test "the widest period is accepted" {
   selection = parse("BUCKETS shop 0000-01-01T00:00:00Z 9999-12-31T23:59:00Z").selection
   expect selection.from < 0 and selection.until > 4_000_000_000
 }
+
+test "the start of a request says whether it names any hosts" {
+  command = each("BUCKETS", "PERCENTILE 50", "TAIL 50 10")
+  line = "{command}   shop 2020-01-06T12:00:00Z 2020-01-06T13:00:00Z"
+  expect parse_start(line) == parse(line)
+  expect parse_start("{line} a b c d e").selection.hosts is :only(names) and names.size <= 3
+}

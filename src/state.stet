@@ -30,7 +30,7 @@ RowIndexes is store.Indexes<RowKey, Row> {
 
 pub type State {
   rows: store.Table<RowKey, Row, store.InMemory, RowIndexes> = store.Table(),
-  usage: Usage = Usage {},
+  pub readonly usage: Usage = Usage {},
   pub readonly kept_from: Minute? = none,  // just after the latest minute that has lost a row
 }
 
@@ -140,6 +140,12 @@ pub type Hosts = all | only(Set<Name>)
 
 // The period includes the minute `from`, and stops before `until`.
 pub data Selection { service: Name, from: Minute, until: Minute, hosts: Hosts }
+
+// Counts the rows of the selection's service and period, for all hosts, without visiting them.
+pub fn State.count_rows(self, selection: Selection) -> Size {
+  Selection { service, from, until, .. } = selection
+  @rows.all().from((service, from)).before((service, until)).count()
+}
 
 // The selected rows, as they were at one moment.
 pub data View { state: Frozen<State>, budget: Budget, selection: Selection }

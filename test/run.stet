@@ -1,5 +1,5 @@
-// Runs the built server on real sockets, with the largest messages and a fleet that fills its
-// memory.
+// Runs the built server on real sockets, with the largest messages, a fleet that fills its memory,
+// and more large questions than it could answer at once.
 //
 // This starts in an empty folder, with the program's path in PROGRAM and a free port in PORT.
 import exec
@@ -14,11 +14,13 @@ const host_count = 200
 const saved: u8 = 0
 const full: u8 = 6
 
-fn start_server(port: net.Port) -> exec.Child {
+// A quarter of the memory limit is for the histograms.
+fn start_server(port: net.Port, data: Str) -> exec.Child {
   program = Env.get("PROGRAM") else panic("PROGRAM isn't set")
-  command = exec.any_program(program, ["--listen", "127.0.0.1:{port}", "--memory", "16M"])
-  :started(server) = exec.start(command, exec.Start { output: :pipe, error: :inherit })
-    else panic("the server didn't start")
+  command = exec.any_program(program, ["--listen", "127.0.0.1:{port}", "--data", data])
+  limit = exec.EnvVar { name: "STET_MEMORY", value: "64M" }
+  start = exec.Start { output: :pipe, error: :inherit, settings: [limit] }
+  :started(server) = exec.start(command, start) else panic("the server didn't start")
   if Exec.stream(server, :output)?.next() is none { panic("the server didn't start") }
   server
 }
@@ -58,18 +60,28 @@ fn deliver(socket: net.Socket, report: [u8]) -> u8 {
   panic("the report wasn't acknowledged")
 }
 
-// Checks how the reply starts, and that all the lines that it announces follow.
-fn check_reply(port: net.Port, request: Str, start: Str) {
+fn send_request(port: net.Port, request: Str) -> net.Conn {
   connection = net.connect("127.0.0.1", port)
   connection.add("{request}\n")
+  connection
+}
+
+// Returns the reply's first line, once all the lines that it announces have followed.
+fn read_reply(connection: net.Conn) -> Text {
   var lines = streams.LineReader.new(1_024)
   if not connection.next_line(edit lines) { panic("no reply") }
   first = lines.line().utf8_lossy()
-  if not first.starts_with(start) { panic("expected {start}, and got {first}") }
   (_, count) = first.cut_text(" lines=")
   for _ in 0..(count?.to_int() else 0) {
     if not connection.next_line(edit lines) { panic("the reply was cut short") }
   }
+
+  first
+}
+
+fn check_reply(port: net.Port, request: Str, start: Str) {
+  first = read_reply(send_request(port, request))
+  if not first.starts_with(start) { panic("expected {start}, and got {first}") }
 }
 
 fn check_largest_messages(port: net.Port) {
@@ -105,9 +117,12 @@ fn fill_memory(port: net.Port) -> Int {
   saved_counts.sum()
 }
 
-fn main() {
-  port = settings.port("PORT") else panic("PORT isn't set")
-  server = start_server(port)
+fn stop_server(server: exec.Child) {
+  if exec.stop(server, :term, 10s) is not :exited(0) { panic("the server didn't stop cleanly") }
+}
+
+fn check_full_memory(port: net.Port) {
+  server = start_server(port, "full")
   check_largest_messages(port)
   report_count = fill_memory(port)
   if report_count < 30_000 { panic("only {report_count} reports fit") }
@@ -118,8 +133,75 @@ fn main() {
     + " low_ns=1420039 high_ns=1482911"
   check_reply(port, "PERCENTILE 50 shop {day}", median)
   _ = exec.stop(server, :kill, 10s)
-  restarted = start_server(port)
+  restarted = start_server(port, "full")
   check_reply(port, "TAIL 50 1000 shop {day}", "{median} tail_hosts=200 lines=200")
+  stop_server(restarted)
+}
 
-  if exec.stop(restarted, :term, 10s) is not :exited(0) { panic("the server didn't stop cleanly") }
+// A reply is largest when each row has a host of its own, with the longest name.
+fn long_report(host: Int) -> List<u8> { datagram("shop", host.zero_pad(255), noon, 5_120, 1) }
+
+// This leaves room for fewer than a hundred more.
+const crowd_hosts = 13_800
+
+// Its answer takes over a third of the memory limit.
+const whole_tail = "TAIL 0 99999 shop 2020-01-06T12:00:00Z 2020-01-06T12:01:00Z"
+const whole_tail_start = "OK count=13800 hosts=13800 "
+
+fn ask_without_reading(port: net.Port) {
+  _connection = send_request(port, whole_tail)
+  _ = tasks.sleep(3s)
+}
+
+// A reader that closes its sending side isn't kept waiting. Returns whether it was turned away.
+fn ask_without_waiting(port: net.Port) -> Bool {
+  connection = send_request(port, whole_tail)
+  Net.shutdown(connection)
+  first = read_reply(connection)
+  if first == "ERR busy" { return true }
+  if not first.starts_with(whole_tail_start) { panic("got {first}") }
+  false
+}
+
+fn keep_reporting(port: net.Port, minutes: Int) {
+  socket = open_socket(port)
+  for minute in 1..=minutes {
+    status = deliver(socket, datagram("shop", "late", noon + minute, 5_120, 1))
+    if status != saved {
+      panic("readers crowded out a report, which got status {status}")
+    }
+
+    _ = tasks.sleep(50ms)
+  }
+}
+
+fn check_crowd_of_readers(port: net.Port) {
+  server = start_server(port, "crowd")
+  _ = tasks.map_index(100, first => {
+    socket = open_socket(port)
+    for host in first..crowd_hosts by 100 {
+      if deliver(socket, long_report(host)) != saved { panic("not saved") }
+    }
+  })
+
+  longest_request = "BUCKETS shop {day} " + List.filled_by(100_000, i => "host{i}").join(" ")
+  _ = tasks.all(
+    () => tasks.map_index(6, _ => ask_without_reading(port)),
+    () => tasks.map_index(16, _ => check_reply(port, whole_tail, whole_tail_start)),
+    () => tasks.map_index(16, _ => check_reply(port, longest_request, "EMPTY")),
+    () => keep_reporting(port, 50),
+  )
+
+  if not tasks.map_index(16, _ => ask_without_waiting(port)).has(true) {
+    panic("no reader was told that the server is busy")
+  }
+
+  check_reply(port, "BUCKETS shop {day}", "OK count={crowd_hosts + 50} hosts={crowd_hosts + 1} ")
+  stop_server(server)
+}
+
+fn main() {
+  port = settings.port("PORT") else panic("PORT isn't set")
+  check_full_memory(port)
+  check_crowd_of_readers(port)
 }

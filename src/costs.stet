@@ -1,0 +1,29 @@
+// Estimates the memory that a reader's request needs, before any of it is used.
+import ./budgets
+import ./requests { Rejection, Request }
+import ./scales
+import ./state { State }
+
+const longest_name = 255
+
+// Parsing keeps each word in two lists and a set.
+const bytes_per_word = 128
+
+// A bucket is in the merged histogram, in a line, and in the reply.
+const bytes_per_listed_bucket = 200
+
+pub fn memory_needed(line: [u8], state: State) -> Int fails Rejection {
+  Request { question, selection } = requests.parse_start(line)
+  words = line.words().count()
+  most_hosts = if selection.hosts is :all { state.count_rows(selection) } else { words }
+  row_bytes = min(most_hosts * budgets.row_bytes(longest_name), state.usage.fixed_bytes)
+
+  // Every question keeps each host's name, to count them. TAIL also has its share and its line.
+  answering = match question {
+    :percentile(_) => row_bytes / 2
+    :buckets => row_bytes / 2 + scales.position_count * bytes_per_listed_bucket
+    :tail(_, _) => 2 * row_bytes
+  }
+
+  words * bytes_per_word + 2 * line.size + answering
+}
