@@ -1,26 +1,10 @@
 // These tests go from hosts' raw latencies to a reader's replies, and check the replies against
 // the latencies themselves.
-import big { Nat }
 import random
 import ./budgets { Budget }
-import ./senders { Sent, noon }
+import ./fleets { Batch, ask, field, true_percentile }
+import ./senders { noon }
 import ./state { State }
-
-// The latencies that one host measured for one report, in nanoseconds.
-data Batch { host: Text, minute: Int, scale: Int, latencies: List<Int> }
-
-// This is floor(log2(latency) * 2^scale), worked out exactly.
-fn bucket_index(latency: Int, scale: Int) -> Int {
-  if latency == 0 { return 0 }
-  (Nat.from_u64(u64(latency)).pow(1 << max(scale, 0)).bit_length() - 1) >> max(-scale, 0)
-}
-
-fn Batch.sent(self, id: Int) -> Sent {
-  var counts = Map<Int, Int>()
-  for latency in @latencies { counts.increment(bucket_index(latency, @scale)) }
-  buckets = counts.map((index, count) => (index, count)).sorted()
-  Sent { host: @host, minute: @minute, id: u64(id), scale: @scale, buckets }
-}
 
 // Some fleets are narrow and have many ties, and others cover the whole range.
 fn random_fleet(edit rng: random.Rng) -> List<Batch> {
@@ -55,23 +39,6 @@ fn collect(fleet: [Batch], budget: Budget, edit rng: random.Rng) -> Frozen<State
 }
 
 const period = "2020-01-06T12:00:00Z 2020-01-06T12:02:00Z"
-
-fn ask(state: Frozen<State>, budget: Budget, line: Str) -> Text {
-  request = requests.parse(line)
-  answer(View { state, budget, selection: request.selection }, request.question)
-}
-
-fn field(line: Str, name: Str) -> Int {
-  word = line.words().first_where(word => word.starts_with("{name}=")) else panic("no such field")
-  word.trim_prefix("{name}=").to_int() else panic("not a number")
-}
-
-// Returns the fastest latency that at least this many tenths of a percent don't exceed.
-fn true_percentile(latencies: [Int], tenths: Int) -> Int {
-  latencies.sorted()
-      .first_where(x => 1_000 * latencies.count(other => other <= x) >= tenths * latencies.size)
-    else panic("the slowest always qualifies")
-}
 
 test "the true percentile and each host's true tail are within the bounds" (seed: u64) {
   var rng = random.new(seed)

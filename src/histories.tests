@@ -1,0 +1,177 @@
+// Runs random histories of reports, repeats, shrinking and expiry, for several services, on both
+// the collector's state and a plain list of raw latencies. After each step, it asks about a random
+// service, period and set of hosts.
+import random
+import ./budgets { Budget, Usage }
+import ./fleets { Batch, ask, bucket_index, field, true_percentile }
+import ./reports { Status }
+import ./senders { noon }
+import ./state { State }
+
+// Some names begin with others, so that their rows are neighbors.
+const services: List<Text> = ["sho", "shop", "shop!"]
+const hosts: List<Text> = ["a", "ab", "b"]
+const minutes = 4
+
+data Saved { batch: Batch, id: Int }
+
+fn Batch.row(self) -> (Int, Text, Text) { (@minute, @service, @host) }
+
+// `lowest_share` is how far a row may have been shrunk before other rows were removed.
+data Model { budget: Budget, saved: List<Saved> = [], kept_from: Int = 0, lowest_share: Int }
+
+// The oldest come first.
+fn rows_of(batches: [Batch]) -> List<(Int, Text, Text)> {
+  Set.of(batches.map(batch => batch.row())).keys().sorted()
+}
+
+fn usage_of(batches: [Batch]) -> Usage {
+  var usage = Usage {}
+  for (_, service, host) in rows_of(batches) { usage.add_row(service.size + host.size) }
+  for _ in batches { usage.add_receipt() }
+  usage
+}
+
+fn Model.batches(self) -> List<Batch> { @saved.map(saved => saved.batch) }
+
+fn Model.share(self) -> Int { @budget.share(usage_of(@batches())) }
+
+fn Model.record(edit self, report: Saved) -> Status {
+  Saved { batch, id } = report
+  if batch.minute < @kept_from { return :expired }
+  if @saved.first_where(old_one => old_one.batch.row() == batch.row() and old_one.id == id)
+      is some(earlier) {
+    return if earlier.batch.sent(id) == batch.sent(id) { :saved } else { :conflict }
+  }
+
+  if not @budget.has_room_for(usage_of(@batches() + [batch])) { return :full }
+  @saved.push(report)
+  @lowest_share = min(@lowest_share, @share())
+  :saved
+}
+
+fn Model.expire(edit self, cutoff: Int, max_rows: Size) {
+  old_rows = rows_of(@batches()).filter(row => row.0 < cutoff)
+  for row in old_rows.first_items(max_rows) {
+    @saved.retain(saved => saved.batch.row() != row)
+    @kept_from = row.0 + 1
+  }
+}
+
+fn latencies_of(batches: [Batch]) -> List<Int> { batches.flat_map(batch => batch.latencies) }
+
+// Returns the finest scale that no batch is coarser than, and at which each row fits in its share.
+fn finest_that_fits(batches: [Batch], share: Int) -> Int {
+  var scale = batches.map(batch => batch.scale).min() else panic("there are no batches")
+  for row in rows_of(batches) {
+    latencies = latencies_of(batches.filter(batch => batch.row() == row))
+    while Set.of(latencies.map(latency => bucket_index(latency, scale))).size > share { scale -= 1 }
+  }
+
+  scale
+}
+
+// Returns the lines that TAIL has to list, when the percentile is in this bucket.
+fn tail_lines(batches: [Batch], scale: Int, index: Int) -> List<Text> {
+  shares = hosts.map(host => {
+    own = latencies_of(batches.filter(batch => batch.host == host))
+    indexes = own.map(latency => bucket_index(latency, scale))
+    (indexes.count(other => other > index), indexes.count(other => other >= index), host, own.size)
+  })
+
+  shares
+    .filter(share => share.1 > 0)
+    .sorted_by(share => (-share.0, -share.1, share.2[..]))
+    .map(share => "host={share.2} at_least={share.0} at_most={share.1} count={share.3}")
+}
+
+fn pick<T: Copy>(choices: [T], edit rng: random.Rng) -> T { choices[rng.below(choices.size)] }
+
+fn time_text(minute: Int) -> Text { "{Moment.from_seconds(minute * 60)}" }
+
+fn Model.check_random_question(self, state: Frozen<State>, edit rng: random.Rng) {
+  service = pick(services, edit rng)
+  from = noon - 1 + rng.below(minutes + 1)
+  until = from + 1 + rng.below(minutes)
+  named = List.filled_by(rng.below(3), _ => pick(hosts, edit rng))
+  selection = "{service} {time_text(from)} {time_text(until)} {named.join(" ")}"
+  tenths = pick([0, 500, 1_000, rng.below(1_000)], edit rng)
+  tail = ask(state, @budget, "TAIL {tenths / 10}.{tenths % 10} 2 {selection}")
+  if from < @kept_from {
+    expect tail == "ERR expired kept_from={time_text(@kept_from)}\n"
+    return
+  }
+
+  chosen = @batches().filter(batch => {
+    batch.service == service
+      and from <= batch.minute < until
+      and (named.is_empty() or named.has(batch.host))
+  })
+
+  if chosen.is_empty() {
+    expect tail == "EMPTY\n"
+    return
+  }
+
+  latencies = latencies_of(chosen)
+  lines = tail.lines()
+  scale = field(lines[0], "scale")
+  expect field(lines[0], "count") == latencies.size
+  expect field(lines[0], "hosts") == Set.of(chosen.map(batch => batch.host)).size
+
+  // Until a row is removed, these two are the same.
+  expect finest_that_fits(chosen, @lowest_share) <= scale <= finest_that_fits(chosen, @share())
+
+  truth = true_percentile(latencies, tenths)
+  expect field(lines[0], "low_ns") <= truth <= field(lines[0], "high_ns")
+  suppliers = tail_lines(chosen, scale, bucket_index(truth, scale))
+  expect field(lines[0], "tail_hosts") == suppliers.size
+  expect field(lines[0], "lines") == lines.size - 1
+  expect lines[1..].join("\n") == suppliers.first_items(2).join("\n")
+
+  buckets = ask(state, @budget, "BUCKETS {selection}")
+  expect buckets.lines()[1..].map(line => (field(line, "index"), field(line, "count")))
+    == Batch { ..chosen[0], scale, latencies }.sent(0).buckets
+}
+
+fn random_report(edit rng: random.Rng) -> Saved {
+  batch = Batch {
+    service: pick(services, edit rng),
+    host: pick(hosts, edit rng),
+    minute: noon + rng.below(minutes),
+    scale: pick([4, 5, rng.below(9) - 2], edit rng),
+    latencies: List.filled_by(1 + rng.below(30), _ => rng.below(1 << (18 + rng.below(3)))),
+  }
+
+  Saved { batch, id: rng.below(3) }
+}
+
+test "every status and reply agrees with a plain list of the raw latencies" (seed: u64) {
+  set_time_limit(120s)
+  var rng = random.new(seed)
+
+  // The smallest of these is full at four rows.
+  budget = Budget { bytes: 2_000 << rng.below(5) }
+  var state = State.new(), model = Model { budget, lowest_share: budget.share(Usage {}) }
+  var sent = List<Saved>()
+  for _ in 0..40 {
+    match rng.below(16) {
+      0 => {
+        (cutoff, max_rows) = (noon + rng.below(minutes), rng.below(8))
+        state.remove_rows_before(cutoff, max_rows)
+        model.expire(cutoff, max_rows)
+      }
+      1 | 2 => state.shrink_rows(budget, rng.below(3))
+      else => {
+        is_repeat = not sent.is_empty() and rng.below(5) == 0
+        report = if is_repeat { pick(sent, edit rng) } else { random_report(edit rng) }
+        status = state.record(report.batch.sent(report.id).parsed(), noon, budget)
+        expect status == model.record(report)
+        sent.push(report)
+      }
+    }
+
+    expect state.usage == usage_of(model.batches())
+    model.check_random_question(Frozen.of(copy state), edit rng)
+  }
+}
