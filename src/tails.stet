@@ -26,6 +26,15 @@ pub fn tail_share(histogram: Histogram, estimate: Estimate) -> TailShare {
     }
   }
 
+  // The bounds differ only by the observations in the percentile's own bucket.
+  claim every observations: List<Position> {
+    if histogram.describes(observations) {
+      result.total == observations.size
+        and result.at_most == observations.count(each => each >= estimate.start)
+        and result.at_most - result.at_least == observations.count(each => estimate.covers(each))
+    }
+  }
+
   end = estimate.start + scales.width(estimate.scale)
   TailShare {
     at_least: histogram.count_from(end),
