@@ -214,6 +214,19 @@ pub fn Histogram.shrink(edit self, limit: BucketLimit) {
   }
 }
 
+// A histogram that was shrunk for a larger share has lost nothing that a smaller one has room for.
+pub proof fn lower_limit_leaves_it_as_fine_as_fits(
+  histogram: Histogram,
+  observations: [Position],
+  ceiling: Scale,
+  limit: Int,
+  lower_limit: Int,
+) {
+  require histogram.is_as_fine_as_fits(observations, ceiling, limit), lower_limit <= limit
+
+  claim histogram.is_as_fine_as_fits(observations, ceiling, lower_limit)
+}
+
 // `merge` and `shrink` both keep a histogram as fine as fits, and a lower limit leaves it so. This
 // shows that there's only one such histogram within the limit, in whatever order they were called.
 pub proof fn order_does_not_matter(
