@@ -1,0 +1,74 @@
+// The lemmas behind `bounds`.
+part of scales
+
+proof fn same_power(base: Int, exponent: Int) {
+  claim power(base, exponent) == base.power(exponent)
+}
+
+proof fn powers_grow(low: Int, high: Int) {
+  require 0 <= low <= high
+
+  claim power(low, 256) <= power(high, 256)
+
+  same_power(low, 256)
+  same_power(high, 256)
+  power_grows_with_base(low, high, 256)
+}
+
+proof fn powers_rise(low: Int, high: Int, exponent: Int) {
+  require 0 <= low < high, exponent >= 1
+  decreases exponent
+
+  claim 0 <= power(low, exponent) < power(high, exponent)
+
+  if exponent > 1 { powers_rise(low, high, exponent - 1) }
+}
+
+proof fn rounding_keeps_order(edge: Int, position: Int) {
+  require is_rounded_edge(edge, position)
+
+  claim every latency: Int {
+    if latency >= 0 {
+      if is_under(latency, position) { latency <= edge } else { latency >= edge }
+    }
+  } by {
+    if latency > edge {
+      powers_grow(edge + 1, latency)
+    } else {
+      if latency < edge { powers_rise(latency, edge, 256) }
+    }
+  }
+}
+
+proof fn doubled(n: Int) {
+  claim power(2 * n, 256) == power(2, 256) * power(n, 256)
+
+  same_power(2 * n, 256)
+  same_power(2, 256)
+  same_power(n, 256)
+  power_of_product(2, n, 256)
+}
+
+proof fn halving_once(edge: Int, position: Int) {
+  require position >= 256, is_rounded_edge(edge, position)
+
+  claim is_rounded_edge(edge / 2, position - 256)
+
+  big.exponents_add(2, 256, position - 256)
+  doubled(edge / 2)
+  doubled(edge / 2 + 1)
+  powers_grow(2 * (edge / 2), edge)
+  powers_grow(edge + 1, 2 * (edge / 2 + 1))
+}
+
+proof fn halving_an_edge(edge: Int, position: Int, times: Int) {
+  require 0 <= times <= doublings, position >= 256 * times, is_rounded_edge(edge, position)
+  decreases times
+
+  claim is_rounded_edge(edge >> times, position - 256 * times)
+
+  if times > 0 {
+    halving_an_edge(edge, position, times - 1)
+    halving_once(edge >> (times - 1), position - 256 * (times - 1))
+  }
+}
