@@ -2,7 +2,7 @@
 import ./histograms { Histogram }
 import ./percentiles { Percentile }
 import ./reports { Name }
-import ./scales { Position, Scale }
+import ./scales { Bounds, Position, Scale }
 import ./state { View }
 
 // The merged histogram of a selection, and how many hosts it came from.
@@ -32,6 +32,8 @@ pub spec fn Estimate.covers(self, position: Position) -> Bool {
   @start <= position < @start + scales.width(@scale)
 }
 
+pub fn Estimate.bounds(self) -> Bounds { scales.bounds(@start, @scale) }
+
 pub fn estimate(histogram: Histogram, percentile: Percentile) -> Estimate {
   require histogram.total >= 1
 
@@ -49,4 +51,55 @@ pub fn estimate(histogram: Histogram, percentile: Percentile) -> Estimate {
 
   rank = percentiles.nearest_rank(percentile, histogram.total)
   Estimate { rank, start: percentiles.find_bucket(histogram, rank), scale: histogram.scale }
+}
+
+// A latency in nanoseconds, and where its host counted it.
+pub data Measurement { latency: Int, position: Position }
+
+// The percentile's true latency is within the nanoseconds that the reader is told.
+pub proof fn true_latency_is_within_bounds(
+  histogram: Histogram,
+  percentile: Percentile,
+  measured: [Measurement],
+  truth: Measurement,
+) {
+  require every each in measured {
+    scales.is_between(each.latency, each.position, each.position + 1)
+  }
+
+  require histogram.describes(measured.map(each => each.position)), measured.has(truth)
+  require measured.count(each => each.latency < truth.latency)
+    < percentiles.nearest_rank(percentile, histogram.total)
+    <= measured.count(each => each.latency <= truth.latency)
+
+  spec found = estimate(histogram, percentile)
+  claim found.bounds().low <= truth.latency <= found.bounds().high
+
+  prove every each in measured {
+    (each.position >= truth.position or each.latency < truth.latency)
+      and (each.position <= truth.position or each.latency > truth.latency)
+  } by {
+    if each.position < truth.position {
+      scales.later_positions_are_slower(each.latency, each.position, truth.latency, truth.position)
+    } else if each.position > truth.position {
+      scales.later_positions_are_slower(truth.latency, truth.position, each.latency, each.position)
+    }
+  }
+
+  covers_the_truth(histogram, percentile, measured.map(each => each.position), truth.position)
+  scales.later_edges_are_slower(found.start, truth.position)
+  scales.later_edges_are_slower(truth.position + 1, found.start + scales.width(found.scale))
+  prove scales.is_between(truth.latency, found.start, found.start + scales.width(found.scale))
+}
+
+proof fn covers_the_truth(
+  histogram: Histogram,
+  percentile: Percentile,
+  observations: [Position],
+  truth: Position,
+) {
+  require histogram.describes(observations), histogram.total >= 1
+  require has_rank(observations, truth, percentiles.nearest_rank(percentile, histogram.total))
+
+  claim estimate(histogram, percentile).covers(truth)
 }

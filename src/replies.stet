@@ -44,7 +44,7 @@ fn listing(first_line: Str, lines: [Text]) -> Text {
 fn bounds_text(bounds: Bounds) -> Text { "low_ns={bounds.low} high_ns={bounds.high}" }
 
 fn estimate_text(estimate: Estimate) -> Text {
-  "rank={estimate.rank} {bounds_text(scales.bounds(estimate.start, estimate.scale))}"
+  "rank={estimate.rank} {bounds_text(estimate.bounds())}"
 }
 
 fn bucket_lines(histogram: Histogram) -> List<Text> {

@@ -1,4 +1,4 @@
-// The lemmas behind `bounds`.
+// The lemmas about buckets' edges in nanoseconds.
 part of scales
 
 proof fn same_power(base: Int, exponent: Int) {
@@ -71,4 +71,28 @@ proof fn halving_an_edge(edge: Int, position: Int, times: Int) {
     halving_an_edge(edge, position, times - 1)
     halving_once(edge >> (times - 1), position - 256 * (times - 1))
   }
+}
+
+pub proof fn later_edges_are_slower(earlier: Int, later: Int) {
+  require 0 <= earlier <= later
+
+  claim every latency: Int {
+    if is_under(latency, earlier) { is_under(latency, later) }
+  }
+
+  same_power(2, earlier)
+  same_power(2, later)
+  power_grows_with_exponent(2, earlier, later)
+}
+
+pub proof fn later_positions_are_slower(a: Int, a_position: Int, b: Int, b_position: Int) {
+  require is_between(a, a_position, a_position + 1), is_between(b, b_position, b_position + 1)
+  require 0 <= a_position < b_position
+
+  claim a < b
+
+  same_power(2, a_position + 1)
+  same_power(2, b_position)
+  power_grows_with_exponent(2, a_position + 1, b_position)
+  if b <= a { powers_grow(b, a) }
 }
