@@ -2,8 +2,9 @@
 import server/saved_state
 import server/store
 import ./budgets { Budget, Usage }
-import ./histograms { BucketLimit, Histogram, min_bucket_limit }
+import ./histograms { BucketLimit, Histogram, count_before, min_bucket_limit }
 import ./reports { Minute, Name, Receipt, Report, Status }
+import ./scales { is_edge }
 
 const max_reports_per_row = 1_000
 
@@ -64,8 +65,64 @@ pub fn State.new() -> State { State {} }
 
 pub const database = saved_state.Database<State>.new()
 
-// Merges a report into its row, unless it's there already. Any status but :saved changes nothing.
+spec fn key_of(report: Report) -> RowKey { (report.service, report.minute, report.host) }
+
+// The row that a report is merged into.
+spec fn State.row_for(self, report: Report) -> Row {
+  @rows.row(key_of(report)) else Row { histogram: Histogram(report.histogram.scale), receipts: [] }
+}
+
+spec fn State.has_counted(self, report: Report) -> Bool {
+  @rows.row(key_of(report)) is some(row) and row.receipts.has(report.receipt)
+}
+
+// Whether this row is `earlier` with just the report's observations added, each in its own bucket.
+spec fn Row.is_sum_of(self, earlier: Row, report: Report) -> Bool {
+  @receipts == earlier.receipts + [report.receipt]
+    and @histogram.total == earlier.histogram.total + report.histogram.total
+    and @histogram.scale <= min(earlier.histogram.scale, report.histogram.scale)
+    and every edge: Int {
+      if is_edge(edge, @histogram.scale) {
+        count_before(@histogram.buckets, edge)
+          == count_before(earlier.histogram.buckets, edge)
+            + count_before(report.histogram.buckets, edge)
+      }
+    }
+}
+
+// Merges a report into its row, unless it's there already.
 pub fn State.record(edit self, report: Report, now: Minute, budget: Budget) -> Status {
+  spec earlier = (old self).row_for(report)
+  spec is_new_id = earlier.receipts.all(receipt => receipt.id != report.receipt.id)
+  spec is_counted_now =
+    result == :saved and report.histogram.total > 0 and not (old self).has_counted(report)
+
+  // A refusal, a repeat or an empty report changes nothing.
+  claim is_counted_now or identical(self, old self)
+
+  // Any other report adds exactly its own observations, to its own row.
+  claim if is_counted_now {
+    @rows.row(key_of(report)) is some(later)
+      and later.is_sum_of(earlier, report)
+      and @rows.differs_only_at(old @rows, key_of(report))
+      and @kept_from == old @kept_from
+  }
+
+  // A report that's acknowledged as saved has been counted, and its id hadn't been before.
+  claim if result == :saved and report.histogram.total > 0 { @has_counted(report) }
+  claim if is_counted_now { is_new_id and not (old self).has_expired(report.minute) }
+
+  // A new report is accepted if it's within README.md's limits, and there's room for the largest
+  // row.
+  claim if not (old self).has_expired(report.minute)
+      and is_new_id
+      and report.minute <= now + 1_440
+      and earlier.receipts.size < 1_000
+      and earlier.histogram.total + report.histogram.total < 1 << 32
+      and old @usage.fixed_bytes + 2_000 + (old @usage.rows + 1) * 256 <= budget.bytes {
+    result == :saved
+  }
+
   // With nothing to count, its scale mustn't make the answers any coarser.
   if report.histogram.total == 0 { return :saved }
 
@@ -74,8 +131,8 @@ pub fn State.record(edit self, report: Report, now: Minute, budget: Budget) -> S
 
   key = (report.service, report.minute, report.host)
   var row = @rows.get(key) else Row { histogram: Histogram(report.histogram.scale), receipts: [] }
-  if row.receipts.first_where(receipt => receipt.id == report.receipt.id) is some(earlier) {
-    return if earlier == report.receipt { :saved } else { :conflict }
+  if row.receipts.first_where(receipt => receipt.id == report.receipt.id) is some(first) {
+    return if first == report.receipt { :saved } else { :conflict }
   }
 
   if report.minute > now + max_minutes_ahead { return :in_the_future }
