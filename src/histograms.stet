@@ -27,6 +27,35 @@ pub spec fn count_before(buckets: [Bucket], edge: Int) -> Int {
   buckets.sum(bucket => if bucket.start < edge { bucket.count } else { 0 })
 }
 
+// Whether this has just the observations of `a` and `b`, each in the bucket that covers it.
+pub spec fn Histogram.is_sum_of(self, a: Histogram, b: Histogram) -> Bool {
+  @total == a.total + b.total and @scale <= min(a.scale, b.scale) and every edge: Int {
+    if is_edge(edge, @scale) {
+      count_before(@buckets, edge) == count_before(a.buckets, edge) + count_before(b.buckets, edge)
+    }
+  }
+}
+
+// Whether this has just the observations of `fine`, each in the bucket that covers it.
+pub spec fn Histogram.is_coarsening_of(self, fine: Histogram) -> Bool {
+  @total == fine.total and @scale <= fine.scale and every edge: Int {
+    if is_edge(edge, @scale) {
+      count_before(@buckets, edge) == count_before(fine.buckets, edge)
+    }
+  }
+}
+
+// Whether this is no finer than `part`, and each of its buckets has all that `part` has there.
+pub spec fn Histogram.covers(self, part: Histogram) -> Bool {
+  @scale <= part.scale and every start: Position {
+    if is_edge(start, @scale) {
+      end = start + scales.width(@scale)
+      count_before(@buckets, end) - count_before(@buckets, start)
+        >= count_before(part.buckets, end) - count_before(part.buckets, start)
+    }
+  }
+}
+
 // Whether this is a true histogram of some observations, which the collector never sees.
 pub spec fn Histogram.describes(self, observations: [Position]) -> Bool {
   @total == observations.size and every edge: Int {
@@ -140,6 +169,28 @@ fn Histogram.coarsened(self, scale: Scale) -> Histogram {
   var coarse = Histogram(scale)
   coarse.add_all(self)
   coarse
+}
+
+fn Histogram.count_in_bucket(self, start: Position) -> Int {
+  claim result == count_at(@buckets, start)
+
+  at = @buckets.partition_point(bucket => bucket.start < start)
+  if @buckets.get(at) is some(bucket) and bucket.start == start {
+    proof own_count(self, bucket)
+    return bucket.count
+  }
+
+  0
+}
+
+// Returns whether this could be `part` after more merging and shrinking.
+pub fn Histogram.includes(self, part: Histogram) -> Bool {
+  claim result == @covers(part)
+
+  if part.scale < @scale { return false }
+  coarse = part.coarsened(@scale)
+  proof covers_by_bucket(self, part, coarse)
+  coarse.buckets.all(bucket => @count_in_bucket(bucket.start) >= bucket.count)
 }
 
 // Adds the observations of `other`, and ends at the coarser of the two scales.

@@ -2,9 +2,8 @@
 import server/saved_state
 import server/store
 import ./budgets { Budget, Usage }
-import ./histograms { BucketLimit, Histogram, count_before, min_bucket_limit }
+import ./histograms { BucketLimit, Histogram, min_bucket_limit }
 import ./reports { Minute, Name, Receipt, Report, Status }
-import ./scales { is_edge }
 
 const max_reports_per_row = 1_000
 
@@ -38,27 +37,46 @@ pub type State {
 pub State is store.Tables
 
 pub State is saved_state.Stored {
-  // This runs after every change, and nothing is saved if a rule is broken.
+  // These are proved for every change. They also run after each, and nothing is saved if one fails.
   fn rules(before: State, after: State, edit tx: saved_state.Tx) {
     are_rows_intact = after.rows.all_changes(before.rows, (key, old_row, new_row) => {
       earlier = old_row else return true
       later = new_row else return after.has_expired(key.1)
-      later.can_follow(earlier)
+      later.histogram.includes(earlier.histogram)
+        and later.receipts.first_items(earlier.receipts.size) == earlier.receipts
     })
 
-    tx.guard_rule(
-      "a row keeps its observations until it expires, and never gets finer",
+    kept_rows_intact = tx.keeps_rule(
+      "a row keeps its observations and receipts until it expires, and never gets finer",
       are_rows_intact,
     )
+    proved require kept_rows_intact
+
+    are_gains_reported = after.rows.all_changes(before.rows, (key, old_row, new_row) => {
+      later = new_row else return true
+      gained = later.histogram.total - (old_row?.histogram.total else 0)
+      if later.receipts.size == (old_row?.receipts.size else 0) { return gained == 0 }
+      gained > 0 and later.ends_with_new_id() and not before.has_expired(key.1)
+    })
+
+    kept_gains_reported =
+      tx.keeps_rule("a row gains observations only from a report with a new id", are_gains_reported)
+    proved require kept_gains_reported
+
+    stays_expired = match (before.kept_from, after.kept_from) {
+      (none, _) => true
+      (some(earlier), some(later)) => earlier <= later
+      (some(_), none) => false
+    }
+
+    kept_expired = tx.keeps_rule("an expired minute stays expired", stays_expired)
+    proved require kept_expired
   }
 }
 
-// Only a new report may change a row's total.
-fn Row.can_follow(self, earlier: Row) -> Bool {
-  gained = @histogram.total - earlier.histogram.total
-  has_new_report = @receipts.size > earlier.receipts.size
-  @histogram.scale <= earlier.histogram.scale
-    and if has_new_report { gained > 0 } else { gained == 0 }
+fn Row.ends_with_new_id(self) -> Bool {
+  last = @receipts.last() else return false
+  @receipts[..@receipts.size - 1].all(receipt => receipt.id != last.id)
 }
 
 pub fn State.new() -> State { State {} }
@@ -76,20 +94,6 @@ spec fn State.has_counted(self, report: Report) -> Bool {
   @rows.row(key_of(report)) is some(row) and row.receipts.has(report.receipt)
 }
 
-// Whether this row is `earlier` with just the report's observations added, each in its own bucket.
-spec fn Row.is_sum_of(self, earlier: Row, report: Report) -> Bool {
-  @receipts == earlier.receipts + [report.receipt]
-    and @histogram.total == earlier.histogram.total + report.histogram.total
-    and @histogram.scale <= min(earlier.histogram.scale, report.histogram.scale)
-    and every edge: Int {
-      if is_edge(edge, @histogram.scale) {
-        count_before(@histogram.buckets, edge)
-          == count_before(earlier.histogram.buckets, edge)
-            + count_before(report.histogram.buckets, edge)
-      }
-    }
-}
-
 // Merges a report into its row, unless it's there already.
 pub fn State.record(edit self, report: Report, now: Minute, budget: Budget) -> Status {
   spec earlier = (old self).row_for(report)
@@ -103,7 +107,9 @@ pub fn State.record(edit self, report: Report, now: Minute, budget: Budget) -> S
   // Any other report adds exactly its own observations, to its own row.
   claim if is_counted_now {
     @rows.row(key_of(report)) is some(later)
-      and later.is_sum_of(earlier, report)
+      and later.histogram.is_sum_of(earlier.histogram, report.histogram)
+      and later.histogram.covers(earlier.histogram)
+      and later.receipts == earlier.receipts + [report.receipt]
       and @rows.differs_only_at(old @rows, key_of(report))
       and @kept_from == old @kept_from
   }
@@ -146,6 +152,7 @@ pub fn State.record(edit self, report: Report, now: Minute, budget: Budget) -> S
   @usage = usage
   row.histogram.merge(report.histogram)
   row.histogram.shrink(budget.share(usage))
+  proof histograms.sum_covers_its_part(row.histogram, earlier.histogram, report.histogram)
   row.receipts.push(report.receipt)
   @rows.put(key, row)
   :saved
@@ -167,9 +174,23 @@ pub fn State.has_rows_to_shrink(self, budget: Budget) -> Bool {
   not @oversized_rows(budget, 1).is_empty()
 }
 
+spec fn is_same_or_coarser(later: Row?, earlier: Row?) -> Bool {
+  match (later, earlier) {
+    (some(coarse), some(fine)) =>
+      coarse.receipts == fine.receipts and coarse.histogram.is_coarsening_of(fine.histogram)
+    else => later is none and earlier is none
+  }
+}
+
 pub fn State.shrink_rows(edit self, budget: Budget, max_rows: Size) {
+  // Every row keeps its receipts, and each observation stays in the bucket that covers it.
+  claim every key: RowKey { is_same_or_coarser(@rows.row(key), (old @rows).row(key)) }
+  claim @usage == old @usage and @kept_from == old @kept_from
+
   share = @share(budget)
   for key in @oversized_rows(budget, max_rows) {
+    invariant every each: RowKey { is_same_or_coarser(@rows.row(each), (old @rows).row(each)) }
+
     _ = @rows.update(key, row => row.histogram.shrink(share))
   }
 }
@@ -186,10 +207,22 @@ pub fn State.has_rows_before(self, cutoff: Minute) -> Bool {
 // Removes the oldest rows. `kept_from` follows the rows and not the cutoff, so that a clock that
 // jumps ahead for a moment doesn't shut out the reports that are still to come.
 pub fn State.remove_rows_before(edit self, cutoff: Minute, max_rows: Size) {
-  for (key, row) in @rows.remove_range_by(it => it.minute, :before(cutoff), max_rows) {
+  // Nothing from the cutoff on is touched, and a row that's removed has its minute marked.
+  claim every key: RowKey {
+    identical(@rows.row(key), (old @rows).row(key))
+      or (@rows.row(key) is none and key.1 < cutoff and @has_expired(key.1))
+  }
+
+  claim every minute: Minute {
+    if minute >= cutoff { @has_expired(minute) == (old self).has_expired(minute) }
+  }
+
+  for key in @rows.all_by(it => it.minute).before(cutoff).limit(max_rows).keys() {
     (service, minute, host) = key
-    @usage.remove_row(service.size + host.size, row.receipts.size)
-    @kept_from = minute + 1
+    receipts = @rows.read(key, row => row.receipts.size) else panic("the index has each row once")
+    @rows.remove(key)
+    @usage.remove_row(service.size + host.size, receipts)
+    if not @has_expired(minute) { @kept_from = minute + 1 }
   }
 }
 

@@ -119,3 +119,77 @@ test "a minute counts as expired as soon as it has lost a row, and the memory is
   state.remove_rows_before(noon + 1_000_000, 10)
   expect state.kept_from == noon + 6 and state.usage == Usage {}
 }
+
+// The next tests break each of the saved rules on purpose. The collector never does, so nothing
+// else would notice if one were weakened.
+
+const sample_key: RowKey = ("shop", noon, "web-1")
+const sample_buckets: List<(Int, Int)> = [(40, 3), (41, 1), (44, 2)]
+
+// The minute before noon has expired, and noon has one row with two receipts.
+fn sample_state() -> State {
+  var state = State {}
+  for sent in [
+    Sent { minute: noon - 1 },
+    Sent { id: 1, scale: 1, buckets: sample_buckets[..2] },
+    Sent { id: 2, scale: 1, buckets: sample_buckets[2..] },
+  ] {
+    expect state.receive(sent) == :saved
+  }
+
+  state.remove_rows_before(noon, 1)
+  state
+}
+
+fn is_allowed(change: fn(edit State)) -> Bool {
+  before = sample_state()
+  var after = copy before, tx = saved_state.fake_tx("", Moment.epoch())
+  change(edit after)
+  saved_state.run_rules(before, after, edit tx)
+  tx.broken_rule is none
+}
+
+// The sample's own receipts have the ids 1 and 2.
+fn may_put(ids: [u64], scale: Int, buckets: [(Int, Int)], key: RowKey = sample_key) -> Bool {
+  is_allowed(state => {
+    known = state.rows.get(sample_key)?.receipts else panic("the sample has this row")
+    receipts = ids.map(id => {
+      known.first_where(receipt => receipt.id == id) else Receipt { id, digest: 0 }
+    })
+
+    state.rows.put(key, Row { histogram: Sent { scale, buckets }.parsed().histogram, receipts })
+  })
+}
+
+test "the rules let a row be coarsened, but not refined" {
+  expect may_put([1, 2], 0, [(20, 4), (22, 2)])
+  expect not may_put([1, 2], 2, [(80, 3), (82, 1), (88, 2)])
+}
+
+test "the rules don't let an observation move, even along with a new report" {
+  expect not may_put([1, 2], 1, [(40, 2), (41, 2), (44, 2)])
+  expect not may_put([1, 2], 0, [(20, 4), (23, 2)])
+  expect may_put([1, 2, 3], 1, [(40, 3), (41, 9), (44, 2)])
+  expect not may_put([1, 2, 3], 1, [(40, 2), (41, 9), (44, 2)])
+}
+
+test "the rules let a total rise only with a new id, and then it has to" {
+  more = [(40, 4), (41, 1), (44, 2)]
+  expect not may_put(each([1, 2], [1, 2, 1]), 1, more)
+  expect not may_put([1, 2, 3], 1, sample_buckets)
+  expect may_put([1], 1, more, ("shop", noon, "new"))
+  expect not may_put([], 1, more, ("shop", noon, "new"))
+}
+
+test "the rules don't let a receipt be lost" {
+  expect not may_put(each([], [1], [1, 3]), 1, sample_buckets)
+  expect not may_put([1, 3, 4], 1, [(40, 4), (41, 1), (44, 2)])
+}
+
+test "the rules let a row go only once its minute has expired, and nothing brings that back" {
+  expect is_allowed(state => state.remove_rows_before(noon + 1, 1))
+  expect not is_allowed(state => state.rows.remove(sample_key))
+  expect not may_put([1], 1, sample_buckets, ("shop", noon - 1, "web-1"))
+  expect not is_allowed(state => state.kept_from = noon - 1)
+  expect not is_allowed(state => state.kept_from = none)
+}

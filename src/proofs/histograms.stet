@@ -1,4 +1,4 @@
-// The lemmas behind `order_does_not_matter`.
+// The lemmas behind `order_does_not_matter` and `includes`.
 part of histograms
 
 // A bucket is there exactly when an observation falls in it.
@@ -138,4 +138,61 @@ proof fn one_histogram_for_each_scale(a: Histogram, b: Histogram, observations: 
   }
 
   same_members_sorted(a.buckets, b.buckets, (x, y) => x.start < y.start)
+}
+
+// `coarse` is `part` at the scale of `whole`.
+proof fn covers_by_bucket(whole: Histogram, part: Histogram, coarse: Histogram) {
+  require coarse.scale == whole.scale, whole.scale <= part.scale
+  require every edge: Int {
+    if is_edge(edge, whole.scale) {
+      count_before(coarse.buckets, edge) == count_before(part.buckets, edge)
+    }
+  }
+
+  claim whole.covers(part)
+    == every bucket in coarse.buckets { count_at(whole.buckets, bucket.start) >= bucket.count }
+
+  if whole.covers(part) {
+    prove every bucket in coarse.buckets {
+      count_at(whole.buckets, bucket.start) >= bucket.count
+    } by {
+      count_at_start(whole, bucket.start)
+      count_at_start(coarse, bucket.start)
+      own_count(coarse, bucket)
+    }
+  } else if every bucket in coarse.buckets {
+    count_at(whole.buckets, bucket.start) >= bucket.count
+  } {
+    prove every start: Position {
+      if is_edge(start, whole.scale) {
+        end = start + scales.width(whole.scale)
+        count_before(whole.buckets, end) - count_before(whole.buckets, start)
+          >= count_before(part.buckets, end) - count_before(part.buckets, start)
+      }
+    } by {
+      count_at_start(whole, start)
+      count_at_start(coarse, start)
+      if coarse.buckets.first_where(bucket => bucket.start == start) is some(bucket) {
+        own_count(coarse, bucket)
+      }
+    }
+  }
+}
+
+pub proof fn sum_covers_its_part(sum: Histogram, a: Histogram, b: Histogram) {
+  require sum.is_sum_of(a, b)
+
+  claim sum.covers(a)
+
+  prove every start: Position {
+    if is_edge(start, sum.scale) {
+      end = start + scales.width(sum.scale)
+      is_edge(end, sum.scale) and count_before(b.buckets, start) <= count_before(b.buckets, end)
+    }
+  }
+}
+
+pub proof fn coarsening_covers_it(coarse: Histogram, fine: Histogram) {
+  about coarse.is_coarsening_of(fine)
+  claim if coarse.is_coarsening_of(fine) { coarse.covers(fine) }
 }
