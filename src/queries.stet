@@ -1,22 +1,65 @@
 // Works out the answers to readers' questions, from one snapshot of the state.
-import ./histograms { Histogram }
+import ./histograms { Histogram, count_before }
 import ./percentiles { Percentile }
 import ./reports { Name }
-import ./scales { Bounds, Position, Scale }
-import ./state { View }
+import ./scales { Bounds, Position, Scale, is_edge }
+import ./state { SeenRow, Tally, View }
 
 // The merged histogram of a selection, and how many hosts it came from.
 pub data Summary { histogram: Histogram, host_count: Size }
 
+type Merger { merged: Histogram, hosts: Set<Name>, rows: ProofOnly<List<SeenRow>> }
+  claim @merged.total == @rows.sum(row => row.histogram.total)
+  claim every row in @rows { @merged.scale <= row.histogram.scale }
+  claim every edge: Int {
+    if is_edge(edge, @merged.scale) {
+      count_before(@merged.buckets, edge)
+        == @rows.sum(row => count_before(row.histogram.buckets, edge))
+    }
+  }
+
+Merger is Tally {
+  spec fn rows(self) -> [SeenRow] { @rows }
+
+  fn add(edit self, row: SeenRow) {
+    @merged.merge(row.histogram)
+    @hosts.add(row.key.2)
+    @rows = proof_only(@rows + [row])
+  }
+}
+
 // Returns none if the selection has no observations.
 pub fn summarize(view: View) -> Summary? {
-  var merged = Histogram(scales.finest), hosts = Set<Name>()
-  view.each_histogram((host, histogram) => {
-    merged.merge(histogram)
-    hosts.add(host)
-  })
+  // It has the observations of every selected row once, each in the bucket that covers it.
+  claim (result?.histogram.total else 0) == view.keys().sum(key => view.saved(key).total)
+  claim if result is some(summary) {
+    every edge: Int {
+      if is_edge(edge, summary.histogram.scale) {
+        count_before(summary.histogram.buckets, edge)
+          == view.keys().sum(key => count_before(view.saved(key).buckets, edge))
+      }
+    }
+  }
 
-  if merged.total == 0 { none } else { Summary { histogram: merged, host_count: hosts.size } }
+  // It's no finer than any of them.
+  claim if result is some(summary) {
+    every key in view.keys() { summary.histogram.scale <= view.saved(key).scale }
+  }
+
+  var merger = Merger { merged: Histogram(scales.finest), hosts: Set(), rows: proof_only([]) }
+  view.add_rows_to(edit merger)
+  proof view.totals_agree(merger.rows)
+  prove every edge: Int {
+    if is_edge(edge, merger.merged.scale) {
+      merger.rows.sum(row => count_before(row.histogram.buckets, edge))
+        == view.keys().sum(key => count_before(view.saved(key).buckets, edge))
+    }
+  } by {
+    view.counts_agree(merger.rows, edge)
+  }
+
+  if merger.merged.total == 0 { return none }
+  Summary { histogram: merger.merged, host_count: merger.hosts.size }
 }
 
 // Where a percentile is: its rank, and the bucket that holds the observation with that rank.

@@ -1,9 +1,12 @@
 // The saved histograms: one row for each service, minute and host.
+part views, proofs/views
+
 import server/saved_state
 import server/store
 import ./budgets { Budget, Usage }
-import ./histograms { BucketLimit, Histogram, min_bucket_limit }
+import ./histograms { BucketLimit, Histogram, count_before, min_bucket_limit }
 import ./reports { Minute, Name, Receipt, Report, Status }
+import ./scales
 
 const max_reports_per_row = 1_000
 
@@ -14,7 +17,7 @@ const max_observations_per_row = 0xffff_ffff
 const max_minutes_ahead = 24 * 60
 
 // A service's rows for one period are next to each other.
-type RowKey = (Name, Minute, Name)
+pub type RowKey = (Name, Minute, Name)
 
 data Row { histogram: Histogram, receipts: List<Receipt> }
 
@@ -223,33 +226,5 @@ pub fn State.remove_rows_before(edit self, cutoff: Minute, max_rows: Size) {
     @rows.remove(key)
     @usage.remove_row(service.size + host.size, receipts)
     if not @has_expired(minute) { @kept_from = minute + 1 }
-  }
-}
-
-pub type Hosts = all | only(Set<Name>)
-
-// The period includes the minute `from`, and stops before `until`.
-pub data Selection { service: Name, from: Minute, until: Minute, hosts: Hosts }
-
-// Counts the rows of the selection's service and period, for all hosts, without visiting them.
-pub fn State.count_rows(self, selection: Selection) -> Size {
-  Selection { service, from, until, .. } = selection
-  @rows.all().from((service, from)).before((service, until)).count()
-}
-
-// The selected rows, as they were at one moment.
-pub data View { state: Frozen<State>, budget: Budget, selection: Selection }
-
-// Calls `visit` with the host and the histogram of each row. A row that's waiting to be shrunk is
-// seen as it will be, so that an answer doesn't depend on how far that work has got.
-pub fn View.each_histogram(self, visit: fn(Name, Histogram)) {
-  Selection { service, from, until, hosts } = @selection
-  share = @state.share(@budget)
-  for row in @state.rows.all().from((service, from)).before((service, until)) {
-    (_, _, host) = row.key()
-    if hosts is :only(names) and not names.has(host) { continue }
-    var histogram = row.value().histogram
-    histogram.shrink(share)
-    visit(host, histogram)
   }
 }

@@ -73,13 +73,18 @@ fn State.saved_scales(self) -> List<Int> {
   @rows.all().values().map(row => Int(row.histogram.scale))
 }
 
+data SeenRows { all: List<SeenRow> = [] }
+
+SeenRows is Tally {
+  spec fn rows(self) -> [SeenRow] { @all }
+  fn add(edit self, row: SeenRow) { @all.push(row) }
+}
+
 fn State.seen_scales(self) -> List<Int> {
   selection = Selection { service: "shop", from: noon, until: noon + 1, hosts: :all }
-  var seen = List<Int>()
-  View { state: Frozen.of(copy self), budget: tight, selection }.each_histogram(
-    (_, histogram) => seen.push(histogram.scale)
-  )
-  seen
+  var seen = SeenRows {}
+  View { state: Frozen.of(copy self), budget: tight, selection }.add_rows_to(edit seen)
+  seen.all.map(row => Int(row.histogram.scale))
 }
 
 test "rows are coarsened as others arrive, and readers don't see how far that has got" {
@@ -118,6 +123,29 @@ test "a minute counts as expired as soon as it has lost a row, and the memory is
 
   state.remove_rows_before(noon + 1_000_000, 10)
   expect state.kept_from == noon + 6 and state.usage == Usage {}
+}
+
+test "a period's rows are those of its service and minutes, whatever their neighbors" {
+  names: List<Name> = ["!", "a", "a!", "aa", "a~", "~"]
+  minutes: List<Int> = [0, 1, 255, 256, 65_536, noon]
+  var state = State {}
+  for service in names {
+    for minute in minutes {
+      for host in names {
+        expect state.receive(Sent { service, minute, host }) == :saved
+      }
+    }
+  }
+
+  ends = [-1_000_000_000, -1] + minutes + [noon + 1, 1 << 33]
+  for service in names {
+    for at, from in ends {
+      for until in ends[at + 1..] {
+        expected = state.rows.all().keys().filter(key => key.0 == service and from <= key.1 < until)
+        expect state.period_rows(Selection { service, from, until, hosts: :all }).keys() == expected
+      }
+    }
+  }
 }
 
 // The next tests break each of the saved rules on purpose. The collector never does, so nothing

@@ -3,7 +3,7 @@
 import ./histograms { Histogram }
 import ./queries { Estimate }
 import ./reports { Name }
-import ./state { View }
+import ./state { SeenRow, Tally, View }
 import ./scales { Position }
 
 // Of `total` observations, from `at_least` to `at_most` are in the tail. The difference is those in
@@ -49,16 +49,25 @@ fn TailShare.add(edit self, other: TailShare) {
   @total += other.total
 }
 
+type HostShares { estimate: Estimate, shares: Map<Name, TailShare>, rows: ProofOnly<List<SeenRow>> }
+
+HostShares is Tally {
+  spec fn rows(self) -> [SeenRow] { @rows }
+
+  fn add(edit self, row: SeenRow) {
+    @shares.get_or_insert(row.key.2, TailShare {}).add(tail_share(row.histogram, @estimate))
+    @rows = proof_only(@rows + [row])
+  }
+}
+
 // Returns the hosts that may have an observation in the tail, with the largest suppliers first. The
 // estimate has to come from the same view.
 pub fn suppliers(view: View, estimate: Estimate) -> List<HostTail> {
-  var shares = Map<Name, TailShare>()
-  view.each_histogram((host, histogram) => {
-    shares.get_or_insert(host, TailShare {}).add(tail_share(histogram, estimate))
-  })
+  var tally = HostShares { estimate, shares: Map(), rows: proof_only([]) }
+  view.add_rows_to(edit tally)
 
   var tails = List<HostTail>()
-  for host, share in shares {
+  for host, share in tally.shares {
     if share.at_most > 0 { tails.push(HostTail { host, share }) }
   }
 

@@ -1,0 +1,32 @@
+// The lemmas behind `View.add_rows_to`.
+part of state
+
+proof fn same_keys_once_each(a: [RowKey], b: [RowKey]) {
+  require a.all_distinct(key => key), b.all_distinct(key => key)
+  require every key in a { b.has(key) }
+  require every key in b { a.has(key) }
+
+  claim is_permutation(a, b)
+}
+
+pub proof fn View.totals_agree(self, rows: [SeenRow]) {
+  require @is_read_as(rows)
+
+  claim rows.sum(row => row.histogram.total) == @keys().sum(key => @saved(key).total)
+
+  prove rows.sum(row => row.histogram.total) == rows.sum(row => @saved(row.key).total)
+
+  permutation_sum(rows.map(row => row.key), @keys(), key => @saved(key).total)
+}
+
+pub proof fn View.counts_agree(self, rows: [SeenRow], edge: Int) {
+  require @is_read_as(rows), every row in rows { scales.is_edge(edge, row.histogram.scale) }
+
+  claim rows.sum(row => count_before(row.histogram.buckets, edge))
+    == @keys().sum(key => count_before(@saved(key).buckets, edge))
+
+  prove rows.sum(row => count_before(row.histogram.buckets, edge))
+    == rows.sum(row => count_before(@saved(row.key).buckets, edge))
+
+  permutation_sum(rows.map(row => row.key), @keys(), key => count_before(@saved(key).buckets, edge))
+}

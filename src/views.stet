@@ -1,0 +1,83 @@
+// Which rows a reader's question is about, and how they're read.
+part of state
+
+pub type Hosts = all | only(Set<Name>)
+
+// The period includes the minute `from`, and stops before `until`.
+pub data Selection { service: Name, from: Minute, until: Minute, hosts: Hosts }
+
+// The rows of the selection's service and period, for all hosts. That's only tested, since the
+// prover doesn't know how the store orders keys of several parts.
+fn State.period_rows(self, selection: Selection) -> store.Iter<RowKey, Row> {
+  Selection { service, from, until, .. } = selection
+  @rows.all().from((service, from)).before((service, until))
+}
+
+// This doesn't visit the rows.
+pub fn State.count_rows(self, selection: Selection) -> Size { @period_rows(selection).count() }
+
+// The selected rows, as they were at one moment.
+pub data View { state: Frozen<State>, budget: Budget, selection: Selection }
+
+pub spec fn View.selects(self, key: RowKey) -> Bool {
+  @state.rows.row(key) is not none
+    and @state.period_rows(@selection) returns _
+    and @state.period_rows(@selection).rows_left().has(key)
+    and if @selection.hosts is :only(names) { names.has(key.2) } else { true }
+}
+
+// The key of each selected row.
+pub spec fn View.keys(self) -> [RowKey] {
+  claim result.all_distinct(key => key)
+  claim every key: RowKey { result.has(key) == @selects(key) }
+
+  @state.rows.entries().map(entry => entry.0).filter(key => @selects(key))
+}
+
+pub spec fn View.saved(self, key: RowKey) -> Histogram {
+  @state.rows.row(key)?.histogram else Histogram(scales.finest)
+}
+
+pub data SeenRow { key: RowKey, histogram: Histogram }
+
+// Whether these are the selected rows, each once, with all of its observations.
+pub spec fn View.is_read_as(self, rows: [SeenRow]) -> Bool {
+  is_permutation(rows.map(row => row.key), @keys())
+    and every row in rows { row.histogram.is_coarsening_of(@saved(row.key)) }
+}
+
+// Something that's worked out from rows. Claims say what it has been given by `rows`.
+pub trait Tally {
+  spec rows(self) -> [SeenRow]
+  add(edit self, row: SeenRow)
+    claim @rows() == old @rows() + [row]
+}
+
+// Gives `tally` each selected row. A row that's waiting to be shrunk is seen as it will be, so that
+// an answer doesn't depend on how far that work has got.
+pub fn View.add_rows_to<T: Tally>(self, edit tally: T) {
+  claim if (old tally).rows().is_empty() { @is_read_as(tally.rows()) }
+
+  share = @state.share(@budget)
+  spec var seen: [SeenRow] = []
+  for row in @state.period_rows(@selection) {
+    invariant tally.rows() == (old tally).rows() + seen
+    invariant seen.all_distinct(each => each.key)
+    invariant every each in seen { each.histogram.is_coarsening_of(@saved(each.key)) }
+    invariant every each in seen { @selects(each.key) and not _rest.rows_left().has(each.key) }
+    invariant every key: RowKey {
+      if @selects(key) {
+        _rest.rows_left().has(key) or any each in seen { each.key == key }
+      }
+    }
+
+    key = row.key()
+    if @selection.hosts is :only(names) and not names.has(key.2) { continue }
+    var shrunk = SeenRow { key, histogram: row.value().histogram }
+    shrunk.histogram.shrink(share)
+    tally.add(shrunk)
+    spec seen = seen + [shrunk]
+  }
+
+  proof same_keys_once_each(seen.map(each => each.key), @keys())
+}
