@@ -75,6 +75,8 @@ pub spec fn Estimate.covers(self, position: Position) -> Bool {
   @start <= position < @start + scales.width(@scale)
 }
 
+pub fn Estimate.end(self) -> Int { @start + scales.width(@scale) }
+
 pub fn Estimate.bounds(self) -> Bounds { scales.bounds(@start, @scale) }
 
 pub fn estimate(histogram: Histogram, percentile: Percentile) -> Estimate {

@@ -3,8 +3,8 @@
 import ./histograms { Histogram }
 import ./queries { Estimate }
 import ./reports { Name }
-import ./state { SeenRow, Tally, View }
-import ./scales { Position }
+import ./state { SeenRow, Tally, View, seen_count_from }
+import ./scales { Position, is_edge }
 
 // Of `total` observations, from `at_least` to `at_most` are in the tail. The difference is those in
 // the percentile's own bucket, which could be on either side of it.
@@ -35,9 +35,8 @@ pub fn tail_share(histogram: Histogram, estimate: Estimate) -> TailShare {
     }
   }
 
-  end = estimate.start + scales.width(estimate.scale)
   TailShare {
-    at_least: histogram.count_from(end),
+    at_least: histogram.count_from(estimate.end()),
     at_most: histogram.count_from(estimate.start),
     total: histogram.total,
   }
@@ -50,6 +49,13 @@ fn TailShare.add(edit self, other: TailShare) {
 }
 
 type HostShares { estimate: Estimate, shares: Map<Name, TailShare>, rows: ProofOnly<List<SeenRow>> }
+  claim every row in @rows { @estimate.scale <= row.histogram.scale }
+  claim every host: Name {
+    share = @shares.get(host) else TailShare {}
+    share.total == seen_count_from(@rows, host, 0)
+      and share.at_most == seen_count_from(@rows, host, @estimate.start)
+      and share.at_least == seen_count_from(@rows, host, @estimate.end())
+  }
 
 HostShares is Tally {
   spec fn rows(self) -> [SeenRow] { @rows }
@@ -63,14 +69,71 @@ HostShares is Tally {
 // Returns the hosts that may have an observation in the tail, with the largest suppliers first. The
 // estimate has to come from the same view.
 pub fn suppliers(view: View, estimate: Estimate) -> List<HostTail> {
+  // A host's numbers are those of all its selected rows: in total, from the percentile's bucket on,
+  // and after that bucket.
+  claim every tail in result {
+    tail.share.total == view.host_count_from(tail.host, 0)
+      and tail.share.at_most == view.host_count_from(tail.host, estimate.start)
+      and tail.share.at_least == view.host_count_from(tail.host, estimate.end())
+  }
+
+  // Each host that may be in the tail is listed once, and no other is.
+  claim result.all_distinct(tail => tail.host)
+  claim every host: Name {
+    (any tail in result { tail.host == host }) == (view.host_count_from(host, estimate.start) > 0)
+  }
+
+  claim every i in 1..result.size { result[i - 1].share.at_least >= result[i].share.at_least }
+
   var tally = HostShares { estimate, shares: Map(), rows: proof_only([]) }
   view.add_rows_to(edit tally)
+  prove tally.estimate == estimate
+  proof ends_are_edges(estimate, tally.rows)
+  prove every host: Name {
+    share = tally.shares.get(host) else TailShare {}
+    share.total == view.host_count_from(host, 0)
+      and share.at_most == view.host_count_from(host, estimate.start)
+      and share.at_least == view.host_count_from(host, estimate.end())
+  } by {
+    view.host_counts_agree(tally.rows, host, 0)
+    view.host_counts_agree(tally.rows, host, estimate.start)
+    view.host_counts_agree(tally.rows, host, estimate.end())
+  }
+
+  largest_first(tally.shares)
+}
+
+fn largest_first(shares: Map<Name, TailShare>) -> List<HostTail> {
+  claim every tail in result {
+    shares.get(tail.host) == tail.share and tail.share.at_most > 0
+  }
+
+  claim every host, share in shares { share.at_most <= 0 or result.has(HostTail { host, share }) }
+  claim result.all_distinct(tail => tail.host)
+  claim every i in 1..result.size { result[i - 1].share.at_least >= result[i].share.at_least }
 
   var tails = List<HostTail>()
-  for host, share in tally.shares {
+  for host, share in shares {
+    invariant every tail in tails {
+      shares.get(tail.host) == tail.share and tail.share.at_most > 0 and not _rest.has(tail.host)
+    }
+
+    invariant tails.all_distinct(tail => tail.host)
+
     if share.at_most > 0 { tails.push(HostTail { host, share }) }
   }
 
   tails.sort_by(tail => (-tail.share.at_least, -tail.share.at_most, tail.host[..]))
   tails
+}
+
+proof fn ends_are_edges(estimate: Estimate, rows: [SeenRow]) {
+  require every row in rows { estimate.scale <= row.histogram.scale }
+
+  claim every row in rows {
+    is_edge(estimate.start, row.histogram.scale) and is_edge(estimate.end(), row.histogram.scale)
+  } by {
+    prove is_edge(estimate.start, estimate.scale) and is_edge(estimate.end(), estimate.scale)
+    scales.coarse_edges_are_fine_edges(estimate.scale, row.histogram.scale)
+  }
 }

@@ -38,7 +38,24 @@ pub spec fn View.saved(self, key: RowKey) -> Histogram {
   @state.rows.row(key)?.histogram else Histogram(scales.finest)
 }
 
+// The number of observations that a host has in the selected rows, from an edge on.
+pub spec fn View.host_count_from(self, host: Name, edge: Int) -> Int {
+  @keys().sum(key => if key.2 == host {
+    @saved(key).total - count_before(@saved(key).buckets, edge)
+  } else {
+    0
+  })
+}
+
 pub data SeenRow { key: RowKey, histogram: Histogram }
+
+pub spec fn seen_count_from(rows: [SeenRow], host: Name, edge: Int) -> Int {
+  rows.sum(row => if row.key.2 == host {
+    row.histogram.total - count_before(row.histogram.buckets, edge)
+  } else {
+    0
+  })
+}
 
 // Whether these are the selected rows, each once, with all of its observations.
 pub spec fn View.is_read_as(self, rows: [SeenRow]) -> Bool {

@@ -30,3 +30,21 @@ pub proof fn View.counts_agree(self, rows: [SeenRow], edge: Int) {
 
   permutation_sum(rows.map(row => row.key), @keys(), key => count_before(@saved(key).buckets, edge))
 }
+
+pub proof fn View.host_counts_agree(self, rows: [SeenRow], host: Name, edge: Int) {
+  require @is_read_as(rows), every row in rows { scales.is_edge(edge, row.histogram.scale) }
+
+  claim seen_count_from(rows, host, edge) == @host_count_from(host, edge)
+
+  prove seen_count_from(rows, host, edge) == rows.sum(row => if row.key.2 == host {
+    @saved(row.key).total - count_before(@saved(row.key).buckets, edge)
+  } else {
+    0
+  })
+
+  permutation_sum(rows.map(row => row.key), @keys(), key => if key.2 == host {
+    @saved(key).total - count_before(@saved(key).buckets, edge)
+  } else {
+    0
+  })
+}
