@@ -8,7 +8,7 @@ import ./histograms { BucketLimit, min_bucket_limit }
 
 // These are estimates. A row's also covers its entries in the table and the indexes.
 const bytes_per_row = 160
-const bytes_per_receipt = 16
+pub const bytes_per_receipt = 16
 const bytes_per_bucket = 16
 
 pub data Budget { bytes: Size }

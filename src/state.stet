@@ -6,7 +6,7 @@ import server/store
 import ./budgets { Budget, Usage }
 import ./histograms { BucketLimit, Histogram, count_before, min_bucket_limit }
 import ./reports { Minute, Name, Receipt, Report, Status }
-import ./scales
+import ./scales { Position, Scale }
 
 const max_reports_per_row = 1_000
 
@@ -82,7 +82,13 @@ fn Row.ends_with_new_id(self) -> Bool {
   @receipts[..@receipts.size - 1].all(receipt => receipt.id != last.id)
 }
 
-pub fn State.new() -> State { State {} }
+pub fn State.new() -> State {
+  claim every key: RowKey {
+    every budget: Budget { result.holds(key, [], scales.finest, budget) }
+  }
+
+  State {}
+}
 
 pub const database = saved_state.Database<State>.new()
 
@@ -95,6 +101,29 @@ spec fn State.row_for(self, report: Report) -> Row {
 
 spec fn State.has_counted(self, report: Report) -> Bool {
   @rows.row(key_of(report)) is some(row) and row.receipts.has(report.receipt)
+}
+
+// Whether a row has these observations, as finely as its share allows. `ceiling` is the coarsest
+// scale that they arrived at. Nothing here depends on the order of the reports.
+pub spec fn State.holds(
+  self,
+  key: RowKey,
+  observations: [Position],
+  ceiling: Scale,
+  budget: Budget,
+) -> Bool {
+  row = @rows.row(key) else return observations.is_empty() and ceiling == scales.finest
+  row.histogram.is_as_fine_as_fits(observations, ceiling, budget.fair_share(@usage))
+}
+
+spec fn State.keeps_holding(self, before: State, key: RowKey, budget: Budget) -> Bool {
+  every observations: List<Position> {
+    every ceiling: Scale {
+      if before.holds(key, observations, ceiling, budget) {
+        @holds(key, observations, ceiling, budget)
+      }
+    }
+  }
 }
 
 // Merges a report into its row, unless it's there already.
@@ -120,6 +149,36 @@ pub fn State.record(edit self, report: Report, now: Minute, budget: Budget) -> S
   // A report that's acknowledged as saved has been counted, and its id hadn't been before.
   claim if result == :saved and report.histogram.total > 0 { @has_counted(report) }
   claim if is_counted_now { is_new_id and not (old self).has_expired(report.minute) }
+
+  // What it uses doesn't depend on its buckets or on when it came, and the share never rises.
+  claim if is_counted_now {
+    is_new_row = (old @rows).row(key_of(report)) is none
+    name_bytes = report.service.size + report.host.size
+    @usage.rows == old @usage.rows + Int(is_new_row)
+      and @usage.fixed_bytes
+        == old @usage.fixed_bytes
+          + budgets.bytes_per_receipt
+          + if is_new_row { budgets.row_bytes(name_bytes) } else { 0 }
+  }
+
+  claim budget.fair_share(@usage) <= budget.fair_share(old @usage)
+
+  // Its row holds its observations too, and every other row holds what it did.
+  claim every mine: List<Position> {
+    every theirs: List<Position> {
+      every ceiling: Scale {
+        if is_counted_now
+            and (old self).holds(key_of(report), mine, ceiling, budget)
+            and report.histogram.describes(theirs) {
+          @holds(key_of(report), mine + theirs, min(ceiling, report.histogram.scale), budget)
+        }
+      }
+    }
+  }
+
+  claim every other: RowKey {
+    other == key_of(report) or @keeps_holding(old self, other, budget)
+  }
 
   // A new report is accepted if it's within README.md's limits, and there's room for the largest
   // row.
@@ -152,6 +211,7 @@ pub fn State.record(edit self, report: Report, now: Minute, budget: Budget) -> S
   usage.add_receipt()
   if not budget.has_room_for(usage) { return :full }
 
+  proof budgets.more_usage_never_raises_share(budget, @usage, usage)
   @usage = usage
   row.histogram.merge(report.histogram)
   row.histogram.shrink(budget.share(usage))
@@ -188,11 +248,13 @@ spec fn is_same_or_coarser(later: Row?, earlier: Row?) -> Bool {
 pub fn State.shrink_rows(edit self, budget: Budget, max_rows: Size) {
   // Every row keeps its receipts, and each observation stays in the bucket that covers it.
   claim every key: RowKey { is_same_or_coarser(@rows.row(key), (old @rows).row(key)) }
+  claim every key: RowKey { @keeps_holding(old self, key, budget) }
   claim @usage == old @usage and @kept_from == old @kept_from
 
   share = @share(budget)
   for key in @oversized_rows(budget, max_rows) {
     invariant every each: RowKey { is_same_or_coarser(@rows.row(each), (old @rows).row(each)) }
+    invariant every each: RowKey { @keeps_holding(old self, each, budget) }
 
     _ = @rows.update(key, row => row.histogram.shrink(share))
   }

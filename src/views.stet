@@ -57,6 +57,18 @@ pub spec fn seen_count_from(rows: [SeenRow], host: Name, edge: Int) -> Int {
   })
 }
 
+// Whether a row is within its share, and as fine as that allows.
+pub spec fn View.is_fitted(self, row: SeenRow) -> Bool {
+  share = @budget.fair_share(@state.usage)
+  row.histogram.buckets.size <= share and every observations: List<Position> {
+    every ceiling: Scale {
+      if @state.holds(row.key, observations, ceiling, @budget) {
+        row.histogram.is_as_fine_as_fits(observations, ceiling, share)
+      }
+    }
+  }
+}
+
 // Whether these are the selected rows, each once, with all of its observations.
 pub spec fn View.is_read_as(self, rows: [SeenRow]) -> Bool {
   is_permutation(rows.map(row => row.key), @keys())
@@ -73,12 +85,15 @@ pub trait Tally {
 // Gives `tally` each selected row. A row that's waiting to be shrunk is seen as it will be, so that
 // an answer doesn't depend on how far that work has got.
 pub fn View.add_rows_to<T: Tally>(self, edit tally: T) {
-  claim if (old tally).rows().is_empty() { @is_read_as(tally.rows()) }
+  claim if (old tally).rows().is_empty() {
+    @is_read_as(tally.rows()) and every row in tally.rows() { @is_fitted(row) }
+  }
 
   share = @state.share(@budget)
   spec var seen: [SeenRow] = []
   for row in @state.period_rows(@selection) {
     invariant tally.rows() == (old tally).rows() + seen
+    invariant every each in seen { @is_fitted(each) }
     invariant seen.all_distinct(each => each.key)
     invariant every each in seen { each.histogram.is_coarsening_of(@saved(each.key)) }
     invariant every each in seen { @selects(each.key) and not _rest.rows_left().has(each.key) }
@@ -97,4 +112,27 @@ pub fn View.add_rows_to<T: Tally>(self, edit tally: T) {
   }
 
   proof same_keys_once_each(seen.map(each => each.key), @keys())
+}
+
+// Two collectors that saved the same reports in different orders show a reader the same buckets,
+// however far each has got with shrinking.
+pub proof fn arrival_order_does_not_matter(
+  a: View,
+  b: View,
+  a_row: SeenRow,
+  b_row: SeenRow,
+  a_order: List<Position>,
+  b_order: List<Position>,
+  ceiling: Scale,
+) {
+  require a.budget == b.budget, a.state.usage == b.state.usage, is_permutation(a_order, b_order)
+  require a.state.holds(a_row.key, a_order, ceiling, a.budget), a.is_fitted(a_row)
+  require b.state.holds(b_row.key, b_order, ceiling, b.budget), b.is_fitted(b_row)
+
+  claim a_row.histogram == b_row.histogram
+
+  spec share = a.budget.fair_share(a.state.usage)
+  histograms.order_does_not_matter(
+    a_row.histogram, b_row.histogram, a_order, b_order, ceiling, share,
+  )
 }
