@@ -6,11 +6,20 @@ import ./scales { Bounds, Position, Scale, is_edge }
 import ./state { SeenRow, Tally, View }
 
 // The merged histogram of a selection, and how many hosts it came from.
-pub data Summary { histogram: Histogram, host_count: Size }
+pub type Summary {
+  pub readonly histogram: Histogram,
+  pub readonly host_count: Size,
+  hosts: ProofOnly<Set<Name>>,
+}
+  claim @host_count == @hosts.size
 
 type Merger { merged: Histogram, hosts: Set<Name>, rows: ProofOnly<List<SeenRow>> }
   claim @merged.total == @rows.sum(row => row.histogram.total)
   claim every row in @rows { @merged.scale <= row.histogram.scale }
+  claim @merged.scale == scales.finest or any row in @rows { @merged.scale == row.histogram.scale }
+  claim every host: Name {
+    @hosts.has(host) == any row in @rows { row.key.2 == host }
+  }
   claim every edge: Int {
     if is_edge(edge, @merged.scale) {
       count_before(@merged.buckets, edge)
@@ -46,6 +55,21 @@ pub fn summarize(view: View) -> Summary? {
     every key in view.keys() { summary.histogram.scale <= view.saved(key).scale }
   }
 
+  // It's no coarser than one of them has to be.
+  claim if result is some(summary) and summary.histogram.scale < scales.finest {
+    any row: SeenRow {
+      view.selects(row.key)
+        and view.is_fitted(row)
+        and row.histogram.scale == summary.histogram.scale
+    }
+  }
+
+  claim if result is some(summary) {
+    every host: Name {
+      summary.hosts.has(host) == any key in view.keys() { key.2 == host }
+    }
+  }
+
   var merger = Merger { merged: Histogram(scales.finest), hosts: Set(), rows: proof_only([]) }
   view.add_rows_to(edit merger)
   proof view.totals_agree(merger.rows)
@@ -59,7 +83,11 @@ pub fn summarize(view: View) -> Summary? {
   }
 
   if merger.merged.total == 0 { return none }
-  Summary { histogram: merger.merged, host_count: merger.hosts.size }
+  Summary {
+    histogram: merger.merged,
+    host_count: merger.hosts.size,
+    hosts: proof_only(merger.hosts),
+  }
 }
 
 // Where a percentile is: its rank, and the bucket that holds the observation with that rank.

@@ -31,7 +31,7 @@ pub fn answer(view: View, question: Question) -> Text {
 }
 
 fn heading(summary: Summary) -> Text {
-  Summary { histogram, host_count } = summary
+  Summary { histogram, host_count, .. } = summary
   "OK count={histogram.total} hosts={host_count} scale={histogram.scale}"
 }
 
