@@ -1,4 +1,5 @@
 // These tests run the real main on a simulated network, disk and clock.
+import sim
 import tasks
 import server/scenarios {
   checkpoint, close, power_loss, set_disk_fault, send_sigterm, start, udp_connect_to, wait,
@@ -178,6 +179,35 @@ test "with --keep, an old minute is removed, and can't be reported again or aske
     expect ask("BUCKETS shop {noon_hour}") == "ERR expired kept_from=2020-01-06T12:01:00.000Z\n"
     expect ask("BUCKETS shop 2020-01-06T12:01:00.000Z 9999-01-01T00:00:00Z")
       .starts_with("OK count=1 ")
+  })
+}
+
+// The minute has more rows than one batch removes.
+test "while a minute expires, a reader sees all of it or none, and a repeat isn't counted again" {
+  set_time_limit(120s)
+  with_server(() => {
+    for host in 0..110 { expect report(Sent { host: "web-{host}" }) == saved }
+    start(["--listen", "127.0.0.1:8090", "--keep", "24h"])
+    whole = "OK count=110 hosts=110 scale=0 rank=55 low_ns=1048576 high_ns=2097152\n"
+    gone = "ERR expired kept_from=2020-01-06T12:01:00.000Z\n"
+
+    // Expiry starts a second after the server does.
+    _ = simulate(only: [], () => tasks.map_index(4, i => {
+      _ = tasks.sleep(Duration.from_ms(800 + Sim.below(300)))
+      if i % 2 == 0 {
+        status = report(Sent { host: "web-{i}" }, socket: "s{i}")
+        expect status == saved or status == expired
+      } else {
+        reply = write_bytes("r{i}", "PERCENTILE 50 shop {noon_hour}\n", 1s).bytes().utf8_lossy()
+        expect reply == whole or reply == gone
+      }
+    }))
+
+    wait(2s)
+    power_loss()
+    start(["--listen", "127.0.0.1:8090"])
+    expect report(Sent { host: "web-0" }) == expired
+    expect ask("PERCENTILE 50 shop {noon_hour}") == gone
   })
 }
 
