@@ -254,7 +254,6 @@ pub fn Histogram.shrink(edit self, limit: BucketLimit) {
       }
     }
 
-    proof scales.coarse_edges_are_fine_edges(max(@scale - 1, scales.coarsest), @scale)
     prove every observations: List<Position> {
       if @describes(observations) { occupied_starts(observations, @scale).size > limit }
     } by {

@@ -91,7 +91,6 @@ pub fn bounds(start: Position, scale: Scale) -> Bounds {
   proof {
     rounding_keeps_order(edge_rounded_down(start), start)
     rounding_keeps_order(edge_rounded_down(end), end)
-    powers_grow(edge_rounded_down(end) - 1, edge_rounded_down(end))
   }
 
   is_end_whole = end % positions_per_doubling == 0
@@ -126,12 +125,7 @@ type TopEdges { by_step: List<Int> }
 
 fn TopEdges.new() -> TopEdges {
   var by_step = List<Int>()
-  for step in 0..positions_per_doubling {
-    invariant by_step.size == step
-    invariant every at, edge in by_step { is_rounded_edge(edge, position_count + at) }
-
-    by_step.push(top_edge(step))
-  }
+  for step in 0..positions_per_doubling { by_step.push(top_edge(step)) }
 
   TopEdges { by_step }
 }

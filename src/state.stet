@@ -254,7 +254,6 @@ pub fn State.shrink_rows(edit self, budget: Budget, max_rows: Size) {
   share = @share(budget)
   for key in @oversized_rows(budget, max_rows) {
     invariant every each: RowKey { is_same_or_coarser(@rows.row(each), (old @rows).row(each)) }
-    invariant every each: RowKey { @keeps_holding(old self, each, budget) }
 
     _ = @rows.update(key, row => row.histogram.shrink(share))
   }

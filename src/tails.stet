@@ -87,7 +87,6 @@ pub fn suppliers(view: View, estimate: Estimate) -> List<HostTail> {
 
   var tally = HostShares { estimate, shares: Map(), rows: proof_only([]) }
   view.add_rows_to(edit tally)
-  prove tally.estimate == estimate
   proof ends_are_edges(estimate, tally.rows)
   prove every host: Name {
     share = tally.shares.get(host) else TailShare {}
@@ -95,6 +94,7 @@ pub fn suppliers(view: View, estimate: Estimate) -> List<HostTail> {
       and share.at_most == view.host_count_from(host, estimate.start)
       and share.at_least == view.host_count_from(host, estimate.end())
   } by {
+    // Shrinking a row changes none of these three counts, since each starts at one of its edges.
     view.host_counts_agree(tally.rows, host, 0)
     view.host_counts_agree(tally.rows, host, estimate.start)
     view.host_counts_agree(tally.rows, host, estimate.end())
@@ -133,7 +133,6 @@ proof fn ends_are_edges(estimate: Estimate, rows: [SeenRow]) {
   claim every row in rows {
     is_edge(estimate.start, row.histogram.scale) and is_edge(estimate.end(), row.histogram.scale)
   } by {
-    prove is_edge(estimate.start, estimate.scale) and is_edge(estimate.end(), estimate.scale)
     scales.coarse_edges_are_fine_edges(estimate.scale, row.histogram.scale)
   }
 }

@@ -158,7 +158,6 @@ proof fn covers_by_bucket(whole: Histogram, part: Histogram, coarse: Histogram) 
     } by {
       count_at_start(whole, bucket.start)
       count_at_start(coarse, bucket.start)
-      own_count(coarse, bucket)
     }
   } else if every bucket in coarse.buckets {
     count_at(whole.buckets, bucket.start) >= bucket.count
@@ -183,13 +182,6 @@ pub proof fn sum_covers_its_part(sum: Histogram, a: Histogram, b: Histogram) {
   require sum.is_sum_of(a, b)
 
   claim sum.covers(a)
-
-  prove every start: Position {
-    if is_edge(start, sum.scale) {
-      end = start + scales.width(sum.scale)
-      is_edge(end, sum.scale) and count_before(b.buckets, start) <= count_before(b.buckets, end)
-    }
-  }
 }
 
 pub proof fn coarsening_covers_it(coarse: Histogram, fine: Histogram) {

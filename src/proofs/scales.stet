@@ -11,7 +11,6 @@ proof fn powers_grow(low: Int, high: Int) {
   claim power(low, 256) <= power(high, 256)
 
   same_power(low, 256)
-  same_power(high, 256)
   power_grows_with_base(low, high, 256)
 }
 
@@ -44,8 +43,6 @@ proof fn doubled(n: Int) {
   claim power(2 * n, 256) == power(2, 256) * power(n, 256)
 
   same_power(2 * n, 256)
-  same_power(2, 256)
-  same_power(n, 256)
   power_of_product(2, n, 256)
 }
 
@@ -79,10 +76,6 @@ pub proof fn later_edges_are_slower(earlier: Int, later: Int) {
   claim every latency: Int {
     if is_under(latency, earlier) { is_under(latency, later) }
   }
-
-  same_power(2, earlier)
-  same_power(2, later)
-  power_grows_with_exponent(2, earlier, later)
 }
 
 pub proof fn later_positions_are_slower(a: Int, a_position: Int, b: Int, b_position: Int) {
