@@ -261,6 +261,9 @@ pub fn State.shrink_rows(edit self, budget: Budget, max_rows: Size) {
 
 // Returns whether any of this minute's rows may have been removed.
 pub fn State.has_expired(self, minute: Minute) -> Bool {
+  // The rules and the code both call this, so only this claim would notice a mistake in it.
+  claim if @kept_from is some(first) { result == (minute < first) } else { not result }
+
   @kept_from is some(first) and minute < first
 }
 
