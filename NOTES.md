@@ -13,6 +13,7 @@
 4. The true percentile lies within the bounds that I'm told.
 5. An answer is never finer than the coarsest histogram that went into it.
 6. A host's true share of the slow tail lies within the bounds that I'm told.
+7. Readers can't stop the collector or keep reports out, and I can always tell a whole reply from one that was cut short.
 
 ## Other rules
 - A report with no observations is acknowledged as saved, and has no effect. It doesn't use up its id.
@@ -21,6 +22,7 @@
 - A named host with no reports isn't an error. It's just left out of `hosts`.
 - A time that isn't a whole minute is refused, and so is a period that's empty or backward.
 - An unknown command, or a line of over 1 MiB, closes the reader's connection. Other errors leave it open.
+- There are at most as many connections as fit in half of the process's memory limit, at 128 KB each.
 - `--listen` can't have port 0, since UDP and TCP use the same number.
 - TAIL orders hosts by `at_least`, then by `at_most`, and then by name.
 - Once the collector is full or a host is over its quota, which reports were refused does depend on their order. Rule 3 is about those that were saved.

@@ -95,18 +95,31 @@ Nothing is removed unless you pass `--keep`, as in `--keep 168h` for a week. A q
 With `--memory 512M` and short names, about 1.1 million histograms fit. In one such run, the collector took 15,000 reports a second, used under 170 MB, and found a percentile of them all in 0.3 s.
 
 ## What's proved
-These are proved for the functions that merge, shrink and read a histogram. In them, a latency is known by its bucket at the finest scale.
-- Merging and shrinking never gain or lose an observation, and each stays in the bucket that covers it.
-- A merged histogram has the coarser of the two scales, and shrinking never makes one finer.
-- Merging and shrinking go no coarser than they have to, and that leaves only one possible result. So the same observations, coarsest scale and final share give the same buckets in any order.
-- The rank is the nearest rank, and the observation with that rank is in the bucket that's chosen for it.
-- A histogram's true number of observations in the tail is within the bounds that are worked out for it.
-- A share of more than 16 buckets fits in `--memory`, by the collector's estimate of its own use.
+A *row* is one host's histogram for one service and minute. The proofs start from a parsed report or question, and end at the numbers for the reply. They take the store's word for what its tables do.
 
-One rule is checked on every change, and nothing is saved if it's broken. A saved histogram never gets finer, its total changes only by rising with a new report, and it's removed only once its minute is marked as expired.
+**Saving a report**
+- A report that's counted adds exactly its own observations to its own row, each in the bucket that covers it. No other row changes, and the row is no finer than the report or than it was.
+- A refusal, a repeat or an empty report changes nothing. A report with observations is given the status `saved` only if its row has its receipt, which is its id and a 64-bit hash of its buckets.
+- A new report is saved if it's within the limits above, its minute hasn't expired, and the memory has 2,000 bytes to spare once every row has 16 buckets.
 
-The rest is only tested:
-- Turning a bucket into nanoseconds. Every edge is compared with exact arithmetic.
-- Reading datagrams and requests, choosing the rows for a question, adding up each host's tail, and writing the reply. Random fleets go through all of that, and the replies are compared with their raw latencies.
-- That the share doesn't depend on the order of the reports, and that old minutes expire.
-- That a repeated report counts once and a saved one is kept, through simulated races, crashes and disk faults.
+**Every change to the saved data.** These are also checked as each change is made.
+- A row keeps its receipts and each of its observations, and never gets finer. It's removed only once its minute is marked as expired, and that mark never goes back.
+- A row's total changes only by rising along with a receipt whose id is new to it, in a minute that hasn't expired. Receipts don't hold counts, so the exact amount is proved just of the function that saves reports.
+
+**Memory and order**
+- Shrinking moves no observation out of the bucket that covers it. Expiry touches nothing from its cutoff on.
+- A share of more than 16 buckets fits in `--memory`, by the collector's estimate of its own use. A report never raises the share, and what it adds to that estimate depends only on its names and whether its row is new.
+- Saving a report and shrinking each leave every row as fine as its share allows. Only one such histogram fits in the share, and that's the one that a question is given. So the same reports give the same buckets in any order, as long as nothing expires and `--memory` stays the same. Each of those steps is proved, and a whole history of them is tested.
+
+**Answers**
+- The merged histogram has the observations of every selected row once, and counts each of their hosts once. It's no finer than any of those rows, and no coarser than one of them has to be.
+- The rank is the nearest rank. For any latencies that the merged histogram could have come from, the one with that rank is from `low_ns` to `high_ns`. Neither is more than a nanosecond outside its bucket. The table of edges behind that is checked by exact arithmetic in each build.
+- A row's true number of observations in the tail is within its two bounds, which differ by just those in the percentile's own bucket. A host's `at_least`, `at_most` and `count` are the sums over its selected rows. Each host that may be in the tail is listed once, with the highest `at_least` first.
+
+## What's only tested
+- Which rows belong to a service and period, since that's a range of the store's keys. Picking the named hosts from them is proved.
+- Reading datagrams and requests, passing the proved numbers on to the reply and writing it, the order of TAIL's ties, and `ERR expired`. Random histories of several services, with repeats, full memory and expiry, go through all of that, and each reply is compared with the raw latencies.
+- Which status a refusal gets, and that a repeat is acknowledged as saved.
+- That old rows do get removed and large ones shrunk, and that their memory is given back.
+- That an acknowledged report is on disk, and counts once, through simulated races, crashes and disk faults.
+- That crowds of large questions on a full collector take turns, and don't keep reports out. That rests on estimates. Hundreds of unfinished requests of near 1 MiB can still reach the process's memory limit, and then some of those connections are reset.
