@@ -21,7 +21,8 @@
 - Names are case-sensitive.
 - A named host with no reports isn't an error. It's just left out of `hosts`.
 - A time that isn't a whole minute is refused, and so is a period that's empty or backward.
-- An unknown command, or a line of over 1 MiB, closes the reader's connection. Other errors leave it open.
+- An unknown command, a line of over 1 MiB, or a long request that doesn't get its turn, closes the reader's connection. Other errors leave it open.
+- One request of over 32 KB is read at a time for each 8 MB of `--memory`, or two if that's more, and an address may have half of those places. One that waits 20 s for its turn gets `ERR busy`.
 - There are at most as many connections as fit in half of the process's memory limit, at 128 KB each.
 - `--listen` can't have port 0, since UDP and TCP use the same number.
 - TAIL orders hosts by `at_least`, then by `at_most`, and then by name.

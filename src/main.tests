@@ -136,6 +136,35 @@ test "a bad argument leaves the connection open, and an unknown command closes i
   })
 }
 
+const long_request = "BUCKETS shop {noon_hour}{" absent".repeat(10_000)}"
+
+test "a long request is answered like any other, until it's over the limit" {
+  with_server(() => {
+    expect report(Sent {}) == saved
+    expect ask("{long_request} web-1").starts_with("OK count=1 hosts=1 ")
+    expect ask("{long_request} é") == "ERR bad_name\n"
+    expect ask("BUCKETS shop {noon_hour} {"x".repeat(1 << 20)}") == "ERR too_long\n"
+  })
+}
+
+// With so little memory there are two places for long requests, and an address may have one.
+test "an unfinished long request holds up its address's long requests for a time, and nothing else" {
+  with_server(() => {
+    start(["--listen", "127.0.0.1:8090", "--memory", "2K"])
+    expect write_bytes("slow", long_request, 1s).bytes().is_empty()
+    expect report(Sent { service: "mail" }) == saved
+    expect ask("BUCKETS shop {noon_hour}") == "EMPTY\n"
+
+    // The reply to an earlier request isn't held back during the wait.
+    expect ask("BUCKETS shop {noon_hour}\n{long_request}") == "EMPTY\n"
+    refusal = write_bytes("reader", "", 20s)
+    expect refusal.bytes() == "ERR busy\n" and refusal.is_closed()
+
+    // The unfinished one has 30 s in all.
+    expect write_bytes("next", "{long_request}\n", 15s).bytes() == "EMPTY\n"
+  })
+}
+
 test "a shutdown doesn't wait for an idle reader" {
   with_server(() => {
     expect ask("BUCKETS shop {noon_hour}") == "EMPTY\n"

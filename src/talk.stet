@@ -2,6 +2,7 @@
 import cores
 import net
 import server/listener
+import server/slots
 import ./budgets { Budget }
 import ./costs
 import ./replies
@@ -10,6 +11,12 @@ import ./state { View, database }
 
 // This has room to name tens of thousands of hosts.
 const max_line_size = 1 << 20
+
+// A line of up to this size fits in `memory_per_connection`.
+const short_line_size = 32 << 10
+
+// This leaves some of `request_read_timeout` for reading the line.
+const long_line_wait = 20s
 
 const busy = "ERR busy\n"
 
@@ -23,8 +30,7 @@ pub const options: listener.Options = listener.Options {
 pub fn handle_connection(edit connection: listener.Connection, budget: Budget) {
   loop {
     connection.mark_idle()  // A shutdown doesn't wait for a connection that is between requests.
-    line = connection.read_line(max_line_size)
-    reply = answer(edit connection, line, budget) catch Rejection(rejection) {
+    reply = read_and_answer(edit connection, budget) catch Rejection(rejection) {
       connection.send("ERR {rejection.name}\n")
 
       // The client may be speaking some other protocol.
@@ -34,6 +40,27 @@ pub fn handle_connection(edit connection: listener.Connection, budget: Budget) {
 
     connection.send(reply)
   }
+}
+
+fn read_and_answer(edit connection: listener.Connection, budget: Budget) -> Text {
+  line = connection.read_line(short_line_size) catch listener.EndReason.too_long {
+    return answer_long_line(edit connection, budget)
+  }
+
+  answer(edit connection, line, budget)
+}
+
+// Only so many long lines are read at once, or they'd hold the memory that they were all waiting
+// for. They may fill an eighth of the budget, and one address may have half of them.
+fn answer_long_line(edit connection: listener.Connection, budget: Budget) -> Text {
+  max_lines = max(budget.bytes / 8 / max_line_size, 2)
+  connection.flush()
+  reply = slots.run_when_free("long lines", () => max_lines, long_line_wait, max_lines / 2, () => {
+    line = connection.read_line(max_line_size)
+    answer(edit connection, line, budget)
+  })
+
+  reply else fail listener.EndReason.full
 }
 
 fn answer(edit connection: listener.Connection, line: [u8], budget: Budget) -> Text {

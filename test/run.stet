@@ -163,9 +163,21 @@ fn ask_without_waiting(port: net.Port) -> Bool {
   false
 }
 
-fn keep_reporting(port: net.Port, minutes: Int) {
+// If stalled readers' replies hold the memory, the listener may give up on a wait after a second.
+fn ask_until_answered(port: net.Port) {
+  for _ in 0..30 {
+    first = read_reply(send_request(port, whole_tail))
+    if first.starts_with(whole_tail_start) { return }
+    if first != "ERR busy" { panic("got {first}") }
+    _ = tasks.sleep(1s)
+  }
+
+  panic("the server stayed busy after the stalled readers left")
+}
+
+fn keep_reporting(port: net.Port, first_minute: Int, last_minute: Int) {
   socket = open_socket(port)
-  for minute in 1..=minutes {
+  for minute in first_minute..=last_minute {
     status = deliver(socket, datagram("shop", "late", noon + minute, 5_120, 1))
     if status != saved {
       panic("readers crowded out a report, which got status {status}")
@@ -184,12 +196,18 @@ fn check_crowd_of_readers(port: net.Port) {
     }
   })
 
+  // These requests alone are as large as the memory limit.
   longest_request = "BUCKETS shop {day} " + List.filled_by(100_000, i => "host{i}").join(" ")
   _ = tasks.all(
-    () => tasks.map_index(6, _ => ask_without_reading(port)),
     () => tasks.map_index(16, _ => check_reply(port, whole_tail, whole_tail_start)),
-    () => tasks.map_index(16, _ => check_reply(port, longest_request, "EMPTY")),
-    () => keep_reporting(port, 50),
+    () => tasks.map_index(70, _ => check_reply(port, longest_request, "EMPTY")),
+    () => keep_reporting(port, 1, 20),
+  )
+
+  _ = tasks.all(
+    () => tasks.map_index(6, _ => ask_without_reading(port)),
+    () => tasks.map_index(16, _ => ask_until_answered(port)),
+    () => keep_reporting(port, 21, 50),
   )
 
   if not tasks.map_index(16, _ => ask_without_waiting(port)).has(true) {
