@@ -290,3 +290,19 @@ test "while the disk is full, hosts are told to try again and readers are still 
     expect total_count() == 11
   })
 }
+
+test "an expiry that can't be saved removes nothing, and is tried again" {
+  with_server(() => {
+    expect report(Sent {}) == saved
+    start(["--listen", "127.0.0.1:8090", "--keep", "24h"])
+    set_disk_fault(:full)
+    since = checkpoint()
+    wait(3s)
+    expect since.log_lines().any(line => line.contains("can't free memory"))
+    expect total_count() == 1
+
+    set_disk_fault(:ok)
+    wait(10s)
+    expect ask("BUCKETS shop {noon_hour}") == "ERR expired kept_from=2020-01-06T12:01:00.000Z\n"
+  })
+}
