@@ -114,6 +114,19 @@ test "the tail's hosts are listed with the largest supplier first, across minute
   })
 }
 
+// The tail has at least 11 observations, and all but one are the same host's.
+test "a host whose timeouts are the percentile comes before one with a single slower request" {
+  with_server(() => {
+    expect report(Sent { host: "timeouts", buckets: [(20, 480), (29, 20)] }) == saved
+    expect report(Sent { host: "stray", buckets: [(20, 499), (30, 1)] }) == saved
+    expect ask("TAIL 99 1 shop {noon_hour}") == """
+      OK count=1000 hosts=2 scale=0 rank=990 low_ns=536870912 high_ns=1073741824 tail_hosts=2 lines=1
+      host=timeouts at_least=0 at_most=20 count=500
+
+      """
+  })
+}
+
 test "a period includes its first minute and not its end, and only one service" {
   with_server(() => {
     for (offset, count) in [(-1, 1), (0, 10), (59, 100), (60, 1_000)] {
