@@ -105,3 +105,31 @@ test "any two orders give the same buckets, even when memory is short" (seed: u6
     expect ask(first, budget, line) == ask(second, budget, line)
   }
 }
+
+// Each host's latencies are in a few clusters, as they are when requests time out.
+fn clustered_fleet(edit rng: random.Rng) -> List<Batch> {
+  List.filled_by(2 + rng.below(6), _ => Batch {
+    host: "host-{rng.below(4)}",
+    minute: noon + rng.below(2),
+    scale: rng.below(3),
+    latencies: List.filled(1 + rng.below(1 << rng.below(7)), 1_000_000 << rng.below(4)),
+  })
+}
+
+test "TAIL never lists a host after one that must have less of the tail" (seed: u64) {
+  var rng = random.new(seed)
+  budget = random_budget(edit rng)
+  state = collect(clustered_fleet(edit rng), budget, edit rng)
+  for percentile in [0, 50, 90, 99, rng.below(101)] {
+    reply = ask(state, budget, "TAIL {percentile} 4 shop {period}")
+    lines = reply.lines()
+    tail_size = field(lines[0], "count") - field(lines[0], "rank") + 1
+    hosts = lines[1..]
+    for at, host in hosts {
+      // Whatever the other hosts can't supply has to be this one's.
+      from_others = hosts.sum(other => field(other, "at_most")) - field(host, "at_most")
+      fewest = max(field(host, "at_least"), tail_size - from_others)
+      expect hosts[..at].all(earlier => field(earlier, "at_most") >= fewest)
+    }
+  }
+}
