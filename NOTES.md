@@ -12,7 +12,7 @@
 3. The same reports give the same buckets, in whatever order they arrive.
 4. The true percentile lies within the bounds that I'm told.
 5. An answer is never finer than the coarsest histogram that went into it.
-6. A host's true share of the slow tail lies within the bounds that I'm told.
+6. A host's true share of the slow tail lies within the bounds that I'm told, and no host is listed after one that must have less of it.
 7. Readers can't stop the collector or keep reports out, and I can always tell a whole reply from one that was cut short.
 
 ## Other rules
@@ -25,7 +25,7 @@
 - One request of over 32 KB is read at a time for each 8 MB of `--memory`, or two if that's more, and an address may have half of those places. One that waits 20 s for its turn gets `ERR busy`.
 - There are at most as many connections as fit in half of the process's memory limit, at 128 KB each.
 - `--listen` can't have port 0, since UDP and TCP use the same number.
-- TAIL orders hosts by `at_least`, then by `at_most`, and then by name.
+- Of hosts that are likely to have as much of the tail as each other, TAIL lists the higher `at_least` first, and then goes by name. Its `n` may be from 0 to 2^56.
 - Once the collector is full or a host is over its quota, which reports were refused does depend on their order. Rule 3 is about those that were saved.
 - Buckets that were combined to save memory are never split again.
 - `--keep` goes by the collector's clock. A late report that's already older than that is saved, and then removed within seconds.

@@ -83,7 +83,7 @@ The reply is `EMPTY` if there are no such observations, `ERR reason` for a bad r
 - `rank` is the percentile's place among the observations, fastest first. Its latency is from `low_ns` to `high_ns`, inclusive.
 - `lines`, if it's there, is how many more lines follow. BUCKETS has one for each bucket that isn't empty.
 
-The *tail* is the observations that are at least as slow as the percentile. TAIL gives the number of hosts that may have some, as `tail_hosts`, and a line for each of the `n` that have most. Of a host's `count` observations, from `at_least` to `at_most` are in the tail. The difference is those that share the percentile's own bucket.
+The *tail* is the observations that are at least as slow as the percentile. TAIL gives the number of hosts that may have some, as `tail_hosts`, and a line for each of the `n` that are likely to have most. Of a host's `count` observations, from `at_least` to `at_most` are in the tail. The difference is those that share the percentile's own bucket. To rank the hosts, each observation in that bucket is given the same chance of being in the tail.
 
 ## Memory
 The collector keeps a histogram for each service, minute and host. `--memory` says how much they may use, and is a quarter of the process's limit (`STET_MEMORY`, or else the container's or the machine's) unless you set it lower. Each gets an equal share of buckets, rounded down to a power of two, and one that has more is coarsened until it fits. Once they can't all have 16 buckets, new reports are refused. The log says whenever the share changes.
@@ -114,11 +114,11 @@ A *row* is one host's histogram for one service and minute. The proofs start fro
 **Answers**
 - The merged histogram has the observations of every selected row once, and counts each of their hosts once. It's no finer than any of those rows, and no coarser than one of them has to be.
 - The rank is the nearest rank. For any latencies that the merged histogram could have come from, the one with that rank is from `low_ns` to `high_ns`. Neither is more than a nanosecond outside its bucket. The table of edges behind that is checked by exact arithmetic in each build.
-- A row's true number of observations in the tail is within its two bounds, which differ by just those in the percentile's own bucket. A host's `at_least`, `at_most` and `count` are the sums over its selected rows. Each host that may be in the tail is listed once, with the highest `at_least` first.
+- A row's true number of observations in the tail is within its two bounds, which differ by just those in the percentile's own bucket. A host's `at_least`, `at_most` and `count` are the sums over its selected rows. Each host that may be in the tail is listed once, and never after one that must have less of it.
 
 ## What's only tested
 - Which rows belong to a service and period, since that's a range of the store's keys. Picking the named hosts from them is proved.
-- Reading datagrams and requests, passing the proved numbers on to the reply and writing it, the order of TAIL's ties, and `ERR expired`. Random histories of several services, with repeats, full memory and expiry, go through all of that, and each reply is compared with the raw latencies.
+- Reading datagrams and requests, passing the proved numbers on to the reply and writing it, the rest of TAIL's order, and `ERR expired`. Random histories of several services, with repeats, full memory and expiry, go through all of that, and each reply is compared with the raw latencies.
 - Which status a refusal gets, and that a repeat is acknowledged as saved.
 - That old rows do get removed and large ones shrunk, and that their memory is given back.
 - That an acknowledged report is on disk, and counts once, through simulated races, crashes and disk faults.

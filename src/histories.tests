@@ -71,8 +71,11 @@ fn finest_that_fits(batches: [Batch], share: Int) -> Int {
   scale
 }
 
-// Returns the lines that TAIL has to list, when the percentile is in this bucket.
-fn tail_lines(batches: [Batch], scale: Int, index: Int) -> List<Text> {
+// Returns the lines that TAIL has to list, when the percentile has this bucket and rank.
+fn tail_lines(batches: [Batch], scale: Int, index: Int, rank: Int) -> List<Text> {
+  sorted = latencies_of(batches).map(latency => bucket_index(latency, scale)).sorted()
+  in_bucket = sorted.count(other => other == index)
+  from_rank = sorted[rank - 1..].count(other => other == index)
   shares = hosts.map(host => {
     own = latencies_of(batches.filter(batch => batch.host == host))
     indexes = own.map(latency => bucket_index(latency, scale))
@@ -81,7 +84,9 @@ fn tail_lines(batches: [Batch], scale: Int, index: Int) -> List<Text> {
 
   shares
     .filter(share => share.1 > 0)
-    .sorted_by(share => (-share.0, -share.1, share.2[..]))
+    .sorted_by(share => {
+      (-(share.0 * (in_bucket - from_rank) + share.1 * from_rank), -share.0, share.2[..])
+    })
     .map(share => "host={share.2} at_least={share.0} at_most={share.1} count={share.3}")
 }
 
@@ -124,7 +129,9 @@ fn Model.check_random_question(self, state: Frozen<State>, edit rng: random.Rng)
 
   truth = true_percentile(latencies, tenths)
   expect field(lines[0], "low_ns") <= truth <= field(lines[0], "high_ns")
-  suppliers = tail_lines(chosen, scale, bucket_index(truth, scale))
+  rank = max((tenths * latencies.size).ceil_div(1_000), 1)
+  expect field(lines[0], "rank") == rank
+  suppliers = tail_lines(chosen, scale, bucket_index(truth, scale), rank)
   expect field(lines[0], "tail_hosts") == suppliers.size
   expect field(lines[0], "lines") == lines.size - 1
   expect lines[1..].join("\n") == suppliers.first_items(2).join("\n")

@@ -90,9 +90,10 @@ pub fn summarize(view: View) -> Summary? {
   }
 }
 
-// Where a percentile is: its rank, and the bucket that holds the observation with that rank.
-pub data Estimate { rank: Int, start: Position, scale: Scale }
-  where start % scales.width(scale) == 0
+// Where a percentile is: its rank, and the bucket that holds the observation with that rank. Of
+// that bucket's `count` observations, `tail_count` have this rank or a later one.
+pub data Estimate { rank: Int, start: Position, scale: Scale, count: Int, tail_count: Int }
+  where start % scales.width(scale) == 0 and 1 <= tail_count <= count
 
 // Whether `position` would have this rank, if the observations were sorted.
 spec fn has_rank(observations: [Position], position: Position, rank: Int) -> Bool {
@@ -110,8 +111,13 @@ pub fn Estimate.bounds(self) -> Bounds { scales.bounds(@start, @scale) }
 pub fn estimate(histogram: Histogram, percentile: Percentile) -> Estimate {
   require histogram.total >= 1
 
+  claim never panics
   claim result.rank == percentiles.nearest_rank(percentile, histogram.total)
   claim result.scale == histogram.scale
+
+  spec before_end = count_before(histogram.buckets, result.end())
+  claim result.count == before_end - count_before(histogram.buckets, result.start)
+  claim result.tail_count == before_end - result.rank + 1
 
   // The true percentile is in that bucket, whichever observations the histogram came from.
   claim every observations: List<Position> {
@@ -123,7 +129,15 @@ pub fn estimate(histogram: Histogram, percentile: Percentile) -> Estimate {
   }
 
   rank = percentiles.nearest_rank(percentile, histogram.total)
-  Estimate { rank, start: percentiles.find_bucket(histogram, rank), scale: histogram.scale }
+  start = percentiles.find_bucket(histogram, rank)
+  slower = histogram.count_from(start + scales.width(histogram.scale))
+  Estimate {
+    rank,
+    start,
+    scale: histogram.scale,
+    count: histogram.count_from(start) - slower,
+    tail_count: histogram.total - slower - rank + 1,
+  }
 }
 
 // A latency in nanoseconds, and where its host counted it.

@@ -16,6 +16,8 @@ pub data HostTail { host: Name, share: TailShare }
 pub fn tail_share(histogram: Histogram, estimate: Estimate) -> TailShare {
   require estimate.scale <= histogram.scale
 
+  claim result.at_least <= result.at_most
+
   // Wherever in its bucket the percentile is, the host's true tail is within the bounds.
   claim every observations: List<Position> {
     every truth: Position {
@@ -48,6 +50,18 @@ fn TailShare.add(edit self, other: TailShare) {
   @total += other.total
 }
 
+// The likely number in the tail, times `estimate.count` to keep it whole. Each observation in the
+// percentile's own bucket is taken to have the same chance of being in the tail.
+fn TailShare.weight(self, estimate: Estimate) -> i128 {
+  i128(@at_least) * estimate.count + i128(@at_most - @at_least) * estimate.tail_count
+}
+
+// The fewest that a host can have in the tail, since the others have only so many in that bucket.
+spec fn TailShare.fewest(self, estimate: Estimate) -> Int {
+  from_others = max(estimate.count - (@at_most - @at_least), 0)
+  @at_least + max(estimate.tail_count - from_others, 0)
+}
+
 type HostShares { estimate: Estimate, shares: Map<Name, TailShare>, rows: ProofOnly<List<SeenRow>> }
   claim every row in @rows { @estimate.scale <= row.histogram.scale }
   claim every host: Name {
@@ -55,6 +69,7 @@ type HostShares { estimate: Estimate, shares: Map<Name, TailShare>, rows: ProofO
     share.total == seen_count_from(@rows, host, 0)
       and share.at_most == seen_count_from(@rows, host, @estimate.start)
       and share.at_least == seen_count_from(@rows, host, @estimate.end())
+      and share.at_least <= share.at_most
   }
 
 HostShares is Tally {
@@ -83,7 +98,12 @@ pub fn suppliers(view: View, estimate: Estimate) -> List<HostTail> {
     (any tail in result { tail.host == host }) == (view.host_count_from(host, estimate.start) > 0)
   }
 
-  claim every i in 1..result.size { result[i - 1].share.at_least >= result[i].share.at_least }
+  // No host comes after one that must have less of the tail.
+  claim every later in 0..result.size {
+    every earlier in 0..later {
+      result[earlier].share.at_most >= result[later].share.fewest(estimate)
+    }
+  }
 
   var tally = HostShares { estimate, shares: Map(), rows: proof_only([]) }
   view.add_rows_to(edit tally)
@@ -100,17 +120,30 @@ pub fn suppliers(view: View, estimate: Estimate) -> List<HostTail> {
     view.host_counts_agree(tally.rows, host, estimate.end())
   }
 
-  largest_first(tally.shares)
+  tails = largest_first(tally.shares, estimate)
+  prove every later in 0..tails.size {
+    every earlier in 0..later {
+      tails[earlier].share.at_most >= tails[later].share.fewest(estimate)
+    }
+  } by {
+    heavier_may_have_more(tails[earlier].share, tails[later].share, estimate)
+  }
+
+  tails
 }
 
-fn largest_first(shares: Map<Name, TailShare>) -> List<HostTail> {
+fn largest_first(shares: Map<Name, TailShare>, estimate: Estimate) -> List<HostTail> {
   claim every tail in result {
     shares.get(tail.host) == tail.share and tail.share.at_most > 0
   }
 
   claim every host, share in shares { share.at_most <= 0 or result.has(HostTail { host, share }) }
   claim result.all_distinct(tail => tail.host)
-  claim every i in 1..result.size { result[i - 1].share.at_least >= result[i].share.at_least }
+  claim every later in 0..result.size {
+    every earlier in 0..later {
+      result[earlier].share.weight(estimate) >= result[later].share.weight(estimate)
+    }
+  }
 
   var tails = List<HostTail>()
   for host, share in shares {
@@ -123,7 +156,7 @@ fn largest_first(shares: Map<Name, TailShare>) -> List<HostTail> {
     if share.at_most > 0 { tails.push(HostTail { host, share }) }
   }
 
-  tails.sort_by(tail => (-tail.share.at_least, -tail.share.at_most, tail.host[..]))
+  tails.sort_by(tail => (-tail.share.weight(estimate), -tail.share.at_least, tail.host[..]))
   tails
 }
 
@@ -135,4 +168,14 @@ proof fn ends_are_edges(estimate: Estimate, rows: [SeenRow]) {
   } by {
     scales.coarse_edges_are_fine_edges(estimate.scale, row.histogram.scale)
   }
+}
+
+proof fn heavier_may_have_more(heavier: TailShare, lighter: TailShare, estimate: Estimate) {
+  require heavier.at_least <= heavier.at_most, lighter.at_least <= lighter.at_most
+  require heavier.weight(estimate) >= lighter.weight(estimate)
+
+  claim heavier.at_most >= lighter.fewest(estimate)
+
+  prove heavier.weight(estimate) <= heavier.at_most * estimate.count
+  prove lighter.weight(estimate) >= lighter.fewest(estimate) * estimate.count
 }
