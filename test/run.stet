@@ -218,8 +218,38 @@ fn check_crowd_of_readers(port: net.Port) {
   stop_server(server)
 }
 
+const wide_hosts = 60
+
+// These rows have every bucket, so a question about them takes a while.
+fn add_wide_rows(port: net.Port) {
+  socket = open_socket(port)
+  for host in 0..wide_hosts {
+    for (first_index, size) in [(0, 10_829), (10_829, 1_459)] {
+      if deliver(socket, datagram("shop", "web-{host}", noon, first_index, size)) != saved {
+        panic("not saved")
+      }
+    }
+  }
+}
+
+fn check_questions_sent_together(port: net.Port) {
+  later_questions = "\nPERCENTILE 99 shop {day}".repeat(100)
+  for first in ["BUCKETS shop", "BUCKETS mail {day}", "PERCENTILE 50 shop {day}"] {
+    arrived = send_request(port, first + later_questions).next() else panic("no reply")
+    if arrived.count(byte => byte == '\n') > 50 { panic("a reply waited for later questions") }
+  }
+}
+
+fn check_slow_questions(port: net.Port) {
+  server = start_server(port, "slow")
+  add_wide_rows(port)
+  check_questions_sent_together(port)
+  stop_server(server)
+}
+
 fn main() {
   port = settings.port("PORT") else panic("PORT isn't set")
   check_full_memory(port)
   check_crowd_of_readers(port)
+  check_slow_questions(port)
 }
