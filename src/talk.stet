@@ -29,6 +29,7 @@ pub const options: listener.Options = listener.Options {
 
 pub fn handle_connection(edit connection: listener.Connection, budget: Budget) {
   loop {
+    connection.flush()      // or a reply would wait for the questions that were sent after its own
     connection.mark_idle()  // A shutdown doesn't wait for a connection that is between requests.
     reply = read_and_answer(edit connection, budget) catch Rejection(rejection) {
       connection.send("ERR {rejection.name}\n")
@@ -54,7 +55,6 @@ fn read_and_answer(edit connection: listener.Connection, budget: Budget) -> Text
 // for. They may fill an eighth of the budget, and one address may have half of them.
 fn answer_long_line(edit connection: listener.Connection, budget: Budget) -> Text {
   max_lines = max(budget.bytes / 8 / max_line_size, 2)
-  connection.flush()
   reply = slots.run_when_free("long lines", () => max_lines, long_line_wait, max_lines / 2, () => {
     line = connection.read_line(max_line_size)
     answer(edit connection, line, budget)
