@@ -240,10 +240,35 @@ fn check_questions_sent_together(port: net.Port) {
   }
 }
 
+// Unlike `deliver`, this doesn't let a second try hide a report that the server dropped.
+fn save_at_first_try(socket: net.Socket, report: [u8]) {
+  if Udp.write(socket, report) is not :sent { panic("the report couldn't be sent") }
+  var reply = List<u8>()
+  _ = tasks.limit_waits(20s, () => Udp.receive(socket, edit reply, 1_024))
+  if reply.last() != saved { panic("readers crowded out a report") }
+}
+
+// Each report replaces a wide row, and the questions that began before it still hold the old one.
+fn check_questions_while_rows_change(port: net.Port) {
+  _ = tasks.all(
+    () => tasks.map_index(40, reader => {
+      _ = tasks.sleep(50ms * reader)
+      check_reply(port, "PERCENTILE 99 shop {day}", "OK ")
+    }),
+    () => tasks.map_index(wide_hosts, host => {
+      socket = open_socket(port)
+      for index in 1..=20 {
+        save_at_first_try(socket, datagram("shop", "web-{host}", noon, index, 1))
+      }
+    }),
+  )
+}
+
 fn check_slow_questions(port: net.Port) {
   server = start_server(port, "slow")
   add_wide_rows(port)
   check_questions_sent_together(port)
+  check_questions_while_rows_change(port)
   stop_server(server)
 }
 
