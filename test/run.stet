@@ -248,20 +248,40 @@ fn save_at_first_try(socket: net.Socket, report: [u8]) {
   if reply.last() != saved { panic("readers crowded out a report") }
 }
 
+const reports_per_host = 10
+
 // Each report replaces a wide row, and the questions that began before it still hold the old one.
-fn check_questions_while_rows_change(port: net.Port) {
+fn ask_while_rows_change(port: net.Port, request: Str, readers: Size, first_index: Int) {
   _ = tasks.all(
-    () => tasks.map_index(40, reader => {
-      _ = tasks.sleep(50ms * reader)
-      check_reply(port, "PERCENTILE 99 shop {day}", "OK ")
+    () => tasks.map_index(readers, reader => {
+      _ = tasks.sleep(2s * reader / readers)
+      check_reply(port, request, "OK ")
     }),
     () => tasks.map_index(wide_hosts, host => {
       socket = open_socket(port)
-      for index in 1..=20 {
+      for index in first_index..first_index + reports_per_host {
         save_at_first_try(socket, datagram("shop", "web-{host}", noon, index, 1))
       }
     }),
   )
+}
+
+// Whatever they ask, every reader is answered, and every report is saved and counted.
+fn check_questions_while_rows_change(port: net.Port) {
+  half_the_hosts = List.filled_by(wide_hosts / 2, host => "web-{host}").join(" ")
+  crowds: List<(Text, Size)> = [
+    ("PERCENTILE 99 shop {day}", 40),
+    ("TAIL 99 10 shop {day} {half_the_hosts}", 40),
+    ("BUCKETS shop {day}", 20),
+    ("PERCENTILE 50 shop {day} web-0 web-1 web-2 web-3", 200),
+  ]
+
+  for round, (request, readers) in crowds {
+    ask_while_rows_change(port, request, readers, 1 + round * reports_per_host)
+  }
+
+  total = wide_hosts * (12_288 + crowds.size * reports_per_host)
+  check_reply(port, "PERCENTILE 50 shop {day}", "OK count={total} hosts={wide_hosts} scale=8 ")
 }
 
 fn check_slow_questions(port: net.Port) {
