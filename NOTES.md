@@ -23,6 +23,7 @@
 - A time that isn't a whole minute is refused, and so is a period that's empty or backward.
 - An unknown command, a line of over 1 MiB, or a long request that doesn't get its turn, closes the reader's connection. Other errors leave it open.
 - One request of over 32 KB is read at a time for each 8 MB of `--memory`, or two if that's more, and an address may have half of those places. One that waits 20 s for its turn gets `ERR busy`.
+- A question that isn't answered in 20 ms starts again when it has a turn, with the rows as they are then. Two of those are answered at a time, and an address may have one of the places. One that waits 60 s for its turn gets `ERR busy`.
 - There are at most as many connections as fit in half of the process's memory limit, at 128 KB each.
 - `--listen` can't have port 0, since UDP and TCP use the same number.
 - Of hosts that are likely to have as much of the tail as each other, TAIL lists the higher `at_least` first, and then goes by name. Its `n` may be from 0 to 2^56.

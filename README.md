@@ -88,7 +88,7 @@ The *tail* is the observations that are at least as slow as the percentile. TAIL
 ## Memory
 The collector keeps a histogram for each service, minute and host. `--memory` says how much they may use, and is a quarter of the process's limit (`STET_MEMORY`, or else the container's or the machine's) unless you set it lower. Each gets an equal share of buckets, rounded down to a power of two, and one that has more is coarsened until it fits. Once they can't all have 16 buckets, new reports are refused. The log says whenever the share changes.
 
-Readers use the memory that's left. A large question waits until there's enough for its answer, and gets `ERR busy` if that takes too long, or if the reader closes its sending side meanwhile. If other readers' unread replies hold the memory, too long can be a second, so ask again. A request of over 32 KB also waits its turn to be read. A new connection also gets `ERR busy` if there are too many. A reader that stops reading a large reply is disconnected after a minute, or after two seconds if memory is short. So a reply is whole only when its last line has arrived, with the newline.
+Readers use the memory that's left. A large question waits until there's enough for its answer, and gets `ERR busy` if that takes too long, or if the reader closes its sending side meanwhile. If other readers' unread replies hold the memory, too long can be a second, so ask again. A request of over 32 KB also waits its turn to be read, and a question that takes over 20 ms waits its turn to be answered. A new connection also gets `ERR busy` if there are too many. A reader that stops reading a large reply is disconnected after a minute, or after two seconds if memory is short. So a reply is whole only when its last line has arrived, with the newline.
 
 Nothing is removed unless you pass `--keep`, as in `--keep 168h` for a week. A question whose period starts before the oldest minute that's still whole then gets `ERR expired kept_from=TIME`.
 
@@ -122,4 +122,4 @@ A *row* is one host's histogram for one service and minute. The proofs start fro
 - Which status a refusal gets, and that a repeat is acknowledged as saved.
 - That old rows do get removed and large ones shrunk, and that their memory is given back.
 - That an acknowledged report is on disk, and counts once, through simulated races, crashes and disk faults.
-- That crowds of large questions on a full collector take turns, and don't keep reports out. That rests on estimates of their memory.
+- That crowds of large or slow questions take turns, and don't keep reports out, on a full collector or while reports change the rows that they're reading. That rests on estimates of their memory.

@@ -1,12 +1,13 @@
 // Handles one reader's connection.
 import cores
 import net
+import tasks
 import server/listener
 import server/slots
 import ./budgets { Budget }
 import ./costs
 import ./replies
-import ./requests { Rejection }
+import ./requests { Rejection, Request }
 import ./state { View, database }
 
 // This has room to name tens of thousands of hosts.
@@ -17,6 +18,13 @@ const short_line_size = 32 << 10
 
 // This leaves some of `request_read_timeout` for reading the line.
 const long_line_wait = 20s
+
+// Few rows can be replaced in this time.
+const quick_time = 20ms
+
+// They share one core, so more wouldn't be faster. An address may have one of these.
+const max_slow_questions = 2
+const slow_wait = 60s
 
 const busy = "ERR busy\n"
 
@@ -70,9 +78,21 @@ fn answer(edit connection: listener.Connection, line: [u8], budget: Budget) -> T
   connection.reserve_memory(needed) catch listener.EndReason.full { return busy }
   request = requests.parse(line)
 
+  // A view keeps alive every row that's replaced while it's read, which may be all of them. So a
+  // question that isn't done in a moment lets go of its view, and starts again when it has a turn.
+  if tasks.limit_waits(quick_time, () => work_out(request, budget)) is some(reply) { return reply }
+  reply = slots.run_when_free("slow questions", () => max_slow_questions, slow_wait, 1, () => {
+    work_out(request, budget) else fail listener.EndReason.aborted
+  })
+
+  reply else busy
+}
+
+// Returns none if it's canceled or out of time.
+fn work_out(request: Request, budget: Budget) -> Text? {
   // A long period takes a while to merge, and the hosts' reports mustn't wait for it.
   view = View { state: database.state(), budget, selection: request.selection }
-  cores.compute(() => replies.answer(view, request.question)) else fail listener.EndReason.aborted
+  cores.compute(() => replies.answer(view, request.question))
 }
 
 pub fn send_goodbye(socket: net.Conn, reason: listener.EndReason) {
