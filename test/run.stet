@@ -5,6 +5,7 @@
 import exec
 import net
 import settings
+import sockets { Sockets }
 import streams
 import tasks
 
@@ -62,6 +63,14 @@ fn deliver(socket: net.Socket, report: [u8]) -> u8 {
 
 fn send_request(port: net.Port, request: Str) -> net.Conn {
   connection = net.connect("127.0.0.1", port)
+  connection.add("{request}\n")
+  connection
+}
+
+fn send_from_other_address(port: net.Port, request: Str) -> net.Conn {
+  :ok(connection) = Sockets.open(:ipv4) else panic("no socket")
+  if Sockets.bind(connection, "127.0.0.2", 0) is not :done { panic("no second address") }
+  if Sockets.connect(connection, "127.0.0.1", port) is not :connected { panic("not connected") }
   connection.add("{request}\n")
   connection
 }
@@ -284,11 +293,55 @@ fn check_questions_while_rows_change(port: net.Port) {
   check_reply(port, "PERCENTILE 50 shop {day}", "OK count={total} hosts={wide_hosts} scale=8 ")
 }
 
+fn time_of_reply(connection: net.Conn, start: Str) -> MonotonicTime {
+  first = read_reply(connection)
+  if not first.starts_with(start) { panic("expected {start}, and got {first}") }
+  Clock.monotonic()
+}
+
+// Neither another address's slow question nor a quick one waits for a crowd of slow ones.
+fn check_turns_of_slow_questions(port: net.Port) {
+  slow = "TAIL 99 10 shop {day}"
+  crowd = List.filled_by(40, _ => send_request(port, slow))
+  (crowd_times, others_time) = tasks.all(
+    () => tasks.map_index(crowd.size, i => time_of_reply(crowd[i], "OK ")),
+    () => {
+      _ = time_of_reply(send_from_other_address(port, slow), "OK ")
+
+      // A busy machine can make any one of these slow.
+      times = tasks.map_index(3, i => {
+        _ = tasks.sleep(100ms * i)
+        time_of_reply(send_request(port, "PERCENTILE 50 mail {day}"), "EMPTY")
+      })
+
+      times.min() else panic("there are three")
+    },
+  )
+
+  if crowd_times.count(time => time < others_time) > crowd.size / 2 {
+    panic("a crowd of slow questions held up the others")
+  }
+}
+
+// With this much memory an address has one place for long requests, and an unfinished one keeps it.
+fn check_turns_of_long_requests(port: net.Port) {
+  long_request = "BUCKETS mail {day}{" absent".repeat(10_000)}"
+  stalled = List.filled_by(4, _ => net.connect("127.0.0.1", port))
+  for connection in stalled { connection.add(long_request) }
+  _ = tasks.sleep(500ms)
+  first = read_reply(send_from_other_address(port, long_request))
+  if first != "EMPTY" {
+    panic("another address's unfinished requests got a reader {first}")
+  }
+}
+
 fn check_slow_questions(port: net.Port) {
   server = start_server(port, "slow")
   add_wide_rows(port)
   check_questions_sent_together(port)
   check_questions_while_rows_change(port)
+  check_turns_of_slow_questions(port)
+  check_turns_of_long_requests(port)
   stop_server(server)
 }
 
