@@ -1,0 +1,85 @@
+// How the scripts start the built server, and play its hosts and readers.
+//
+// A script starts in an empty folder, with the program's path in PROGRAM and a free port in PORT.
+import exec
+import net
+import streams
+import tasks
+
+pub const noon = 26_305_200
+pub const day = "2020-01-06T12:00:00Z 2020-01-07T12:00:00Z"
+pub const saved: u8 = 0
+
+// A quarter of the memory limit is for the histograms.
+pub fn start_server(port: net.Port, data: Str) -> exec.Child {
+  program = Env.get("PROGRAM") else panic("PROGRAM isn't set")
+  command = exec.any_program(program, ["--listen", "127.0.0.1:{port}", "--data", data])
+  limit = exec.EnvVar { name: "STET_MEMORY", value: "64M" }
+  start = exec.Start { output: :pipe, error: :inherit, settings: [limit] }
+  :started(server) = exec.start(command, start) else panic("the server didn't start")
+  if Exec.stream(server, :output)?.next() is none { panic("the server didn't start") }
+  server
+}
+
+pub fn stop_server(server: exec.Child) {
+  if exec.stop(server, :term, 10s) is not :exited(0) { panic("the server didn't stop cleanly") }
+}
+
+// Builds a report at the finest scale, with one observation in each of these buckets.
+pub fn datagram(service: Str, host: Str, minute: Int, first_index: Int, size: Int) -> List<u8> {
+  var bytes = copy "FLH1".bytes
+  bytes.put_be32(u32(minute))
+  bytes.put_be64(u64(first_index))
+  bytes.extend(concat([[u8(service.size)], service, [u8(host.size)], host, [8]]))
+  bytes.put_be16(u16(size))
+  for index in first_index..first_index + size {
+    bytes.put_be16(u16(index))
+    bytes.put_be32(1)
+  }
+
+  bytes
+}
+
+pub fn open_socket(port: net.Port) -> net.Socket {
+  :ok(socket) = Udp.connect("127.0.0.1", port) else panic("no socket")
+  socket
+}
+
+// Sends a report until it's acknowledged, as a host does, and returns the status.
+pub fn deliver(socket: net.Socket, report: [u8]) -> u8 {
+  for _ in 0..30 {
+    if Udp.write(socket, report) is not :sent { panic("the report couldn't be sent") }
+    var reply = List<u8>()
+    while tasks.limit_waits(1s, () => Udp.receive(socket, edit reply, 1_024)) is :ok(_, _) {
+      status = reply.pop() else panic("an empty reply")
+      if report[4..].starts_with(reply[4..]) { return status }
+      reply.clear()
+    }
+  }
+
+  panic("the report wasn't acknowledged")
+}
+
+pub fn send_request(port: net.Port, request: Str) -> net.Conn {
+  connection = net.connect("127.0.0.1", port)
+  connection.add("{request}\n")
+  connection
+}
+
+// Returns the reply's first line, once all the lines that it announces have followed.
+pub fn read_reply(connection: net.Conn) -> Text {
+  var lines = streams.LineReader.new(1_024)
+  if not connection.next_line(edit lines) { panic("no reply") }
+  first = lines.line().utf8_lossy()
+  (_, count) = first.cut_text(" lines=")
+  for _ in 0..(count?.to_int() else 0) {
+    if not connection.next_line(edit lines) { panic("the reply was cut short") }
+  }
+
+  first
+}
+
+pub fn check_reply(port: net.Port, request: Str, start: Str) {
+  first = read_reply(send_request(port, request))
+  if not first.starts_with(start) { panic("expected {start}, and got {first}") }
+}
