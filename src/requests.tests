@@ -22,6 +22,7 @@ expect parse("BUCKETS shop {period} {"h".repeat(256)}") fails :bad_name
 expect parse("BUCKETS shop noon 2020-01-06T13:00:00Z") fails :bad_time
 expect parse("BUCKETS shop 2020-01-06T12:00:30Z 2020-01-06T13:00:00Z") fails :bad_time
 expect parse("BUCKETS shop 2020-01-06T12:00:00.5Z 2020-01-06T13:00:00Z") fails :bad_time
+expect parse("BUCKETS shop 2020-01-06T12:00:00.0000001Z 2020-01-06T13:00:00Z") fails :bad_time
 expect parse("BUCKETS shop 2020-01-06T12:00:00Z 2020-01-06T12:00:00Z") fails :bad_period
 expect parse("BUCKETS shop 2020-01-06T13:00:00Z 2020-01-06T12:00:00Z") fails :bad_period
 
