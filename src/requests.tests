@@ -26,6 +26,19 @@ expect parse("BUCKETS shop 2020-01-06T12:00:00.0000001Z 2020-01-06T13:00:00Z") f
 expect parse("BUCKETS shop 2020-01-06T12:00:00Z 2020-01-06T12:00:00Z") fails :bad_period
 expect parse("BUCKETS shop 2020-01-06T13:00:00Z 2020-01-06T12:00:00Z") fails :bad_period
 
+test "a time's fraction may be of any length, but has to be zero" {
+  zeros = "0".repeat(each(0..13))
+  (digit, zone) = (each(0..10), each("Z", "+00:00", "-01:30"))
+  time = "2020-01-06T12:00:00.{zeros}{digit}0{zone}"
+  line =
+    each("BUCKETS shop {time} 2021-01-01T00:00:00Z", "BUCKETS shop 2020-01-01T00:00:00Z {time}")
+  if digit == 0 {
+    expect parse(line) == parse(line.replace(".{zeros}00", ""))
+  } else {
+    expect parse(line) fails :bad_time
+  }
+}
+
 test "the widest period is accepted" {
   selection = parse("BUCKETS shop 0000-01-01T00:00:00Z 9999-12-31T23:59:00Z").selection
   expect selection.from < 0 and selection.until > 4_000_000_000
