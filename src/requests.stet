@@ -80,6 +80,13 @@ fn parse_name(word: [u8]) -> Name fails Rejection { reports.parse_name(word) els
 fn parse_minute(word: [u8]) -> Minute fails Rejection {
   moment = time.parse(word) else fail :bad_time
   minute = reports.minute_of(moment)
-  if moment != Moment.from_seconds(minute * 60) { fail :bad_time }
+  if moment != Moment.from_seconds(minute * 60) or has_fraction(word) { fail :bad_time }
   minute
+}
+
+// This looks at the text, since parsing drops whatever is finer than a microsecond.
+fn has_fraction(timestamp: [u8]) -> Bool {
+  (_, after_point) = timestamp.cut('.')
+  rest = after_point else return false
+  rest.first_where(byte => byte != '0') is some(next) and next.is_digit()
 }
