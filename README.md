@@ -120,6 +120,6 @@ A *row* is one host's histogram for one service and minute. The proofs start fro
 - Which rows belong to a service and period, since that's a range of the store's keys. Picking the named hosts from them is proved.
 - Reading datagrams and requests, passing the proved numbers on to the reply and writing it, the rest of TAIL's order, and `ERR expired`. Random histories of several services, with repeats, full memory and expiry, go through all of that, and each reply is compared with the raw latencies.
 - Which status a refusal gets, and that a repeat is acknowledged as saved.
-- That old rows do get removed and large ones shrunk, and that their memory is given back.
+- That old rows do get removed, and no sooner than `--keep` says, that large ones get shrunk, and that their memory is given back.
 - That an acknowledged report is on disk, and counts once, through simulated races, crashes and disk faults.
 - That crowds of large or slow questions take turns, and don't keep reports out, on a full collector or while reports change the rows that they're reading. That rests on estimates of their memory.

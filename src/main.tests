@@ -224,6 +224,23 @@ test "with --keep, an old minute is removed, and can't be reported again or aske
   })
 }
 
+test "--keep leaves a minute until that long after it ends, and then removes just that one" {
+  with_server(() => {
+    start(["--listen", "127.0.0.1:8090", "--keep", "3m"])
+    now = reports.minute_of(Clock.now())
+    for minute in [now - 1, now] { expect report(Sent { minute }) == saved }
+    from = Moment.from_seconds((now - 1) * 60)
+    until = from + 1m
+    request = "BUCKETS shop {from} {until}"
+
+    wait(until + 3m - 3s - Clock.now())
+    expect ask(request).starts_with("OK count=1 ")
+    wait(5s)
+    expect ask(request) == "ERR expired kept_from={until}\n"
+    expect ask("BUCKETS shop {until} {until + 1m}").starts_with("OK count=1 ")
+  })
+}
+
 // The minute has more rows than one batch removes.
 test "while a minute expires, a reader sees all of it or none, and a repeat isn't counted again" {
   set_time_limit(120s)
