@@ -5,6 +5,9 @@
 - **Can "the same buckets in any order" hold when memory runs short?** Not if buckets are combined only at the moment that memory fills, since that moment depends on the order. So each host's minute gets an equal share of the memory, which depends only on how many there are. One that's over its share is coarsened even if others leave theirs unused.
 - **Should the data survive a restart, and for how long?** It's saved to disk, and kept until the operator says otherwise. A collector that's full refuses reports, and doesn't drop old ones.
 - **Who may report and read?** Anyone who can reach the ports. The spec has no accounts, so this is for a private network.
+- **Should one sender be able to use up the memory?** It can, since the only quota is for one host's minute. A host that reports under ever-new names or minutes coarsens everyone's history for good, and then gets everyone's reports refused. The alternative is a limit on each address's or service's rows, which could refuse a large fleet.
+- **Should a report that's already older than `--keep` be refused?** It's acknowledged as saved, and removed within seconds. Until then it lowers the share, so a backlog can coarsen current rows for good, and by how much depends on when it came. Refusing it as expired would stop that, but an answer about its minute could then be `EMPTY` instead of `ERR expired`.
+- **Must "the same buckets in any order" hold across an expiry?** It doesn't, when memory is short. Removing rows raises the others' share, so a row whose reports came before that can stay coarser than if they'd come after. The alternative is a fixed share that the operator sets, which gives up precision while there's memory to spare.
 
 ## Rules that must always hold
 1. Merging never gains or loses an observation.
@@ -29,5 +32,4 @@
 - Of hosts that are likely to have as much of the tail as each other, TAIL lists the higher `at_least` first, and then goes by name. Its `n` may be from 0 to 2^56.
 - Once the collector is full or a host is over its quota, which reports were refused does depend on their order. Rule 3 is about those that were saved.
 - Buckets that were combined to save memory are never split again.
-- `--keep` goes by the collector's clock. A late report that's already older than that is saved, and then removed within seconds.
-- Removing rows raises the others' share. So near that time, how far a row was coarsened can depend on whether its reports came before or after.
+- `--keep` goes by the collector's clock, so a clock that jumps ahead removes rows early, and for good.
