@@ -176,6 +176,7 @@ proof fn heavier_may_have_more(heavier: TailShare, lighter: TailShare, estimate:
 
   claim heavier.at_most >= lighter.fewest(estimate)
 
+  // A host's likely number is between the fewest and the most that it can have.
   prove heavier.weight(estimate) <= heavier.at_most * estimate.count
   prove lighter.weight(estimate) >= lighter.fewest(estimate) * estimate.count
 }
