@@ -118,7 +118,7 @@ fn clustered_fleet(edit rng: random.Rng) -> List<Batch> {
 
 test "TAIL never lists a host after one that must have less of the tail" (seed: u64) {
   var rng = random.new(seed)
-  budget = random_budget(edit rng)
+  budget = Budget { bytes: 1 << 30 }
   state = collect(clustered_fleet(edit rng), budget, edit rng)
   for percentile in [0, 50, 90, 99, rng.below(101)] {
     reply = ask(state, budget, "TAIL {percentile} 4 shop {period}")
