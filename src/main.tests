@@ -1,9 +1,10 @@
 // These tests run the real main on a simulated network, disk and clock.
 import sim
 import tasks
+import time
 import server/scenarios {
-  checkpoint, close, power_loss, set_disk_fault, send_sigterm, start, udp_connect_to, wait,
-  write_bytes,
+  checkpoint, close, move_clock, power_loss, set_disk_fault, send_sigterm, start, udp_connect_to,
+  wait, write_bytes,
 }
 import ./senders { Sent, noon }
 import ./reports
@@ -238,6 +239,89 @@ test "--keep leaves a minute until that long after it ends, and then removes jus
     wait(5s)
     expect ask(request) == "ERR expired kept_from={until}\n"
     expect ask("BUCKETS shop {until} {until + 1m}").starts_with("OK count=1 ")
+  })
+}
+
+// The next tests give their times as hours and minutes of one day.
+fn at(time_of_day: Str) -> Text { "2027-01-06T{time_of_day}:00Z" }
+
+fn moment(text: Str) -> Moment { time.parse(text) else panic("not a time") }
+
+fn set_clock(text: Str) { move_clock(moment(text) - Clock.now()) }
+
+fn sent_for(time_of_day: Str) -> Sent {
+  Sent { minute: reports.minute_of(moment(at(time_of_day))), scale: 8, buckets: [(6_000, 1)] }
+}
+
+fn restart(options: [Text]) { start(["--listen", "127.0.0.1:8090"] + options) }
+
+fn with_an_hour_kept(scenario: fn()) {
+  with_server(() => {
+    restart(["--memory", "1M", "--keep", "1h"])
+    set_clock("2027-01-06T13:46:30Z")
+    scenario()
+  })
+}
+
+test "a backlog that's too old to keep is refused, and doesn't coarsen a current report" {
+  set_time_limit(120s)
+  with_an_hour_kept(() => {
+    // The 2,000 hosts are done before the next removal, but not so fast that datagrams are lost.
+    statuses = tasks.map_index(500, socket => {
+      _ = tasks.sleep(200us * socket)
+      List.filled_by(4, round => {
+        sent = Sent { ..sent_for("08:46"), service: "batch", host: "job-{500 * round + socket}" }
+        report(sent, socket: "s{socket}")
+      })
+    })
+
+    current = Sent { ..sent_for("13:46"), buckets: List.filled_by(1_000, i => (6_000 + i, 1)) }
+    expect report(current) == saved
+    expect ask("PERCENTILE 99 shop {at("13:46")} {at("13:47")}")
+      == "OK count=1000 hosts=1 scale=8 rank=990 low_ns=165330911 high_ns=165779170\n"
+    expect statuses.all(own => own.all(status => status == expired))
+  })
+}
+
+test "a minute expires by the clock, whether or not it has rows" {
+  with_an_hour_kept(() => {
+    expect ask("BUCKETS shop {at("12:45")} {at("13:00")}")
+      == "ERR expired kept_from=2027-01-06T12:46:00.000Z\n"
+    expect ask("BUCKETS shop {at("12:46")} {at("13:00")}") == "EMPTY\n"
+    expect report(sent_for("12:45")) == expired
+    expect report(sent_for("12:46")) == saved
+    request = "PERCENTILE 50 shop {at("12:46")} {at("13:00")}"
+    expect ask(request) == "OK count=1 hosts=1 scale=8 rank=1 low_ns=11360318 high_ns=11391120\n"
+
+    set_clock(at("13:47"))
+    expect ask(request) == "ERR expired kept_from=2027-01-06T12:47:00.000Z\n"
+    expect report(sent_for("12:46")) == expired
+  })
+}
+
+test "an empty or invalid report for an expired minute gets its usual status" {
+  with_an_hour_kept(() => {
+    expect report(Sent { ..sent_for("12:45"), buckets: [] }) == saved
+    expect report(Sent { ..sent_for("12:45"), scale: 9 }) == invalid
+  })
+}
+
+test "refusing a report or a question as expired leaves no mark" {
+  with_an_hour_kept(() => {
+    request = "PERCENTILE 50 shop {at("12:45")} {at("13:00")}"
+    expect report(sent_for("12:45")) == expired
+    expect ask(request).starts_with("ERR expired ")
+    close("reader")
+    wait(2s)
+    match each(0..3) {
+      0 => restart([])
+      1 => restart(["--keep", "2h"])
+      else => set_clock("2027-01-06T13:45:50Z")
+    }
+
+    expect ask(request) == "EMPTY\n"
+    for _ in 0..2 { expect report(sent_for("12:45")) == saved }
+    expect ask(request).starts_with("OK count=1 ")
   })
 }
 
