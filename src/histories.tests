@@ -1,11 +1,12 @@
-// Runs random histories of reports, repeats, shrinking and expiry, for several services, on both
-// the collector's state and a plain list of raw latencies. After each step, it asks about a random
-// service, period and set of hosts.
+// Runs random histories of reports, repeats, shrinking, expiry and changes to the clock and
+// `--keep`, for several services, on both the collector's state and a plain list of raw latencies.
+// After each step, it asks about a random service, period and set of hosts.
 import random
 import ./budgets { Budget, Usage }
+import ./expiry { Expiry }
 import ./fleets { Batch, ask, bucket_index, field, true_percentile }
 import ./reports { Status }
-import ./senders { noon }
+import ./senders { at_noon, noon }
 import ./state { State }
 
 // Some names begin with others, so that their rows are neighbors.
@@ -18,7 +19,13 @@ data Saved { batch: Batch, id: Int }
 fn Batch.row(self) -> (Int, Text, Text) { (@minute, @service, @host) }
 
 // `lowest_share` is how far a row may have been shrunk before other rows were removed.
-data Model { budget: Budget, saved: List<Saved> = [], kept_from: Int = 0, lowest_share: Int }
+data Model {
+  budget: Budget,
+  saved: List<Saved> = [],
+  kept_from: Int = 0,
+  lowest_share: Int,
+  expiry: Expiry = at_noon,
+}
 
 // The oldest come first.
 fn rows_of(batches: [Batch]) -> List<(Int, Text, Text)> {
@@ -36,9 +43,14 @@ fn Model.batches(self) -> List<Batch> { @saved.map(saved => saved.batch) }
 
 fn Model.share(self) -> Int { @budget.share(usage_of(@batches())) }
 
+fn Model.has_expired(self, minute: Int) -> Bool {
+  end = Moment.from_seconds((minute + 1) * 60)
+  minute < @kept_from or (@expiry.keep is some(keep) and @expiry.now - end >= keep)
+}
+
 fn Model.record(edit self, report: Saved) -> Status {
   Saved { batch, id } = report
-  if batch.minute < @kept_from { return :expired }
+  if @has_expired(batch.minute) { return :expired }
   if @saved.first_where(old_one => old_one.batch.row() == batch.row() and old_one.id == id)
       is some(earlier) {
     return if earlier.batch.sent(id) == batch.sent(id) { :saved } else { :conflict }
@@ -101,9 +113,11 @@ fn Model.check_random_question(self, state: Frozen<State>, edit rng: random.Rng)
   named = List.filled_by(rng.below(3), _ => pick(hosts, edit rng))
   selection = "{service} {time_text(from)} {time_text(until)} {named.join(" ")}"
   tenths = pick([0, 500, 1_000, rng.below(1_000)], edit rng)
-  tail = ask(state, @budget, "TAIL {tenths / 10}.{tenths % 10} 2 {selection}")
-  if from < @kept_from {
-    expect tail == "ERR expired kept_from={time_text(@kept_from)}\n"
+  tail = ask(state, @budget, "TAIL {tenths / 10}.{tenths % 10} 2 {selection}", @expiry)
+  if @has_expired(from) {
+    var first_kept = from
+    while @has_expired(first_kept) { first_kept += 1 }
+    expect tail == "ERR expired kept_from={time_text(first_kept)}\n"
     return
   }
 
@@ -136,7 +150,7 @@ fn Model.check_random_question(self, state: Frozen<State>, edit rng: random.Rng)
   expect field(lines[0], "lines") == lines.size - 1
   expect lines[1..].join("\n") == suppliers.first_items(2).join("\n")
 
-  buckets = ask(state, @budget, "BUCKETS {selection}")
+  buckets = ask(state, @budget, "BUCKETS {selection}", @expiry)
   expect buckets.lines()[1..].map(line => (field(line, "index"), field(line, "count")))
     == Batch { ..chosen[0], scale, latencies }.sent(0).buckets
 }
@@ -153,6 +167,14 @@ fn random_report(edit rng: random.Rng) -> Saved {
   Saved { batch, id: rng.below(3) }
 }
 
+// The clock may go either way, and is often within a microsecond of expiring a minute.
+fn random_expiry(edit rng: random.Rng) -> Expiry {
+  keep = pick([1us, 90s, 1h], edit rng)
+  offset = pick([-1us, 0s, 1s * rng.below(60)], edit rng)
+  now = at_noon.now + keep + 1m * rng.below(minutes) + offset
+  Expiry { now, keep: if rng.below(3) == 0 { none } else { keep } }
+}
+
 test "every status and reply agrees with a plain list of the raw latencies" (seed: u64) {
   set_time_limit(120s)
   var rng = random.new(seed)
@@ -161,18 +183,19 @@ test "every status and reply agrees with a plain list of the raw latencies" (see
   budget = Budget { bytes: 2_000 << rng.below(5) }
   var state = State.new(), model = Model { budget, lowest_share: budget.share(Usage {}) }
   var sent = List<Saved>()
-  for _ in 0..40 {
-    match rng.below(16) {
+  for _ in 0..45 {
+    match rng.below(18) {
       0 => {
         (cutoff, max_rows) = (noon + rng.below(minutes), rng.below(8))
         state.remove_rows_before(cutoff, max_rows)
         model.expire(cutoff, max_rows)
       }
       1 | 2 => state.shrink_rows(budget, rng.below(3))
+      3 | 4 => model.expiry = random_expiry(edit rng)
       else => {
         is_repeat = not sent.is_empty() and rng.below(5) == 0
         report = if is_repeat { pick(sent, edit rng) } else { random_report(edit rng) }
-        status = state.record(report.batch.sent(report.id).parsed(), noon, budget)
+        status = state.record(report.batch.sent(report.id).parsed(), model.expiry, budget)
         expect status == model.record(report)
         sent.push(report)
       }

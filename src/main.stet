@@ -43,17 +43,17 @@ fn serve(address: net.Address, budget: Budget, keep: Duration?) {
     address.port,
     talk.options,
     port => Console.line("listening on {address.line_with_port(port)}"),
-    connection => talk.handle_connection(edit connection, budget),
+    connection => talk.handle_connection(edit connection, budget, keep),
     talk.send_goodbye,
     background: () => {
-      _ = tasks.all(() => receive_reports(socket, budget), () => upkeep.run(budget, keep))
+      _ = tasks.all(() => receive_reports(socket, budget, keep), () => upkeep.run(budget, keep))
     },
   )
   if not has_listened { tasks.quit(1) }
 }
 
-fn receive_reports(socket: net.Socket, budget: Budget) {
-  intake.serve(socket, budget)
+fn receive_reports(socket: net.Socket, budget: Budget, keep: Duration?) {
+  intake.serve(socket, budget, keep)
   if not tasks.is_canceled() {
     Log.line("the socket for reports has failed")
     tasks.quit(1)

@@ -1,12 +1,23 @@
 // Answers a request in text. A reply's first line says how many more follow.
+import ./expiry { Expiry }
 import ./histograms { Histogram }
 import ./queries { Estimate, Summary }
+import ./reports { Minute }
 import ./requests { Question }
 import ./scales { Bounds }
 import ./state { View }
 import ./tails { HostTail }
 
-pub fn answer(view: View, question: Question) -> Text {
+pub fn answer(view: View, question: Question, expiry: Expiry) -> Text {
+  // No rows are read for a period that has an expired minute anywhere in it.
+  claim before queries.summarize(asked) {
+    every minute: Minute {
+      if minute >= asked.selection.from {
+        not expiry.is_too_old(minute) and not asked.state.has_expired(minute)
+      }
+    }
+  }
+
   // An answer from the rows that are left would pass for the whole period's.
   if view.state.kept_from is some(first) and view.selection.from < first {
     return "ERR expired kept_from={Moment.from_seconds(first * 60)}\n"

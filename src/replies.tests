@@ -3,7 +3,7 @@
 import random
 import ./budgets { Budget }
 import ./fleets { Batch, ask, field, true_percentile }
-import ./senders { noon }
+import ./senders { at_noon, noon }
 import ./state { State }
 
 // Some fleets are narrow and have many ties, and others cover the whole range.
@@ -31,7 +31,7 @@ fn collect(fleet: [Batch], budget: Budget, edit rng: random.Rng) -> Frozen<State
   rng.shuffle(edit arrivals)
   var state = State.new()
   for sent in arrivals {
-    expect state.record(sent.parsed(), noon, budget) == :saved
+    expect state.record(sent.parsed(), at_noon, budget) == :saved
     state.shrink_rows(budget, rng.below(2))
   }
 

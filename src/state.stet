@@ -4,6 +4,7 @@ part views, proofs/views
 import server/saved_state
 import server/store
 import ./budgets { Budget, Usage }
+import ./expiry { Expiry }
 import ./histograms { BucketLimit, Histogram, count_before, min_bucket_limit }
 import ./reports { Minute, Name, Receipt, Report, Status }
 import ./scales { Position, Scale }
@@ -127,7 +128,7 @@ spec fn State.keeps_holding(self, before: State, key: RowKey, budget: Budget) ->
 }
 
 // Merges a report into its row, unless it's there already.
-pub fn State.record(edit self, report: Report, now: Minute, budget: Budget) -> Status {
+pub fn State.record(edit self, report: Report, expiry: Expiry, budget: Budget) -> Status {
   spec earlier = (old self).row_for(report)
   spec is_new_id = earlier.receipts.all(receipt => receipt.id != report.receipt.id)
   spec is_counted_now =
@@ -149,6 +150,12 @@ pub fn State.record(edit self, report: Report, now: Minute, budget: Budget) -> S
   // A report that's acknowledged as saved has been counted, and its id hadn't been before.
   claim if result == :saved and report.histogram.total > 0 { @has_counted(report) }
   claim if is_counted_now { is_new_id and not (old self).has_expired(report.minute) }
+
+  // One that's too old to keep takes no memory from the others, and its host is told so.
+  claim if expiry.is_too_old(report.minute) { identical(self, old self) }
+  claim (result == :expired)
+    == (report.histogram.total > 0
+      and (expiry.is_too_old(report.minute) or (old self).has_expired(report.minute)))
 
   // What it uses doesn't depend on its buckets or on when it came, and the share never rises.
   claim if is_counted_now {
@@ -183,8 +190,9 @@ pub fn State.record(edit self, report: Report, now: Minute, budget: Budget) -> S
   // A new report is accepted if it's within README.md's limits, and there's room for the largest
   // row.
   claim if not (old self).has_expired(report.minute)
+      and not expiry.is_too_old(report.minute)
       and is_new_id
-      and report.minute <= now + 1_440
+      and report.minute <= reports.minute_of(expiry.now) + 1_440
       and earlier.receipts.size < 1_000
       and earlier.histogram.total + report.histogram.total < 1 << 32
       and old @usage.fixed_bytes + 2_000 + (old @usage.rows + 1) * 256 <= budget.bytes {
@@ -203,7 +211,7 @@ pub fn State.record(edit self, report: Report, now: Minute, budget: Budget) -> S
     return if first == report.receipt { :saved } else { :conflict }
   }
 
-  if report.minute > now + max_minutes_ahead { return :in_the_future }
+  if report.minute > reports.minute_of(expiry.now) + max_minutes_ahead { return :in_the_future }
   if not row.has_quota_for(report) { return :over_quota }
 
   var usage = @usage

@@ -1,9 +1,9 @@
-import ./senders { Sent, noon }
+import ./senders { Sent, at_noon, noon }
 
 const plenty = Budget { bytes: 1 << 30 }
 
 fn State.receive(edit self, sent: Sent, budget: Budget = plenty) -> Status {
-  @record(sent.parsed(), noon, budget)
+  @record(sent.parsed(), at_noon, budget)
 }
 
 fn State.total(self) -> Int { @rows.all().values().sum(row => row.histogram.total) }

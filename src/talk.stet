@@ -6,6 +6,7 @@ import server/listener
 import server/slots
 import ./budgets { Budget }
 import ./costs
+import ./expiry { Expiry }
 import ./replies
 import ./requests { Rejection, Request }
 import ./state { View, database }
@@ -35,11 +36,11 @@ pub const options: listener.Options = listener.Options {
   memory_per_connection: 128 << 10,  // A request or reply of up to 64 KB doesn't wait for memory.
 }
 
-pub fn handle_connection(edit connection: listener.Connection, budget: Budget) {
+pub fn handle_connection(edit connection: listener.Connection, budget: Budget, keep: Duration?) {
   loop {
     connection.flush()      // or a reply would wait for the questions that were sent after its own
     connection.mark_idle()  // A shutdown doesn't wait for a connection that is between requests.
-    reply = read_and_answer(edit connection, budget) catch Rejection(rejection) {
+    reply = read_and_answer(edit connection, budget, keep) catch Rejection(rejection) {
       connection.send("ERR {rejection.name}\n")
 
       // The client may be speaking some other protocol.
@@ -51,27 +52,32 @@ pub fn handle_connection(edit connection: listener.Connection, budget: Budget) {
   }
 }
 
-fn read_and_answer(edit connection: listener.Connection, budget: Budget) -> Text {
+fn read_and_answer(edit connection: listener.Connection, budget: Budget, keep: Duration?) -> Text {
   line = connection.read_line(short_line_size) catch listener.EndReason.too_long {
-    return answer_long_line(edit connection, budget)
+    return answer_long_line(edit connection, budget, keep)
   }
 
-  answer(edit connection, line, budget)
+  answer(edit connection, line, budget, keep)
 }
 
 // Only so many long lines are read at once, or they'd hold the memory that they were all waiting
 // for. They may fill an eighth of the budget, and one address may have half of them.
-fn answer_long_line(edit connection: listener.Connection, budget: Budget) -> Text {
+fn answer_long_line(edit connection: listener.Connection, budget: Budget, keep: Duration?) -> Text {
   max_lines = max(budget.bytes / 8 / max_line_size, 2)
   reply = slots.run_when_free("long lines", () => max_lines, long_line_wait, max_lines / 2, () => {
     line = connection.read_line(max_line_size)
-    answer(edit connection, line, budget)
+    answer(edit connection, line, budget, keep)
   })
 
   reply else fail listener.EndReason.full
 }
 
-fn answer(edit connection: listener.Connection, line: [u8], budget: Budget) -> Text {
+fn answer(
+  edit connection: listener.Connection,
+  line: [u8],
+  budget: Budget,
+  keep: Duration?,
+) -> Text {
   // Large questions take turns, or they'd use up the memory between them. One that's waiting holds
   // only its line, since a parsed request is far larger, and a view keeps old rows alive.
   needed = costs.memory_needed(line, database.state())
@@ -80,19 +86,23 @@ fn answer(edit connection: listener.Connection, line: [u8], budget: Budget) -> T
 
   // A view keeps alive every row that's replaced while it's read, which may be all of them. So a
   // question that isn't done in a moment lets go of its view, and starts again when it has a turn.
-  if tasks.limit_waits(quick_time, () => work_out(request, budget)) is some(reply) { return reply }
+  if tasks.limit_waits(quick_time, () => work_out(request, budget, keep)) is some(reply) {
+    return reply
+  }
+
   reply = slots.run_when_free("slow questions", () => max_slow_questions, slow_wait, 1, () => {
-    work_out(request, budget) else fail listener.EndReason.aborted
+    work_out(request, budget, keep) else fail listener.EndReason.aborted
   })
 
   reply else busy
 }
 
 // Returns none if it's canceled or out of time.
-fn work_out(request: Request, budget: Budget) -> Text? {
+fn work_out(request: Request, budget: Budget, keep: Duration?) -> Text? {
   // A long period takes a while to merge, and the hosts' reports mustn't wait for it.
   view = View { state: database.state(), budget, selection: request.selection }
-  cores.compute(() => replies.answer(view, request.question))
+  expiry = Expiry { now: Clock.now(), keep }
+  cores.compute(() => replies.answer(view, request.question, expiry))
 }
 
 pub fn send_goodbye(socket: net.Conn, reason: listener.EndReason) {
