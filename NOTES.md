@@ -6,7 +6,6 @@
 - **Should the data survive a restart, and for how long?** It's saved to disk, and kept until the operator says otherwise. A collector that's full refuses reports, and doesn't drop old ones.
 - **Who may report and read?** Anyone who can reach the ports. The spec has no accounts, so this is for a private network.
 - **Should one sender be able to use up the memory?** It can, since the only quota is for one host's minute. A host that reports under ever-new names or minutes coarsens everyone's history for good, and then gets everyone's reports refused. The alternative is a limit on each address's or service's rows, which could refuse a large fleet.
-- **Should a report that's already older than `--keep` be refused?** It's acknowledged as saved, and removed within seconds. Until then it lowers the share, so a backlog can coarsen current rows for good, and by how much depends on when it came. Refusing it as expired would stop that, but an answer about its minute could then be `EMPTY` instead of `ERR expired`.
 - **Must "the same buckets in any order" hold across an expiry?** It doesn't, when memory is short. Removing rows raises the others' share, so a row whose reports came before that can stay coarser than if they'd come after. The alternative is a fixed share that the operator sets, which gives up precision while there's memory to spare.
 
 ## Rules that must always hold
@@ -17,6 +16,8 @@
 5. An answer is never finer than the coarsest histogram that went into it.
 6. A host's true share of the slow tail lies within the bounds that I'm told, and no host is listed after one that must have less of it.
 7. Readers can't stop the collector or keep reports out, and I can always tell a whole reply from one that was cut short.
+8. A report that's already too old when it arrives never makes an answer coarser, or gets another report refused.
+9. I'm never given an answer that passes for a whole period's when some of the period has expired.
 
 ## Other rules
 - A report with no observations is acknowledged as saved, and has no effect. It doesn't use up its id.
@@ -33,3 +34,4 @@
 - Once the collector is full or a host is over its quota, which reports were refused does depend on their order. Rule 3 is about those that were saved.
 - Buckets that were combined to save memory are never split again.
 - `--keep` goes by the collector's clock, so a clock that jumps ahead removes rows early, and for good.
+- A question is judged by the clock when its rows are read, so one whose first minute expires while it waits gets `ERR expired`.

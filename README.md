@@ -62,7 +62,7 @@ The acknowledgment is `FLA1`, then the report's minute, id, service and host as 
 | 4 over quota | A host may send 1,000 reports and 2^32 - 1 observations for one service and minute |
 | 5 in the future | Its minute is more than a day ahead of the collector's clock |
 | 6 full | The memory is used up, even with the buckets combined |
-| 7 expired | Its minute has been removed |
+| 7 expired | Its minute has expired (see Expiry) |
 
 A host may send several reports for one service and minute, each with its own id and its own observations. If it gets status 1 or no reply, it should send the same bytes again, and they'll count once.
 
@@ -90,9 +90,13 @@ The collector keeps a histogram for each service, minute and host. `--memory` sa
 
 Readers use the memory that's left. A large question waits until there's enough for its answer, and gets `ERR busy` if that takes too long, or if the reader closes its sending side meanwhile. If other readers' unread replies hold the memory, too long can be a second, so ask again. A request of over 32 KB also waits its turn to be read, and a question that takes over 20 ms waits its turn to be answered. A new connection also gets `ERR busy` if there are too many. A reader that stops reading a large reply is disconnected after a minute, or after two seconds if memory is short. So a reply is whole only when its last line has arrived, with the newline.
 
-Nothing is removed unless you pass `--keep`, as in `--keep 168h` for a week. A question whose period starts before the oldest minute that's still whole then gets `ERR expired kept_from=TIME`.
-
 With `--memory 512M` and short names, about 1.1 million histograms fit. In one such run, the collector took 15,000 reports a second, used under 170 MB, and found a percentile of them all in 0.3 s.
+
+## Expiry
+Nothing is removed unless you pass `--keep`, as in `--keep 168h` for a week. A minute then expires as soon as it ended that long ago by the collector's clock, whether or not it has rows, and its rows are removed within seconds.
+- A report for an expired minute gets status 7 and changes nothing, even if it's a repeat. An invalid one still gets 2, and one with no observations gets 0.
+- A question whose period starts in an expired minute gets `ERR expired kept_from=TIME`, where TIME is the first minute that hasn't expired.
+- Those refusals leave no mark. If the clock is put back, or you restart with a longer `--keep` or none, only the minutes up to the latest that lost a row stay expired.
 
 ## What's proved
 A *row* is one host's histogram for one service and minute. The proofs start from a parsed report or question, and end at the numbers for the reply. They take the store's word for what its tables do.
@@ -100,11 +104,12 @@ A *row* is one host's histogram for one service and minute. The proofs start fro
 **Saving a report**
 - A report that's counted adds exactly its own observations to its own row, each in the bucket that covers it. No other row changes, and the row is no finer than the report or than it was.
 - A refusal, a repeat or an empty report changes nothing. A report with observations is given the status `saved` only if its row has its receipt, which is its id and a 64-bit hash of its buckets.
+- A report with observations is given the status `expired` exactly when its minute is too old for `--keep`, or is marked as expired. So one that's too old takes no memory from the others.
 - A new report is saved if it's within the limits above, its minute hasn't expired, and the memory has 2,000 bytes to spare once every row has 16 buckets.
 
 **Every change to the saved data.** These are also checked as each change is made.
 - A row keeps its receipts and each of its observations, and never gets finer. It's removed only once its minute is marked as expired, and that mark never goes back.
-- A row's total changes only by rising along with a receipt whose id is new to it, in a minute that hasn't expired. Receipts don't hold counts, so the exact amount is proved just of the function that saves reports.
+- A row's total changes only by rising along with a receipt whose id is new to it, in a minute that isn't marked as expired. Receipts don't hold counts, so the exact amount is proved just of the function that saves reports.
 
 **Memory and order**
 - Shrinking moves no observation out of the bucket that covers it. Expiry touches nothing from its cutoff on.
@@ -112,14 +117,16 @@ A *row* is one host's histogram for one service and minute. The proofs start fro
 - Saving a report and shrinking each leave every row as fine as its share allows. Only one such histogram fits in the share, and that's the one that a question is given. So the same reports give the same buckets in any order, as long as nothing expires and `--memory` stays the same. Each of those steps is proved, and a whole history of them is tested.
 
 **Answers**
+- No rows are merged for a period that has an expired minute in it.
 - The merged histogram has the observations of every selected row once, and counts each of their hosts once. It's no finer than any of those rows, and no coarser than one of them has to be.
 - The rank is the nearest rank. For any latencies that the merged histogram could have come from, the one with that rank is from `low_ns` to `high_ns`. Neither is more than a nanosecond outside its bucket. The table of edges behind that is checked by exact arithmetic in each build.
 - A row's true number of observations in the tail is within its two bounds, which differ by just those in the percentile's own bucket. A host's `at_least`, `at_most` and `count` are the sums over its selected rows. Each host that may be in the tail is listed once, and never after one that must have less of it.
 
 ## What's only tested
 - Which rows belong to a service and period, since that's a range of the store's keys. Picking the named hosts from them is proved.
-- Reading datagrams and requests, passing the proved numbers on to the reply and writing it, the rest of TAIL's order, and `ERR expired`. Random histories of several services, with repeats, full memory and expiry, go through all of that, and each reply is compared with the raw latencies.
-- Which status a refusal gets, and that a repeat is acknowledged as saved.
+- Reading datagrams and requests, passing the proved numbers on to the reply and writing it, the rest of TAIL's order, and that `ERR expired` is the reply for just the expired periods. Random histories of several services, with repeats, full memory, expiry and a clock that moves both ways, go through all of that, and each reply is compared with the raw latencies.
+- That reports and questions are judged by the collector's real clock and `--keep`.
+- Which status any other refusal gets, and that a repeat is acknowledged as saved.
 - That old rows do get removed, and no sooner than `--keep` says, that large ones get shrunk, and that their memory is given back.
 - That an acknowledged report is on disk, and counts once, through simulated races, crashes and disk faults.
 - That crowds of large or slow questions take turns, and don't keep reports out, on a full collector or while reports change the rows that they're reading. That rests on estimates of their memory.

@@ -15,6 +15,12 @@ fn with_server(scenario: fn()) {
   scenarios.run(main, settings: ["--listen", "127.0.0.1:8090"], scenario)
 }
 
+fn restart(options: [Text]) { start(["--listen", "127.0.0.1:8090"] + options) }
+
+fn moment(text: Str) -> Moment { time.parse(text) else panic("not a time") }
+
+fn set_clock(text: Str) { move_clock(moment(text) - Clock.now()) }
+
 // Returns the datagram that comes back, which is empty if none does.
 fn send_datagram(socket: Str, bytes: [u8]) -> List<u8> {
   udp_connect_to(socket, 8090)
@@ -210,6 +216,7 @@ test "buckets that were combined to save memory stay so when there's more of it"
 
 test "with --keep, an old minute is removed, and can't be reported again or asked about" {
   with_server(() => {
+    set_clock("2027-01-06T13:46:30Z")
     now = reports.minute_of(Clock.now())
     for minute in [noon, now] { expect report(Sent { minute }) == saved }
     wait(2s)
@@ -218,6 +225,14 @@ test "with --keep, an old minute is removed, and can't be reported again or aske
     start(["--listen", "127.0.0.1:8090", "--keep", "24h"])
     close("reader")
     wait(2s)
+    expect report(Sent {}) == expired
+    cutoff = "2027-01-05T13:46:00.000Z"
+    expect ask("BUCKETS shop {noon_hour}") == "ERR expired kept_from={cutoff}\n"
+    expect ask("BUCKETS shop {cutoff} 9999-01-01T00:00:00Z").starts_with("OK count=1 ")
+
+    // Without --keep, only the minutes up to the one that lost a row stay expired.
+    restart([])
+    close("reader")
     expect report(Sent {}) == expired
     expect ask("BUCKETS shop {noon_hour}") == "ERR expired kept_from=2020-01-06T12:01:00.000Z\n"
     expect ask("BUCKETS shop 2020-01-06T12:01:00.000Z 9999-01-01T00:00:00Z")
@@ -239,21 +254,19 @@ test "--keep leaves a minute until that long after it ends, and then removes jus
     wait(5s)
     expect ask(request) == "ERR expired kept_from={until}\n"
     expect ask("BUCKETS shop {until} {until + 1m}").starts_with("OK count=1 ")
+
+    // The row is gone, so putting the clock back doesn't bring its minute back.
+    move_clock(-1m)
+    expect ask(request) == "ERR expired kept_from={until}\n"
   })
 }
 
 // The next tests give their times as hours and minutes of one day.
 fn at(time_of_day: Str) -> Text { "2027-01-06T{time_of_day}:00Z" }
 
-fn moment(text: Str) -> Moment { time.parse(text) else panic("not a time") }
-
-fn set_clock(text: Str) { move_clock(moment(text) - Clock.now()) }
-
 fn sent_for(time_of_day: Str) -> Sent {
   Sent { minute: reports.minute_of(moment(at(time_of_day))), scale: 8, buckets: [(6_000, 1)] }
 }
-
-fn restart(options: [Text]) { start(["--listen", "127.0.0.1:8090"] + options) }
 
 fn with_an_hour_kept(scenario: fn()) {
   with_server(() => {
@@ -334,7 +347,8 @@ test "while a minute expires, a reader sees all of it or none, and a repeat isn'
     whole = "OK count=110 hosts=110 scale=0 rank=55 low_ns=1048576 high_ns=2097152\n"
     gone = "ERR expired kept_from=2020-01-06T12:01:00.000Z\n"
 
-    // Expiry starts a second after the server does.
+    // The minute expires just before the first removal, which is a second after the server starts.
+    set_clock("2020-01-07T12:00:59.1Z")
     _ = simulate(only: [], () => tasks.map_index(4, i => {
       _ = tasks.sleep(Duration.from_ms(800 + Sim.below(300)))
       if i % 2 == 0 {
@@ -413,10 +427,16 @@ test "an expiry that can't be saved removes nothing, and is tried again" {
     since = checkpoint()
     wait(3s)
     expect since.log_lines().any(line => line.contains("can't free memory"))
+    expect report(Sent {}) == expired
+
+    // Only a clock that's put back shows whether the row is still there.
+    set_clock("2020-01-06T13:00:00Z")
     expect total_count() == 1
 
+    move_clock(24h)
     set_disk_fault(:ok)
     wait(10s)
+    move_clock(-24h)
     expect ask("BUCKETS shop {noon_hour}") == "ERR expired kept_from=2020-01-06T12:01:00.000Z\n"
   })
 }

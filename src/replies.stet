@@ -19,7 +19,7 @@ pub fn answer(view: View, question: Question, expiry: Expiry) -> Text {
   }
 
   // An answer from the rows that are left would pass for the whole period's.
-  if view.state.kept_from is some(first) and view.selection.from < first {
+  if view.state.first_kept(expiry) is some(first) and view.selection.from < first {
     return "ERR expired kept_from={Moment.from_seconds(first * 60)}\n"
   }
 

@@ -202,8 +202,8 @@ pub fn State.record(edit self, report: Report, expiry: Expiry, budget: Budget) -
   // With nothing to count, its scale mustn't make the answers any coarser.
   if report.histogram.total == 0 { return :saved }
 
-  // Its receipt may be gone, so it could be a repeat.
-  if @has_expired(report.minute) { return :expired }
+  // Even a repeat is refused, since its receipt may be gone.
+  if @first_kept(expiry) is some(first) and report.minute < first { return :expired }
 
   key = (report.service, report.minute, report.host)
   var row = @rows.get(key) else Row { histogram: Histogram(report.histogram.scale), receipts: [] }
@@ -273,6 +273,17 @@ pub fn State.has_expired(self, minute: Minute) -> Bool {
   claim if @kept_from is some(first) { result == (minute < first) } else { not result }
 
   @kept_from is some(first) and minute < first
+}
+
+// Returns the first minute that hasn't expired, or none if none has.
+pub fn State.first_kept(self, expiry: Expiry) -> Minute? {
+  claim every minute: Minute {
+    (result is some(first) and minute < first)
+      == (expiry.is_too_old(minute) or @has_expired(minute))
+  }
+
+  cutoff = expiry.cutoff() else return @kept_from
+  max(cutoff, @kept_from else cutoff)
 }
 
 pub fn State.has_rows_before(self, cutoff: Minute) -> Bool {

@@ -2,6 +2,7 @@
 import tasks
 import server/rules
 import ./budgets { Budget }
+import ./expiry { Expiry }
 import ./histograms { min_bucket_limit }
 import ./reports { Minute }
 import ./scales
@@ -33,7 +34,8 @@ fn log_share(share: Int) {
 
 // Removing comes first, since it may leave room enough for the rest as they are.
 fn free_memory(budget: Budget, keep: Duration?) {
-  if keep is some(age) { remove_rows_before(reports.minute_of(Clock.now() - age)) }
+  expiry = Expiry { now: Clock.now(), keep }
+  if expiry.cutoff() is some(cutoff) { remove_rows_before(cutoff) }
   shrink_rows(budget)
 }
 
