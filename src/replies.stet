@@ -13,7 +13,7 @@ pub fn answer(view: View, question: Question, expiry: Expiry) -> Text {
   claim before queries.summarize(asked) {
     every minute: Minute {
       if minute >= asked.selection.from {
-        not expiry.is_too_old(minute) and not asked.state.has_expired(minute)
+        not expiry.is_too_old(minute) and not asked.state.is_marked_expired(minute)
       }
     }
   }

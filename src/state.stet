@@ -45,7 +45,7 @@ pub State is saved_state.Stored {
   fn rules(before: State, after: State, edit tx: saved_state.Tx) {
     are_rows_intact = after.rows.all_changes(before.rows, (key, old_row, new_row) => {
       earlier = old_row else return true
-      later = new_row else return after.has_expired(key.1)
+      later = new_row else return after.is_marked_expired(key.1)
       later.histogram.includes(earlier.histogram)
         and later.receipts.first_items(earlier.receipts.size) == earlier.receipts
     })
@@ -60,7 +60,7 @@ pub State is saved_state.Stored {
       later = new_row else return true
       gained = later.histogram.total - (old_row?.histogram.total else 0)
       if later.receipts.size == (old_row?.receipts.size else 0) { return gained == 0 }
-      gained > 0 and later.ends_with_new_id() and not before.has_expired(key.1)
+      gained > 0 and later.ends_with_new_id() and not before.is_marked_expired(key.1)
     })
 
     kept_gains_reported =
@@ -149,13 +149,15 @@ pub fn State.record(edit self, report: Report, expiry: Expiry, budget: Budget) -
 
   // A report that's acknowledged as saved has been counted, and its id hadn't been before.
   claim if result == :saved and report.histogram.total > 0 { @has_counted(report) }
-  claim if is_counted_now { is_new_id and not (old self).has_expired(report.minute) }
+  claim if is_counted_now {
+    is_new_id and not (old self).is_marked_expired(report.minute)
+  }
 
   // One that's too old to keep takes no memory from the others, and its host is told so.
   claim if expiry.is_too_old(report.minute) { identical(self, old self) }
   claim (result == :expired)
     == (report.histogram.total > 0
-      and (expiry.is_too_old(report.minute) or (old self).has_expired(report.minute)))
+      and (expiry.is_too_old(report.minute) or (old self).is_marked_expired(report.minute)))
 
   // What it uses doesn't depend on its buckets or on when it came, and the share never rises.
   claim if is_counted_now {
@@ -189,7 +191,7 @@ pub fn State.record(edit self, report: Report, expiry: Expiry, budget: Budget) -
 
   // A new report is accepted if it's within README.md's limits, and there's room for the largest
   // row.
-  claim if not (old self).has_expired(report.minute)
+  claim if not (old self).is_marked_expired(report.minute)
       and not expiry.is_too_old(report.minute)
       and is_new_id
       and report.minute <= reports.minute_of(expiry.now) + 1_440
@@ -268,7 +270,7 @@ pub fn State.shrink_rows(edit self, budget: Budget, max_rows: Size) {
 }
 
 // Returns whether any of this minute's rows may have been removed.
-pub fn State.has_expired(self, minute: Minute) -> Bool {
+pub fn State.is_marked_expired(self, minute: Minute) -> Bool {
   // The rules and the code both call this, so only this claim would notice a mistake in it.
   claim if @kept_from is some(first) { result == (minute < first) } else { not result }
 
@@ -279,7 +281,7 @@ pub fn State.has_expired(self, minute: Minute) -> Bool {
 pub fn State.first_kept(self, expiry: Expiry) -> Minute? {
   claim every minute: Minute {
     (result is some(first) and minute < first)
-      == (expiry.is_too_old(minute) or @has_expired(minute))
+      == (expiry.is_too_old(minute) or @is_marked_expired(minute))
   }
 
   cutoff = expiry.cutoff() else return @kept_from
@@ -296,11 +298,13 @@ pub fn State.remove_rows_before(edit self, cutoff: Minute, max_rows: Size) {
   // Nothing from the cutoff on is touched, and a row that's removed has its minute marked.
   claim every key: RowKey {
     identical(@rows.row(key), (old @rows).row(key))
-      or (@rows.row(key) is none and key.1 < cutoff and @has_expired(key.1))
+      or (@rows.row(key) is none and key.1 < cutoff and @is_marked_expired(key.1))
   }
 
   claim every minute: Minute {
-    if minute >= cutoff { @has_expired(minute) == (old self).has_expired(minute) }
+    if minute >= cutoff {
+      @is_marked_expired(minute) == (old self).is_marked_expired(minute)
+    }
   }
 
   for key in @rows.all_by(it => it.minute).before(cutoff).limit(max_rows).keys() {
@@ -308,6 +312,6 @@ pub fn State.remove_rows_before(edit self, cutoff: Minute, max_rows: Size) {
     receipts = @rows.read(key, row => row.receipts.size) else panic("the index has each row once")
     @rows.remove(key)
     @usage.remove_row(service.size + host.size, receipts)
-    if not @has_expired(minute) { @kept_from = minute + 1 }
+    if not @is_marked_expired(minute) { @kept_from = minute + 1 }
   }
 }
