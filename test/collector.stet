@@ -11,10 +11,10 @@ pub const day = "2020-01-06T12:00:00Z 2020-01-07T12:00:00Z"
 pub const saved: u8 = 0
 
 // A quarter of the memory limit is for the histograms.
-pub fn start_server(port: net.Port, data: Str) -> exec.Child {
+pub fn start_server(port: net.Port, data: Str, memory: Setting = "64M") -> exec.Child {
   program = Env.get("PROGRAM") else panic("PROGRAM isn't set")
   command = exec.any_program(program, ["--listen", "127.0.0.1:{port}", "--data", data])
-  limit = exec.EnvVar { name: "STET_MEMORY", value: "64M" }
+  limit = exec.EnvVar { name: "STET_MEMORY", value: memory }
   start = exec.Start { output: :pipe, error: :inherit, settings: [limit] }
   :started(server) = exec.start(command, start) else panic("the server didn't start")
   if Exec.stream(server, :output)?.next() is none { panic("the server didn't start") }
@@ -25,8 +25,15 @@ pub fn stop_server(server: exec.Child) {
   if exec.stop(server, :term, 10s) is not :exited(0) { panic("the server didn't stop cleanly") }
 }
 
-// Builds a report at the finest scale, with one observation in each of these buckets.
-pub fn datagram(service: Str, host: Str, minute: Int, first_index: Int, size: Int) -> List<u8> {
+// Builds a report at the finest scale, with `count` observations in each of these buckets.
+pub fn datagram(
+  service: Str,
+  host: Str,
+  minute: Int,
+  first_index: Int,
+  size: Int,
+  count: u32 = 1,
+) -> List<u8> {
   var bytes = copy "FLH1".bytes
   bytes.put_be32(u32(minute))
   bytes.put_be64(u64(first_index))
@@ -34,7 +41,7 @@ pub fn datagram(service: Str, host: Str, minute: Int, first_index: Int, size: In
   bytes.put_be16(u16(size))
   for index in first_index..first_index + size {
     bytes.put_be16(u16(index))
-    bytes.put_be32(1)
+    bytes.put_be32(count)
   }
 
   bytes
@@ -66,18 +73,23 @@ pub fn send_request(port: net.Port, request: Str) -> net.Conn {
   connection
 }
 
-// Returns the reply's first line, once all the lines that it announces have followed.
-pub fn read_reply(connection: net.Conn) -> Text {
+// Returns the reply's first line, and all the lines that it announces.
+pub fn read_lines(connection: net.Conn) -> List<Text> {
   var lines = streams.LineReader.new(1_024)
   if not connection.next_line(edit lines) { panic("no reply") }
   first = lines.line().utf8_lossy()
   (_, count) = first.cut_text(" lines=")
+  var reply: List<Text> = [first]
   for _ in 0..(count?.to_int() else 0) {
     if not connection.next_line(edit lines) { panic("the reply was cut short") }
+    reply.push(lines.line().utf8_lossy())
   }
 
-  first
+  reply
 }
+
+// Returns just the first line, once the rest have followed.
+pub fn read_reply(connection: net.Conn) -> Text { read_lines(connection)[0] }
 
 pub fn check_reply(port: net.Port, request: Str, start: Str) {
   first = read_reply(send_request(port, request))
