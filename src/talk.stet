@@ -37,6 +37,10 @@ pub const options: listener.Options = listener.Options {
 }
 
 pub fn handle_connection(edit connection: listener.Connection, budget: Budget, keep: Duration?) {
+  // A reader that has closed its sending side may still be reading, so no wait may end for that.
+  claim never uses Net.wait_for_close
+  claim never uses Net.cancel_on_close
+
   loop {
     connection.flush()      // or a reply would wait for the questions that were sent after its own
     connection.mark_idle()  // A shutdown doesn't wait for a connection that is between requests.

@@ -67,6 +67,14 @@ pub fn deliver(socket: net.Socket, report: [u8]) -> u8 {
   panic("the report wasn't acknowledged")
 }
 
+// Unlike `deliver`, this doesn't let a second try hide a report that the server dropped.
+pub fn save_at_first_try(socket: net.Socket, report: [u8]) {
+  if Udp.write(socket, report) is not :sent { panic("the report couldn't be sent") }
+  var reply = List<u8>()
+  _ = tasks.limit_waits(20s, () => Udp.receive(socket, edit reply, 1_024))
+  if reply.last() != saved { panic("readers crowded out a report") }
+}
+
 pub fn send_request(port: net.Port, request: Str) -> net.Conn {
   connection = net.connect("127.0.0.1", port)
   connection.add("{request}\n")

@@ -4,21 +4,25 @@ import net
 import settings
 import tasks
 import ./collector {
-  datagram, day, deliver, noon, open_socket, read_lines, saved, send_request, start_server,
-  stop_server,
+  datagram, day, deliver, noon, open_socket, read_lines, save_at_first_try, saved, send_request,
+  start_server, stop_server,
 }
 
 const senders = 200
 const full: u8 = 6
 
-fn ask_and_finish(port: net.Port, request: Str) -> List<Text> {
+// When a reader closes its sending side.
+type Closing = not_at_all | at_once | while_waiting
+
+fn ask(port: net.Port, request: Str, closing: Closing) -> List<Text> {
   connection = send_request(port, request)
-  Net.shutdown(connection)
+  if closing is :while_waiting { _ = tasks.sleep(100ms) }
+  if closing is not :not_at_all { Net.shutdown(connection) }
   read_lines(connection)
 }
 
 fn lone_reply(port: net.Port, request: Str, start: Str) -> List<Text> {
-  reply = read_lines(send_request(port, request))
+  reply = ask(port, request, :not_at_all)
   if not reply[0].starts_with(start) { panic("expected {start}, and got {reply[0]}") }
   reply
 }
@@ -27,6 +31,35 @@ fn check_same(reply: [Text], expected: [Text]) {
   if reply != expected {
     panic("a lone reader got {expected[0]}, but this one got {reply[0]}")
   }
+}
+
+// Between them, these questions wait for memory, for a turn to be read, and for one to be answered.
+// Each is asked in every way at once, beside readers that leave and a host that reports.
+fn check_mixed_crowd(port: net.Port) {
+  every_host = List.filled_by(20_000, host => "web-{host}").join(" ")
+  requests: List<Text> = [
+    "TAIL 99 1000 shop {day}",
+    "BUCKETS shop {day}",
+    "PERCENTILE 50 shop {day} web-1",
+    "TAIL 50 10 shop {day} {every_host}",
+  ]
+
+  _ = tasks.all(
+    () => tasks.map(requests, request => {
+      expected = lone_reply(port, request, "OK ")
+      _ = tasks.map_index(4, _ => {
+        _ = send_request(port, request)  // Dropping the connection closes it.
+        _ = tasks.map(Closing.all, closing => check_same(ask(port, request, closing), expected))
+      })
+    }),
+    () => {
+      socket = open_socket(port)
+      for minute in noon..noon + 50 {
+        save_at_first_try(socket, datagram("mail", "web-1", minute, 6_000, 16))
+        _ = tasks.sleep(50ms)
+      }
+    },
+  )
 }
 
 fn check_long_period(port: net.Port) {
@@ -41,7 +74,8 @@ fn check_long_period(port: net.Port) {
 
   request = "TAIL 99 10 shop {day}"
   expected = lone_reply(port, request, "OK count=1920000 hosts=200 ")
-  _ = tasks.map_index(12, _ => check_same(ask_and_finish(port, request), expected))
+  _ = tasks.map_index(12, _ => check_same(ask(port, request, :at_once), expected))
+  check_mixed_crowd(port)
   stop_server(server)
 }
 
@@ -70,18 +104,42 @@ fn check_full_collector(port: net.Port) {
   request = "TAIL 50 1000000 shop 2020-01-06T12:00:00Z 2020-01-06T12:01:00Z"
   expected = lone_reply(port, request, "OK count={hosts} hosts={hosts} ")
   _ = tasks.all(
-    () => tasks.map_index(8, _ => check_same(ask_and_finish(port, request), expected)),
+    () => tasks.map_index(8, _ => check_same(ask(port, request, :at_once), expected)),
     () => {
       _ = tasks.sleep(100ms)
-      if deliver(open_socket(port), host_report(0)) != saved { panic("a repeat was refused") }
+      save_at_first_try(open_socket(port), host_report(0))
     },
   )
 
   stop_server(server)
 }
 
+// This request's estimate is over the whole limit, so it waits for as long as any can.
+fn time_to_refusal(port: net.Port, closing: Closing) -> Duration {
+  server = start_server(port, closing.name)
+  start = Clock.monotonic()
+  check_same(ask(port, "BUCKETS shop {day}{" a".repeat(524_000)}", closing), ["ERR busy"])
+  waited = Clock.monotonic() - start
+  stop_server(server)
+  waited
+}
+
+// Each reader has a server of its own, on the ports after this one.
+fn check_longest_wait(port: net.Port) {
+  waits = tasks.map(Closing.all, closing => {
+    time_to_refusal(net.Port(Int(port) + 1 + Int(closing)), closing)
+  })
+
+  if waits.any(wait => wait < waits[0] / 2) { panic("a reader was turned away early") }
+}
+
 fn main() {
   port = settings.port("PORT") else panic("PORT isn't set")
-  check_long_period(port)
-  check_full_collector(port)
+  _ = tasks.all(
+    () => {
+      check_long_period(port)
+      check_full_collector(port)
+    },
+    () => check_longest_wait(port),
+  )
 }

@@ -4,8 +4,8 @@ import settings
 import sockets { Sockets }
 import tasks
 import ./collector {
-  check_reply, datagram, day, deliver, noon, open_socket, read_reply, saved, send_request,
-  start_server, stop_server,
+  check_reply, datagram, day, deliver, noon, open_socket, read_reply, save_at_first_try, saved,
+  send_request, start_server, stop_server,
 }
 
 const wide_hosts = 60
@@ -28,14 +28,6 @@ fn check_questions_sent_together(port: net.Port) {
     arrived = send_request(port, first + later_questions).next() else panic("no reply")
     if arrived.count(byte => byte == '\n') > 50 { panic("a reply waited for later questions") }
   }
-}
-
-// Unlike `deliver`, this doesn't let a second try hide a report that the server dropped.
-fn save_at_first_try(socket: net.Socket, report: [u8]) {
-  if Udp.write(socket, report) is not :sent { panic("the report couldn't be sent") }
-  var reply = List<u8>()
-  _ = tasks.limit_waits(20s, () => Udp.receive(socket, edit reply, 1_024))
-  if reply.last() != saved { panic("readers crowded out a report") }
 }
 
 const reports_per_host = 10
