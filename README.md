@@ -88,7 +88,9 @@ The *tail* is the observations that are at least as slow as the percentile. TAIL
 ## Memory
 The collector keeps a histogram for each service, minute and host. `--memory` says how much they may use, and is a quarter of the process's limit (`STET_MEMORY`, or else the container's or the machine's) unless you set it lower. Each gets an equal share of buckets, rounded down to a power of two, and one that has more is coarsened until it fits. Once they can't all have 16 buckets, new reports are refused. The log says whenever the share changes.
 
-Readers use the memory that's left. A large question waits until there's enough for its answer, and gets `ERR busy` if that takes too long, or if the reader closes its sending side meanwhile. If other readers' unread replies hold the memory, too long can be a second, so ask again. A request of over 32 KB also waits its turn to be read, and a question that takes over 20 ms waits its turn to be answered. A new connection also gets `ERR busy` if there are too many. A reader that stops reading a large reply is disconnected after a minute, or after two seconds if memory is short. So a reply is whole only when its last line has arrived, with the newline.
+Readers use the memory that's left. A large question waits until there's enough for its answer, and gets `ERR busy` if that takes too long. If other readers' unread replies hold the memory, too long can be a second, so ask again. A request of over 32 KB also waits its turn to be read, and a question that takes over 20 ms waits its turn to be answered. A new connection also gets `ERR busy` if there are too many. A reader that stops reading a large reply is disconnected after a minute, or after two seconds if memory is short. So a reply is whole only when its last line has arrived, with the newline.
+
+A reader may close its sending side once it has asked. It waits as long as any other, and gets the same reply.
 
 With `--memory 512M` and short names, about 1.1 million histograms fit. In one such run, the collector took 15,000 reports a second, used under 170 MB, and found a percentile of them all in 0.3 s.
 
@@ -130,3 +132,4 @@ A *row* is one host's histogram for one service and minute. The proofs start fro
 - That old rows do get removed, and no sooner than `--keep` says, that large ones get shrunk, and that their memory is given back.
 - That an acknowledged report is on disk, and counts once, through simulated races, crashes and disk faults.
 - That crowds of large or slow questions take turns, and don't keep reports out, on a full collector or while reports change the rows that they're reading. That rests on estimates of their memory.
+- That a reader that has closed its sending side waits as long as any other, and gets the same reply.

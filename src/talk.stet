@@ -7,6 +7,7 @@ import server/slots
 import ./budgets { Budget }
 import ./costs
 import ./expiry { Expiry }
+import ./patience
 import ./replies
 import ./requests { Rejection, Request }
 import ./state { View, database }
@@ -38,7 +39,7 @@ pub const options: listener.Options = listener.Options {
 
 pub fn handle_connection(edit connection: listener.Connection, budget: Budget, keep: Duration?) {
   // A reader that has closed its sending side may still be reading, so no wait may end for that.
-  claim never uses Net.wait_for_close
+  claim never uses Net.wait_for_close except [patience.reserve_memory]
   claim never uses Net.cancel_on_close
 
   loop {
@@ -85,7 +86,7 @@ fn answer(
   // Large questions take turns, or they'd use up the memory between them. One that's waiting holds
   // only its line, since a parsed request is far larger, and a view keeps old rows alive.
   needed = costs.memory_needed(line, database.state())
-  connection.reserve_memory(needed) catch listener.EndReason.full { return busy }
+  patience.reserve_memory(edit connection, needed) catch listener.EndReason.full { return busy }
   request = requests.parse(line)
 
   // A view keeps alive every row that's replaced while it's read, which may be all of them. So a

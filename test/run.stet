@@ -77,14 +77,11 @@ fn ask_without_reading(port: net.Port) {
   _ = tasks.sleep(3s)
 }
 
-// A reader that closes its sending side isn't kept waiting. Returns whether it was turned away.
-fn ask_without_waiting(port: net.Port) -> Bool {
+fn ask_and_close_sending_side(port: net.Port) {
   connection = send_request(port, whole_tail)
   Net.shutdown(connection)
   first = read_reply(connection)
-  if first == "ERR busy" { return true }
   if not first.starts_with(whole_tail_start) { panic("got {first}") }
-  false
 }
 
 // If stalled readers' replies hold the memory, the listener may give up on a wait after a second.
@@ -134,10 +131,7 @@ fn check_crowd_of_readers(port: net.Port) {
     () => keep_reporting(port, 21, 50),
   )
 
-  if not tasks.map_index(16, _ => ask_without_waiting(port)).has(true) {
-    panic("no reader was told that the server is busy")
-  }
-
+  _ = tasks.map_index(16, _ => ask_and_close_sending_side(port))
   check_reply(port, "BUCKETS shop {day}", "OK count={crowd_hosts + 50} hosts={crowd_hosts + 1} ")
   stop_server(server)
 }
