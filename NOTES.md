@@ -1,17 +1,16 @@
 # Notes
 
 ## Open questions about the spec
+- **Should rule 3 also hold when an expiry comes just after the last report?** It doesn't, where memory is short. Rows that are over their share are shrunk about once a second, after any removal, so a row that was still waiting keeps its precision. A current report and 2,000 that were about to expire ended at scale 8 in one order, and scale 1 in the other. The alternative is to shrink before removing, which gives scale 1 in both, and would also coarsen current rows at a restart with less `--memory` and a shorter `--keep`.
 - **Which definition of a percentile?** The nearest rank: of n observations, the p-th percentile is the ⌈p·n/100⌉-th fastest, and the 0th is the fastest. Nothing is interpolated.
 - **Can "the same buckets in any order" hold when memory runs short?** Not if buckets are combined only at the moment that memory fills, since that moment depends on the order. So each host's minute gets an equal share of the memory, which depends only on how many there are. One that's over its share is coarsened even if others leave theirs unused.
 - **Should the data survive a restart, and for how long?** It's saved to disk, and kept until the operator says otherwise. A collector that's full refuses reports, and doesn't drop old ones.
 - **Who may report and read?** Anyone who can reach the ports. The spec has no accounts, so this is for a private network.
-- **Should one sender be able to use up the memory?** It can, since the only quota is for one host's minute. A host that reports under ever-new names or minutes coarsens everyone's history for good, and then gets everyone's reports refused. The alternative is a limit on each address's or service's rows, which could refuse a large fleet.
-- **Must "the same buckets in any order" hold across an expiry?** It doesn't, when memory is short. Removing rows raises the others' share, so a row whose reports came before that can stay coarser than if they'd come after. The alternative is a fixed share that the operator sets, which gives up precision while there's memory to spare.
 
 ## Rules that must always hold
 1. Merging never gains or loses an observation.
 2. A report counts once, however often it arrives, and one that was acknowledged as saved survives a crash.
-3. The same reports give the same buckets, in whatever order they arrive.
+3. The same reports give the same buckets, in whatever order they arrive. Where memory is short, that holds only if no expiry falls between them.
 4. The true percentile lies within the bounds that I'm told.
 5. An answer is never finer than the coarsest histogram that went into it.
 6. A host's true share of the slow tail lies within the bounds that I'm told, and no host is listed after one that must have less of it.
@@ -33,6 +32,5 @@
 - `--listen` can't have port 0, since UDP and TCP use the same number.
 - Of hosts that are likely to have as much of the tail as each other, TAIL lists the higher `at_least` first, and then goes by name. Its `n` may be from 0 to 2^56.
 - Once the collector is full or a host is over its quota, which reports were refused does depend on their order. Rule 3 is about those that were saved.
-- Buckets that were combined to save memory are never split again.
 - `--keep` goes by the collector's clock, so a clock that jumps ahead removes rows early, and for good.
 - A question is judged by the clock when its rows are read, so one whose first minute expires while it waits gets `ERR expired`.

@@ -94,6 +94,11 @@ A reader may close its sending side once it has asked. It waits as long as any o
 
 With `--memory 512M` and short names, about 1.1 million histograms fit. In one such run, the collector took 15,000 reports a second, used under 170 MB, and found a percentile of them all in 0.3 s.
 
+### Limits
+- There's no quota for a sender or a service. One that reports under ever-new names or minutes can coarsen everyone's history, and fill the collector.
+- Buckets that were combined to save memory are never split again, so that precision doesn't come back when an expiry frees some. Where memory is short, the same reports therefore give the same buckets only if no expiry falls between them. Combining lags the reports by about a second, and an expiry in that time can spare a row that was still waiting.
+- If hundreds of 1 MB requests come at once, many may get `ERR busy`. A request that's estimated to need more than the process's whole limit always does, even on an empty collector.
+
 ## Expiry
 Nothing is removed unless you pass `--keep`, as in `--keep 168h` for a week. A minute then expires as soon as it ended that long ago by the collector's clock, whether or not it has rows, and its rows are removed within seconds.
 - A report for an expired minute gets status 7 and changes nothing, even if it's a repeat. An invalid one still gets 2, and one with no observations gets 0.
