@@ -106,7 +106,7 @@ Nothing is removed unless you pass `--keep`, as in `--keep 168h` for a week. A m
 - Those refusals leave no mark. If the clock is put back, or you restart with a longer `--keep` or none, only the minutes up to the latest that lost a row stay expired.
 
 ## What's proved
-A *row* is one host's histogram for one service and minute. The proofs start from a parsed report or question, and end at the numbers for the reply. They take the store's word for what its tables do.
+A *row* is one host's histogram for one service and minute. A minute is *marked as expired* once it, or a later one, has lost a row. The proofs start from a parsed report or question, and end at the numbers for the reply. They take the store's word for what its tables do.
 
 **Saving a report**
 - A report that's counted adds exactly its own observations to its own row, each in the bucket that covers it. No other row changes, and the row is no finer than the report or than it was.
