@@ -1,22 +1,23 @@
 # Notes
 
 ## Open questions about the spec
-- **Should rule 3 also hold when an expiry comes just after the last report?** It doesn't, where memory is short. Rows that are over their share are shrunk about once a second, after any removal, so a row that was still waiting keeps its precision. A current report and 2,000 that were about to expire ended at scale 8 in one order, and scale 1 in the other. The alternative is to shrink before removing, which gives scale 1 in both, and would also coarsen current rows at a restart with less `--memory` and a shorter `--keep`.
 - **Which definition of a percentile?** The nearest rank: of n observations, the p-th percentile is the ⌈p·n/100⌉-th fastest, and the 0th is the fastest. Nothing is interpolated.
-- **Can "the same buckets in any order" hold when memory runs short?** Not if buckets are combined only at the moment that memory fills, since that moment depends on the order. So each host's minute gets an equal share of the memory, which depends only on how many there are. One that's over its share is coarsened even if others leave theirs unused.
+- **Can "the same buckets in any order" hold when memory runs short?** Not if buckets are combined only at the moment that memory fills, since that moment depends on the order. So each host's minute, or rolled-up hour, gets an equal share of the memory, which depends only on how many there are. One that's over its share is coarsened even if others leave theirs unused.
 - **Should the data survive a restart, and for how long?** It's saved to disk, and kept until the operator says otherwise. A collector that's full refuses reports, and doesn't drop old ones.
 - **Who may report and read?** Anyone who can reach the ports. The spec has no accounts, so this is for a private network.
 
 ## Rules that must always hold
 1. Merging never gains or loses an observation.
 2. A report counts once, however often it arrives, and one that was acknowledged as saved survives a crash.
-3. The same reports give the same buckets, in whatever order they arrive. Where memory is short, that holds only if no expiry falls between them.
+3. The same reports give the same buckets, in whatever order they arrive. Where memory is short, that holds only if no expiry or roll-up falls between them, and a row that was still waiting to be shrunk may keep its precision after either.
 4. The true percentile lies within the bounds that I'm told.
 5. An answer is never finer than the coarsest histogram that went into it.
 6. A host's true share of the slow tail lies within the bounds that I'm told, and no host is listed after one that must have less of it.
 7. Readers, whether they've closed their sending side or left, can't stop the collector or keep reports out, and I can always tell a whole reply from one that was cut short.
 8. A report that's already too old when it arrives never makes an answer coarser, or gets another report refused.
 9. I'm never given an answer that passes for a whole period's when some of the period has expired.
+10. Rolling up never gains or loses an observation, or gives it to another host, service or hour, even across a crash. Where memory is ample, a question that cuts no closed hour gets the same reply before, during and after it.
+11. An answer covers exactly the period that I asked about, or I'm refused.
 
 ## Other rules
 - A report with no observations is acknowledged as saved, and has no effect. It doesn't use up its id.
@@ -32,5 +33,9 @@
 - `--listen` can't have port 0, since UDP and TCP use the same number.
 - Of hosts that are likely to have as much of the tail as each other, TAIL lists the higher `at_least` first, and then goes by name. Its `n` may be from 0 to 2^56.
 - Once the collector is full or a host is over its quota, which reports were refused does depend on their order. Rule 3 is about those that were saved.
-- `--keep` goes by the collector's clock, so a clock that jumps ahead removes rows early, and for good.
-- A question is judged by the clock when its rows are read, so one whose first minute expires while it waits gets `ERR expired`.
+- `--keep` goes by the collector's clock, so a clock that jumps ahead removes rows early, and for good. With `--hourly-after` it likewise rolls up the current hour, whose reports then get status 8 even once the clock is right.
+- A question is judged by the clock when its rows are read, so one whose first minute expires while it waits gets `ERR expired`, and one that cuts an hour that closes meanwhile gets `ERR hourly`.
+- A report for a closed hour gets 8 where it would otherwise get 3, 4, 5 or 6.
+- A report that arrives during a roll-up is judged by the memory that's been given back so far, so it may still be coarsened, or get 6.
+- An hour that has an expired minute when it closes is removed without being rolled up, so it doesn't stay closed. That happens even without `--keep`, if the minute lost a row in an earlier run.
+- A removal that a restart cut short in the middle of a minute is finished even without `--keep`, since nobody can read that minute's other rows.
