@@ -1,7 +1,7 @@
 // Raw latencies, and what's true of them, for tests to compare the replies with.
 import big { Nat }
+import ./aging { Aging }
 import ./budgets { Budget }
-import ./expiry { Expiry }
 import ./replies
 import ./requests
 import ./senders { Sent, at_noon }
@@ -23,9 +23,9 @@ pub fn Batch.sent(self, id: Int) -> Sent {
   Sent { service: @service, host: @host, minute: @minute, id: u64(id), scale: @scale, buckets }
 }
 
-pub fn ask(state: Frozen<State>, budget: Budget, line: Str, expiry: Expiry = at_noon) -> Text {
+pub fn ask(state: Frozen<State>, budget: Budget, line: Str, aging: Aging = at_noon) -> Text {
   request = requests.parse(line)
-  replies.answer(View { state, budget, selection: request.selection }, request.question, expiry)
+  replies.answer(View { state, budget, selection: request.selection }, request.question, aging)
 }
 
 pub fn field(line: Str, name: Str) -> Int {

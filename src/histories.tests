@@ -2,8 +2,8 @@
 // `--keep`, for several services, on both the collector's state and a plain list of raw latencies.
 // After each step, it asks about a random service, period and set of hosts.
 import random
+import ./aging { Aging, Retention }
 import ./budgets { Budget, Usage }
-import ./expiry { Expiry }
 import ./fleets { Batch, ask, bucket_index, field, true_percentile }
 import ./reports { Status }
 import ./senders { at_noon, noon }
@@ -24,7 +24,7 @@ data Model {
   saved: List<Saved> = [],
   kept_from: Int = 0,
   lowest_share: Int,
-  expiry: Expiry = at_noon,
+  aging: Aging = at_noon,
 }
 
 // The oldest come first.
@@ -45,7 +45,7 @@ fn Model.share(self) -> Int { @budget.share(usage_of(@batches())) }
 
 fn Model.has_expired(self, minute: Int) -> Bool {
   end = Moment.from_seconds((minute + 1) * 60)
-  minute < @kept_from or (@expiry.keep is some(keep) and @expiry.now - end >= keep)
+  minute < @kept_from or (@aging.retention.keep is some(keep) and @aging.now - end >= keep)
 }
 
 fn Model.record(edit self, report: Saved) -> Status {
@@ -113,7 +113,7 @@ fn Model.check_random_question(self, state: Frozen<State>, edit rng: random.Rng)
   named = List.filled_by(rng.below(3), _ => pick(hosts, edit rng))
   selection = "{service} {time_text(from)} {time_text(until)} {named.join(" ")}"
   tenths = pick([0, 500, 1_000, rng.below(1_000)], edit rng)
-  tail = ask(state, @budget, "TAIL {tenths / 10}.{tenths % 10} 2 {selection}", @expiry)
+  tail = ask(state, @budget, "TAIL {tenths / 10}.{tenths % 10} 2 {selection}", @aging)
   if @has_expired(from) {
     var first_kept = from
     while @has_expired(first_kept) { first_kept += 1 }
@@ -150,7 +150,7 @@ fn Model.check_random_question(self, state: Frozen<State>, edit rng: random.Rng)
   expect field(lines[0], "lines") == lines.size - 1
   expect lines[1..].join("\n") == suppliers.first_items(2).join("\n")
 
-  buckets = ask(state, @budget, "BUCKETS {selection}", @expiry)
+  buckets = ask(state, @budget, "BUCKETS {selection}", @aging)
   expect buckets.lines()[1..].map(line => (field(line, "index"), field(line, "count")))
     == Batch { ..chosen[0], scale, latencies }.sent(0).buckets
 }
@@ -168,11 +168,11 @@ fn random_report(edit rng: random.Rng) -> Saved {
 }
 
 // The clock may go either way, and is often within a microsecond of expiring a minute.
-fn random_expiry(edit rng: random.Rng) -> Expiry {
+fn random_aging(edit rng: random.Rng) -> Aging {
   keep = pick([1us, 90s, 1h], edit rng)
   offset = pick([-1us, 0s, 1s * rng.below(60)], edit rng)
   now = at_noon.now + keep + 1m * rng.below(minutes) + offset
-  Expiry { now, keep: if rng.below(3) == 0 { none } else { keep } }
+  Aging { now, retention: Retention { keep: if rng.below(3) == 0 { none } else { keep } } }
 }
 
 test "every status and reply agrees with a plain list of the raw latencies" (seed: u64) {
@@ -191,11 +191,11 @@ test "every status and reply agrees with a plain list of the raw latencies" (see
         model.expire(cutoff, max_rows)
       }
       1 | 2 => state.shrink_rows(budget, rng.below(3))
-      3 | 4 => model.expiry = random_expiry(edit rng)
+      3 | 4 => model.aging = random_aging(edit rng)
       else => {
         is_repeat = not sent.is_empty() and rng.below(5) == 0
         report = if is_repeat { pick(sent, edit rng) } else { random_report(edit rng) }
-        status = state.record(report.batch.sent(report.id).parsed(), model.expiry, budget)
+        status = state.record(report.batch.sent(report.id).parsed(), model.aging, budget)
         expect status == model.record(report)
         sent.push(report)
       }

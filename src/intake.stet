@@ -2,8 +2,8 @@
 import net
 import tasks
 import server/rules
+import ./aging { Aging, Retention }
 import ./budgets { Budget }
-import ./expiry { Expiry }
 import ./reports { Report, Status }
 import ./state { database }
 
@@ -15,12 +15,12 @@ const max_reports_in_progress = 1_024
 data Datagram { sender: net.Peer, bytes: List<u8> }
 
 // Runs until it's canceled, or the socket fails.
-pub fn serve(socket: net.Socket, budget: Budget, keep: Duration?) {
+pub fn serve(socket: net.Socket, budget: Budget, retention: Retention) {
   tasks.workers<Datagram>(
     max_tasks: max_reports_in_progress,
     limits: tasks.request_limits,
     () => next_datagram(socket),
-    datagram => handle_datagram(socket, datagram, budget, keep),
+    datagram => handle_datagram(socket, datagram, budget, retention),
   )
 }
 
@@ -33,19 +33,23 @@ fn next_datagram(socket: net.Socket) -> tasks.Next<Datagram> {
   }
 }
 
-fn handle_datagram(socket: net.Socket, datagram: Datagram, budget: Budget, keep: Duration?) {
+fn handle_datagram(socket: net.Socket, datagram: Datagram, budget: Budget, retention: Retention) {
   // Reply only to reports. Two servers that replied to each other's replies would never stop.
   envelope = reports.open_envelope(datagram.bytes) else return
-  status = if envelope.report() is some(report) { save(report, budget, keep) } else { :invalid }
+  status = if envelope.report() is some(report) {
+    save(report, budget, retention)
+  } else {
+    :invalid
+  }
 
   // If this is lost, the host sends its report again.
   _ = Udp.reply(socket, datagram.sender, envelope.acknowledgment(status))
 }
 
-fn save(report: Report, budget: Budget, keep: Duration?) -> Status {
+fn save(report: Report, budget: Budget, retention: Retention) -> Status {
   database.change(rules.no_caller(), (state, _) => {
     // This isn't `tx.now`, which stands still when the clock is put back a little.
-    state.record(report, Expiry { now: Clock.now(), keep }, budget)
+    state.record(report, Aging { now: Clock.now(), retention }, budget)
   }) catch e {
     Log.line("can't save a report: {e}")
     :try_again

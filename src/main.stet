@@ -9,6 +9,7 @@ import system
 import tasks
 import server/listener
 import server/saved_state
+import ./aging { Retention }
 import ./budgets { Budget }
 import ./intake
 import ./state { database }
@@ -36,24 +37,27 @@ fn memory_budget(requested: Text?) -> Budget {
   fail cli.invalid("fleet-latency", "--memory has to be a size from 1 to {most} bytes")
 }
 
-fn serve(address: net.Address, budget: Budget, keep: Duration?) {
+fn serve(address: net.Address, budget: Budget, retention: Retention) {
   socket = net.listen_udp(address.host, address.port)
   has_listened = listener.serve(
     address.host,
     address.port,
     talk.options,
     port => Console.line("listening on {address.line_with_port(port)}"),
-    connection => talk.handle_connection(edit connection, budget, keep),
+    connection => talk.handle_connection(edit connection, budget, retention),
     talk.send_goodbye,
     background: () => {
-      _ = tasks.all(() => receive_reports(socket, budget, keep), () => upkeep.run(budget, keep))
+      _ = tasks.all(
+        () => receive_reports(socket, budget, retention),
+        () => upkeep.run(budget, retention),
+      )
     },
   )
   if not has_listened { tasks.quit(1) }
 }
 
-fn receive_reports(socket: net.Socket, budget: Budget, keep: Duration?) {
-  intake.serve(socket, budget, keep)
+fn receive_reports(socket: net.Socket, budget: Budget, retention: Retention) {
+  intake.serve(socket, budget, retention)
   if not tasks.is_canceled() {
     Log.line("the socket for reports has failed")
     tasks.quit(1)
@@ -74,8 +78,9 @@ fn main() {
   }
 
   budget = memory_budget(options.memory)
+  retention = Retention { keep: options.keep }
   data: Path = options.data?.path() else "data"
   with saved_state.Store = database.open_in(data) {
-    database.upkeep().run(() => serve(options.listen, budget, options.keep))
+    database.upkeep().run(() => serve(options.listen, budget, retention))
   }
 }

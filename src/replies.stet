@@ -1,5 +1,5 @@
 // Answers a request in text. A reply's first line says how many more follow.
-import ./expiry { Expiry }
+import ./aging { Aging }
 import ./histograms { Histogram }
 import ./queries { Estimate, Summary }
 import ./reports { Minute }
@@ -8,18 +8,18 @@ import ./scales { Bounds }
 import ./state { View }
 import ./tails { HostTail }
 
-pub fn answer(view: View, question: Question, expiry: Expiry) -> Text {
+pub fn answer(view: View, question: Question, aging: Aging) -> Text {
   // No rows are read for a period that has an expired minute anywhere in it.
   claim before queries.summarize(asked) {
     every minute: Minute {
       if minute >= asked.selection.from {
-        not expiry.is_too_old(minute) and not asked.state.is_marked_expired(minute)
+        not aging.is_too_old(minute) and not asked.state.is_marked_expired(minute)
       }
     }
   }
 
   // An answer from the rows that are left would pass for the whole period's.
-  if view.state.first_kept(expiry) is some(first) and view.selection.from < first {
+  if view.state.first_kept(aging) is some(first) and view.selection.from < first {
     return "ERR expired kept_from={Moment.from_seconds(first * 60)}\n"
   }
 

@@ -1,12 +1,12 @@
 // What a host does, written from README.md for the other tests to use.
-import ./expiry { Expiry }
+import ./aging { Aging }
 import ./reports { Report }
 
 // 2020-01-06T12:00Z, which is in the past for the simulated clock.
 pub const noon = 26_305_200
 
 // A collector without `--keep`, whose clock is at that time.
-pub const at_noon = Expiry { now: Moment.from_seconds(noon * 60) }
+pub const at_noon = Aging { now: Moment.from_seconds(noon * 60) }
 
 // Each bucket is its index and its count.
 pub data Sent {

@@ -3,8 +3,8 @@ part views, proofs/views
 
 import server/saved_state
 import server/store
+import ./aging { Aging }
 import ./budgets { Budget, Usage }
-import ./expiry { Expiry }
 import ./histograms { BucketLimit, Histogram, count_before, min_bucket_limit }
 import ./reports { Minute, Name, Receipt, Report, Status }
 import ./scales { Position, Scale }
@@ -128,7 +128,7 @@ spec fn State.keeps_holding(self, before: State, key: RowKey, budget: Budget) ->
 }
 
 // Merges a report into its row, unless it's there already.
-pub fn State.record(edit self, report: Report, expiry: Expiry, budget: Budget) -> Status {
+pub fn State.record(edit self, report: Report, aging: Aging, budget: Budget) -> Status {
   spec earlier = (old self).row_for(report)
   spec is_new_id = earlier.receipts.all(receipt => receipt.id != report.receipt.id)
   spec is_counted_now =
@@ -154,10 +154,10 @@ pub fn State.record(edit self, report: Report, expiry: Expiry, budget: Budget) -
   }
 
   // One that's too old to keep takes no memory from the others, and its host is told so.
-  claim if expiry.is_too_old(report.minute) { identical(self, old self) }
+  claim if aging.is_too_old(report.minute) { identical(self, old self) }
   claim (result == :expired)
     == (report.histogram.total > 0
-      and (expiry.is_too_old(report.minute) or (old self).is_marked_expired(report.minute)))
+      and (aging.is_too_old(report.minute) or (old self).is_marked_expired(report.minute)))
 
   // What it uses doesn't depend on its buckets or on when it came, and the share never rises.
   claim if is_counted_now {
@@ -192,9 +192,9 @@ pub fn State.record(edit self, report: Report, expiry: Expiry, budget: Budget) -
   // A new report is accepted if it's within README.md's limits, and there's room for the largest
   // row.
   claim if not (old self).is_marked_expired(report.minute)
-      and not expiry.is_too_old(report.minute)
+      and not aging.is_too_old(report.minute)
       and is_new_id
-      and report.minute <= reports.minute_of(expiry.now) + 1_440
+      and report.minute <= reports.minute_of(aging.now) + 1_440
       and earlier.receipts.size < 1_000
       and earlier.histogram.total + report.histogram.total < 1 << 32
       and old @usage.fixed_bytes + 2_000 + (old @usage.rows + 1) * 256 <= budget.bytes {
@@ -205,7 +205,7 @@ pub fn State.record(edit self, report: Report, expiry: Expiry, budget: Budget) -
   if report.histogram.total == 0 { return :saved }
 
   // Even a repeat is refused, since its receipt may be gone.
-  if @first_kept(expiry) is some(first) and report.minute < first { return :expired }
+  if @first_kept(aging) is some(first) and report.minute < first { return :expired }
 
   key = (report.service, report.minute, report.host)
   var row = @rows.get(key) else Row { histogram: Histogram(report.histogram.scale), receipts: [] }
@@ -213,7 +213,7 @@ pub fn State.record(edit self, report: Report, expiry: Expiry, budget: Budget) -
     return if first == report.receipt { :saved } else { :conflict }
   }
 
-  if report.minute > reports.minute_of(expiry.now) + max_minutes_ahead { return :in_the_future }
+  if report.minute > reports.minute_of(aging.now) + max_minutes_ahead { return :in_the_future }
   if not row.has_quota_for(report) { return :over_quota }
 
   var usage = @usage
@@ -278,13 +278,13 @@ pub fn State.is_marked_expired(self, minute: Minute) -> Bool {
 }
 
 // Returns the first minute that hasn't expired, or none if none has.
-pub fn State.first_kept(self, expiry: Expiry) -> Minute? {
+pub fn State.first_kept(self, aging: Aging) -> Minute? {
   claim every minute: Minute {
     (result is some(first) and minute < first)
-      == (expiry.is_too_old(minute) or @is_marked_expired(minute))
+      == (aging.is_too_old(minute) or @is_marked_expired(minute))
   }
 
-  cutoff = expiry.cutoff() else return @kept_from
+  cutoff = aging.cutoff() else return @kept_from
   max(cutoff, @kept_from else cutoff)
 }
 

@@ -4,9 +4,9 @@ import net
 import tasks
 import server/listener
 import server/slots
+import ./aging { Aging, Retention }
 import ./budgets { Budget }
 import ./costs
-import ./expiry { Expiry }
 import ./patience
 import ./replies
 import ./requests { Rejection, Request }
@@ -37,7 +37,11 @@ pub const options: listener.Options = listener.Options {
   memory_per_connection: 128 << 10,  // A request or reply of up to 64 KB doesn't wait for memory.
 }
 
-pub fn handle_connection(edit connection: listener.Connection, budget: Budget, keep: Duration?) {
+pub fn handle_connection(
+  edit connection: listener.Connection,
+  budget: Budget,
+  retention: Retention,
+) {
   // A reader that has closed its sending side may still be reading, so no wait may end for that.
   claim never uses Net.wait_for_close except [patience.reserve_memory]
   claim never uses Net.cancel_on_close
@@ -45,7 +49,7 @@ pub fn handle_connection(edit connection: listener.Connection, budget: Budget, k
   loop {
     connection.flush()      // or a reply would wait for the questions that were sent after its own
     connection.mark_idle()  // A shutdown doesn't wait for a connection that is between requests.
-    reply = read_and_answer(edit connection, budget, keep) catch Rejection(rejection) {
+    reply = read_and_answer(edit connection, budget, retention) catch Rejection(rejection) {
       connection.send("ERR {rejection.name}\n")
 
       // The client may be speaking some other protocol.
@@ -57,21 +61,29 @@ pub fn handle_connection(edit connection: listener.Connection, budget: Budget, k
   }
 }
 
-fn read_and_answer(edit connection: listener.Connection, budget: Budget, keep: Duration?) -> Text {
+fn read_and_answer(
+  edit connection: listener.Connection,
+  budget: Budget,
+  retention: Retention,
+) -> Text {
   line = connection.read_line(short_line_size) catch listener.EndReason.too_long {
-    return answer_long_line(edit connection, budget, keep)
+    return answer_long_line(edit connection, budget, retention)
   }
 
-  answer(edit connection, line, budget, keep)
+  answer(edit connection, line, budget, retention)
 }
 
 // Only so many long lines are read at once, or they'd hold the memory that they were all waiting
 // for. They may fill an eighth of the budget, and one address may have half of them.
-fn answer_long_line(edit connection: listener.Connection, budget: Budget, keep: Duration?) -> Text {
+fn answer_long_line(
+  edit connection: listener.Connection,
+  budget: Budget,
+  retention: Retention,
+) -> Text {
   max_lines = max(budget.bytes / 8 / max_line_size, 2)
   reply = slots.run_when_free("long lines", () => max_lines, long_line_wait, max_lines / 2, () => {
     line = connection.read_line(max_line_size)
-    answer(edit connection, line, budget, keep)
+    answer(edit connection, line, budget, retention)
   })
 
   reply else fail listener.EndReason.full
@@ -81,7 +93,7 @@ fn answer(
   edit connection: listener.Connection,
   line: [u8],
   budget: Budget,
-  keep: Duration?,
+  retention: Retention,
 ) -> Text {
   // Large questions take turns, or they'd use up the memory between them. One that's waiting holds
   // only its line, since a parsed request is far larger, and a view keeps old rows alive.
@@ -91,23 +103,23 @@ fn answer(
 
   // A view keeps alive every row that's replaced while it's read, which may be all of them. So a
   // question that isn't done in a moment lets go of its view, and starts again when it has a turn.
-  if tasks.limit_waits(quick_time, () => work_out(request, budget, keep)) is some(reply) {
+  if tasks.limit_waits(quick_time, () => work_out(request, budget, retention)) is some(reply) {
     return reply
   }
 
   reply = slots.run_when_free("slow questions", () => max_slow_questions, slow_wait, 1, () => {
-    work_out(request, budget, keep) else fail listener.EndReason.aborted
+    work_out(request, budget, retention) else fail listener.EndReason.aborted
   })
 
   reply else busy
 }
 
 // Returns none if it's canceled or out of time.
-fn work_out(request: Request, budget: Budget, keep: Duration?) -> Text? {
+fn work_out(request: Request, budget: Budget, retention: Retention) -> Text? {
   // A long period takes a while to merge, and the hosts' reports mustn't wait for it.
   view = View { state: database.state(), budget, selection: request.selection }
-  expiry = Expiry { now: Clock.now(), keep }
-  cores.compute(() => replies.answer(view, request.question, expiry))
+  aging = Aging { now: Clock.now(), retention }
+  cores.compute(() => replies.answer(view, request.question, aging))
 }
 
 pub fn send_goodbye(socket: net.Conn, reason: listener.EndReason) {

@@ -1,8 +1,8 @@
 // Frees memory in the background.
 import tasks
 import server/rules
+import ./aging { Aging, Retention }
 import ./budgets { Budget }
-import ./expiry { Expiry }
 import ./histograms { min_bucket_limit }
 import ./reports { Minute }
 import ./scales
@@ -13,10 +13,10 @@ import ./state { database }
 const rows_per_batch = 100
 
 // Runs until it's canceled. With no `keep`, nothing is ever removed.
-pub fn run(budget: Budget, keep: Duration?) {
+pub fn run(budget: Budget, retention: Retention) {
   var logged_share = scales.position_count
   while tasks.sleep(1s) is :woke {
-    free_memory(budget, keep) catch e { Log.line("can't free memory: {e}") }
+    free_memory(budget, retention) catch e { Log.line("can't free memory: {e}") }
 
     // A share that's larger than any histogram isn't news.
     share = min(database.state().share(budget), scales.position_count)
@@ -33,9 +33,9 @@ fn log_share(share: Int) {
 }
 
 // Removing comes first, since it may leave room enough for the rest as they are.
-fn free_memory(budget: Budget, keep: Duration?) {
-  expiry = Expiry { now: Clock.now(), keep }
-  if expiry.cutoff() is some(cutoff) { remove_rows_before(cutoff) }
+fn free_memory(budget: Budget, retention: Retention) {
+  aging = Aging { now: Clock.now(), retention }
+  if aging.cutoff() is some(cutoff) { remove_rows_before(cutoff) }
   shrink_rows(budget)
 }
 

@@ -1,0 +1,23 @@
+// Which minutes are too old to keep. That goes by the clock alone, so nothing here is saved.
+import ./reports { Minute }
+
+// The collector's `--keep`.
+pub data Retention { keep: Duration? = none }
+
+// What the retention calls for at one reading of the collector's clock.
+pub data Aging { now: Moment, retention: Retention = Retention {} }
+
+// Whether the minute ended at least `keep` ago.
+pub spec fn Aging.is_too_old(self, minute: Minute) -> Bool {
+  @retention.keep is some(keep) and @now.micros() - (minute + 1) * 60_000_000 >= keep.micros()
+}
+
+// Returns the first minute that isn't too old, or none if every minute is kept.
+pub fn Aging.cutoff(self) -> Minute? {
+  claim every minute: Minute {
+    @is_too_old(minute) == (result is some(first) and minute < first)
+  }
+
+  keep = try @retention.keep
+  (@now.micros() - keep.micros()).floor_div(60_000_000)
+}
