@@ -1,8 +1,9 @@
-// Which minutes are too old to keep. That goes by the clock alone, so nothing here is saved.
+// Which minutes are too old to keep, and which hours are closed. That goes by the clock alone, so
+// nothing here is saved.
 import ./reports { Minute }
 
-// The collector's `--keep`.
-pub data Retention { keep: Duration? = none }
+// The collector's `--keep` and `--hourly-after`.
+pub data Retention { keep: Duration? = none, hourly_after: Duration? = none }
 
 // What the retention calls for at one reading of the collector's clock.
 pub data Aging { now: Moment, retention: Retention = Retention {} }
@@ -20,4 +21,20 @@ pub fn Aging.cutoff(self) -> Minute? {
 
   keep = try @retention.keep
   (@now.micros() - keep.micros()).floor_div(60_000_000)
+}
+
+// Whether the minute's hour ended at least `hourly_after` ago.
+pub spec fn Aging.closes(self, minute: Minute) -> Bool {
+  @retention.hourly_after is some(delay)
+    and @now.micros() - (minute.floor_div(60) + 1) * 3_600_000_000 >= delay.micros()
+}
+
+// Returns the start of the first hour that the clock hasn't closed, or none if it closes none.
+pub fn Aging.first_open(self) -> Minute? {
+  claim every minute: Minute {
+    @closes(minute) == (result is some(first) and minute < first)
+  }
+
+  delay = try @retention.hourly_after
+  (@now.micros() - delay.micros()).floor_div(3_600_000_000) * 60
 }

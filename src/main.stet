@@ -1,4 +1,5 @@
 // fleet-latency --listen HOST:PORT [--data DIR] [--memory SIZE] [--keep DURATION]
+//   [--hourly-after DURATION]
 //
 // Collects latency histograms from many hosts. README.md describes the protocol.
 import cli
@@ -24,6 +25,7 @@ data Options is cli.Cli {
   data: cli.File?,  // the folder that holds the histograms (data by default)
   memory: Text?,  // how much the histograms may use, such as 512M (at most a quarter of the limit)
   keep: Duration?,  // how long to keep a minute after it ends, such as 168h (forever by default)
+  hourly_after: Duration?,  // how long after an hour ends to roll its minutes up (never by default)
 }
 
 // The store can take twice a row's size to hold it, and should stay under half of the limit.
@@ -35,6 +37,12 @@ fn memory_budget(requested: Text?) -> Budget {
   }
 
   fail cli.invalid("fleet-latency", "--memory has to be a size from 1 to {most} bytes")
+}
+
+fn check_positive(option: Str, value: Duration?) {
+  if value is some(duration) and duration <= 0s {
+    fail cli.invalid("fleet-latency", "{option} has to be more than 0")
+  }
 }
 
 fn serve(address: net.Address, budget: Budget, retention: Retention) {
@@ -73,12 +81,10 @@ fn main() {
     fail cli.invalid("fleet-latency", "--listen needs a port other than 0, to use for UDP and TCP")
   }
 
-  if options.keep is some(keep) and keep <= 0s {
-    fail cli.invalid("fleet-latency", "--keep has to be more than 0")
-  }
-
+  check_positive("--keep", options.keep)
+  check_positive("--hourly-after", options.hourly_after)
   budget = memory_budget(options.memory)
-  retention = Retention { keep: options.keep }
+  retention = Retention { keep: options.keep, hourly_after: options.hourly_after }
   data: Path = options.data?.path() else "data"
   with saved_state.Store = database.open_in(data) {
     database.upkeep().run(() => serve(options.listen, budget, retention))

@@ -19,7 +19,10 @@ fn restart(options: [Text]) { start(["--listen", "127.0.0.1:8090"] + options) }
 
 fn moment(text: Str) -> Moment { time.parse(text) else panic("not a time") }
 
-fn set_clock(text: Str) { move_clock(moment(text) - Clock.now()) }
+// The clock moves by whole milliseconds, and mustn't stop short of the time.
+fn set_clock(text: Str) {
+  move_clock(1ms * (moment(text) - Clock.now()).micros().ceil_div(1_000))
+}
 
 // Returns the datagram that comes back, which is empty if none does.
 fn send_datagram(socket: Str, bytes: [u8]) -> List<u8> {
@@ -46,6 +49,7 @@ const invalid: u8 = 2
 const conflict: u8 = 3
 const in_the_future: u8 = 5
 const expired: u8 = 7
+const closed: u8 = 8
 
 test "a report is acknowledged, and a bad one is refused" {
   with_server(() => {
@@ -438,5 +442,68 @@ test "an expiry that can't be saved removes nothing, and is tried again" {
     wait(10s)
     move_clock(-24h)
     expect ask("BUCKETS shop {noon_hour}") == "ERR expired kept_from=2020-01-06T12:01:00.000Z\n"
+  })
+}
+
+fn period(from: Str, until: Str) -> Text { "shop {at(from)} {at(until)}" }
+
+fn hourly_error(from: Str, until: Str) -> Text {
+  "ERR hourly from=2027-01-06T{from}:00.000Z until=2027-01-06T{until}:00.000Z\n"
+}
+
+fn morning_reports() -> List<Sent> {
+  [
+    Sent { ..sent_for("10:05"), buckets: [(6_000, 90)] },
+    Sent { ..sent_for("10:50"), scale: 6, buckets: [(1_600, 5)] },
+    Sent { ..sent_for("10:20"), host: "web-2", buckets: [(6_000, 3), (6_900, 2)] },
+    Sent { ..sent_for("11:10"), host: "web-2", buckets: [(6_000, 100)] },
+  ]
+}
+
+// The hour from 10:00 closes at 13:00.
+fn with_morning_reports(options: [Text], scenario: fn()) {
+  with_server(() => {
+    restart(["--hourly-after", "2h"] + options)
+    set_clock(at("11:30"))
+    for sent in morning_reports() { expect report(sent) == saved }
+    scenario()
+  })
+}
+
+test "a period that cuts a closed hour is refused, and the shortest one that doesn't is named" {
+  with_morning_reports([], () => {
+    request = "PERCENTILE 50 {period("10:05", "10:06")}"
+    set_clock("2027-01-06T12:59:59Z")
+    expect ask(request) == "OK count=90 hosts=1 scale=8 rank=45 low_ns=11360318 high_ns=11391120\n"
+
+    set_clock(at("13:00"))
+    expect ask(request) == hourly_error("10:00", "11:00")
+    expect ask("PERCENTILE 50 {period("10:30", "11:11")}") == hourly_error("10:00", "11:11")
+    expect ask("TAIL 50 1 {period("08:00", "09:30")}") == hourly_error("08:00", "10:00")
+    expect ask("BUCKETS {period("08:00", "10:00")}") == "EMPTY\n"
+    expect ask("BUCKETS {period("11:01", "11:11")}").starts_with("OK count=100 ")
+    expect ask("{request} é") == "ERR bad_name\n"
+    expect ask("BUCKETS shop 1969-12-31T22:59:00Z 1969-12-31T23:01:00Z")
+      == "ERR hourly from=1969-12-31T22:00:00.000Z until=1970-01-01T00:00:00.000Z\n"
+  })
+}
+
+test "a report for a closed hour is refused, even if it's a repeat" {
+  with_morning_reports([], () => {
+    set_clock(at("13:00"))
+    expect report(sent_for("10:59")) == closed
+    expect report(morning_reports()[0]) == closed
+    expect report(Sent { ..sent_for("10:59"), buckets: [] }) == saved
+    expect report(Sent { ..sent_for("10:59"), scale: 9 }) == invalid
+    expect report(sent_for("11:00")) == saved
+    expect ask("BUCKETS {period("10:00", "11:00")}").starts_with("OK count=100 ")
+  })
+}
+
+test "--keep and --hourly-after each have to be a duration of more than 0" {
+  with_server(() => {
+    since = checkpoint()
+    restart(["{each("--keep", "--hourly-after")}={each("0s", "-1h", "soon")}"])
+    expect since.exit_codes().last() == 2
   })
 }

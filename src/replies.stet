@@ -18,9 +18,22 @@ pub fn answer(view: View, question: Question, aging: Aging) -> Text {
     }
   }
 
+  // Nor are any read for a period that starts or ends inside a closed hour.
+  claim before queries.summarize(asked) {
+    every end in [asked.selection.from, asked.selection.until] {
+      end % 60 == 0 or not aging.closes(end)
+    }
+  }
+
   // An answer from the rows that are left would pass for the whole period's.
   if view.state.first_kept(aging) is some(first) and view.selection.from < first {
-    return "ERR expired kept_from={Moment.from_seconds(first * 60)}\n"
+    return "ERR expired kept_from={time_text(first)}\n"
+  }
+
+  from = view.state.round_down(view.selection.from, aging)
+  until = view.state.round_up(view.selection.until, aging)
+  if from != view.selection.from or until != view.selection.until {
+    return "ERR hourly from={time_text(from)} until={time_text(until)}\n"
   }
 
   summary = queries.summarize(view) else return "EMPTY\n"
@@ -40,6 +53,8 @@ pub fn answer(view: View, question: Question, aging: Aging) -> Text {
     }
   }
 }
+
+fn time_text(minute: Minute) -> Text { "{Moment.from_seconds(minute * 60)}" }
 
 fn heading(summary: Summary) -> Text {
   Summary { histogram, host_count, .. } = summary

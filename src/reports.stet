@@ -15,6 +15,9 @@ pub type Minute = Int
 
 pub fn minute_of(time: Moment) -> Minute { time.seconds().floor_div(60) }
 
+// An hour is known by its first minute.
+pub fn hour_of(minute: Minute) -> Minute { minute - minute.floor_mod(60) }
+
 // Tells a report from the others for the same service, minute and host. The digest shows whether an
 // id that's seen again is a repeat, or a host's mistake.
 pub data Receipt { id: u64, digest: u64 }
@@ -36,6 +39,7 @@ pub table Status | code: u8 {
   in_the_future  | 5
   full           | 6
   expired        | 7
+  closed         | 8
 }
 
 // A datagram whose header says which report it is. The rest hasn't been checked yet.

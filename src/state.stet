@@ -6,7 +6,7 @@ import server/store
 import ./aging { Aging }
 import ./budgets { Budget, Usage }
 import ./histograms { BucketLimit, Histogram, count_before, min_bucket_limit }
-import ./reports { Minute, Name, Receipt, Report, Status }
+import ./reports { Minute, Name, Receipt, Report, Status, hour_of }
 import ./scales { Position, Scale }
 
 const max_reports_per_row = 1_000
@@ -159,6 +159,9 @@ pub fn State.record(edit self, report: Report, aging: Aging, budget: Budget) -> 
     == (report.histogram.total > 0
       and (aging.is_too_old(report.minute) or (old self).is_marked_expired(report.minute)))
 
+  claim (result == :closed)
+    == (report.histogram.total > 0 and result != :expired and aging.closes(report.minute))
+
   // What it uses doesn't depend on its buckets or on when it came, and the share never rises.
   claim if is_counted_now {
     is_new_row = (old @rows).row(key_of(report)) is none
@@ -193,6 +196,7 @@ pub fn State.record(edit self, report: Report, aging: Aging, budget: Budget) -> 
   // row.
   claim if not (old self).is_marked_expired(report.minute)
       and not aging.is_too_old(report.minute)
+      and not aging.closes(report.minute)
       and is_new_id
       and report.minute <= reports.minute_of(aging.now) + 1_440
       and earlier.receipts.size < 1_000
@@ -206,6 +210,7 @@ pub fn State.record(edit self, report: Report, aging: Aging, budget: Budget) -> 
 
   // Even a repeat is refused, since its receipt may be gone.
   if @first_kept(aging) is some(first) and report.minute < first { return :expired }
+  if @is_closed(report.minute, aging) { return :closed }
 
   key = (report.service, report.minute, report.host)
   var row = @rows.get(key) else Row { histogram: Histogram(report.histogram.scale), receipts: [] }
@@ -267,6 +272,20 @@ pub fn State.shrink_rows(edit self, budget: Budget, max_rows: Size) {
 
     _ = @rows.update(key, row => row.histogram.shrink(share))
   }
+}
+
+// Returns whether the minute is in a closed hour.
+fn State.is_closed(self, minute: Minute, aging: Aging) -> Bool {
+  aging.first_open() is some(first) and minute < first
+}
+
+// These two return the nearest time that isn't inside a closed hour, in each direction.
+pub fn State.round_down(self, time: Minute, aging: Aging) -> Minute {
+  if @is_closed(time, aging) { hour_of(time) } else { time }
+}
+
+pub fn State.round_up(self, time: Minute, aging: Aging) -> Minute {
+  if @is_closed(time, aging) { hour_of(time + 59) } else { time }
 }
 
 // Returns whether any of this minute's rows may have been removed.
