@@ -507,3 +507,48 @@ test "--keep and --hourly-after each have to be a duration of more than 0" {
     expect since.exit_codes().last() == 2
   })
 }
+
+fn expired_error(kept_from: Str) -> Text {
+  "ERR expired kept_from=2027-01-06T{kept_from}:00.000Z\n"
+}
+
+const morning_tail = """
+  OK count=100 hosts=2 scale=6 rank=95 low_ns=33554432 high_ns=33919816 tail_hosts=2 lines=2
+  host=web-1 at_least=0 at_most=5 count=95
+  host=web-2 at_least=2 at_most=2 count=5
+
+  """
+
+test "a closed hour expires whole, as soon as its first minute does" {
+  with_morning_reports(["--keep", "4h"], () => {
+    set_clock("2027-01-06T14:00:57Z")
+    wait(2s)
+    expect ask("TAIL 95 10 {period("10:00", "11:00")}") == morning_tail
+
+    set_clock(at("14:01"))
+    for from in ["10:00", "10:30"] {
+      expect ask("PERCENTILE 50 {period(from, "12:00")}") == expired_error("11:00")
+    }
+
+    expect report(sent_for("10:59")) == expired
+    expect ask("PERCENTILE 50 {period("11:00", "12:00")}")
+      .starts_with("OK count=100 hosts=1 scale=8 ")
+  })
+}
+
+test "an hour that lost a minute while it was open is removed when it closes, even without --keep" {
+  with_morning_reports([], () => {
+    restart(["--keep", "1h"])
+    wait(2s)
+    restart(["--hourly-after", "2h"])
+    request = "BUCKETS {period("10:00", "11:00")}"
+    expect ask(request) == expired_error("10:21")
+    set_clock(at("13:00"))
+    expect ask(request) == expired_error("11:00")
+
+    // The row for 10:50 is removed and not rolled up, so the hour can open again.
+    wait(2s)
+    move_clock(-1m)
+    expect ask(request) == expired_error("10:51")
+  })
+}

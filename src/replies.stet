@@ -13,7 +13,9 @@ pub fn answer(view: View, question: Question, aging: Aging) -> Text {
   claim before queries.summarize(asked) {
     every minute: Minute {
       if minute >= asked.selection.from {
-        not aging.is_too_old(minute) and not asked.state.is_marked_expired(minute)
+        not aging.is_too_old(minute)
+          and not asked.state.is_marked_expired(minute)
+          and not asked.state.has_expired(minute, aging)
       }
     }
   }

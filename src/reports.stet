@@ -16,7 +16,13 @@ pub type Minute = Int
 pub fn minute_of(time: Moment) -> Minute { time.seconds().floor_div(60) }
 
 // An hour is known by its first minute.
-pub fn hour_of(minute: Minute) -> Minute { minute - minute.floor_mod(60) }
+pub spec fn hour_start(minute: Int) -> Int { minute.floor_div(60) * 60 }
+
+pub fn hour_of(minute: Minute) -> Minute {
+  claim result == hour_start(minute)
+
+  minute - minute.floor_mod(60)
+}
 
 // Tells a report from the others for the same service, minute and host. The digest shows whether an
 // id that's seen again is a repeat, or a host's mistake.

@@ -6,7 +6,7 @@ import server/store
 import ./aging { Aging }
 import ./budgets { Budget, Usage }
 import ./histograms { BucketLimit, Histogram, count_before, min_bucket_limit }
-import ./reports { Minute, Name, Receipt, Report, Status, hour_of }
+import ./reports { Minute, Name, Receipt, Report, Status, hour_of, hour_start }
 import ./scales { Position, Scale }
 
 const max_reports_per_row = 1_000
@@ -156,8 +156,7 @@ pub fn State.record(edit self, report: Report, aging: Aging, budget: Budget) -> 
   // One that's too old to keep takes no memory from the others, and its host is told so.
   claim if aging.is_too_old(report.minute) { identical(self, old self) }
   claim (result == :expired)
-    == (report.histogram.total > 0
-      and (aging.is_too_old(report.minute) or (old self).is_marked_expired(report.minute)))
+    == (report.histogram.total > 0 and (old self).has_expired(report.minute, aging))
 
   claim (result == :closed)
     == (report.histogram.total > 0 and result != :expired and aging.closes(report.minute))
@@ -296,15 +295,22 @@ pub fn State.is_marked_expired(self, minute: Minute) -> Bool {
   @kept_from is some(first) and minute < first
 }
 
+// A closed hour expires whole, along with its first minute.
+pub spec fn State.has_expired(self, minute: Minute, aging: Aging) -> Bool {
+  oldest = if aging.closes(minute) { hour_start(minute) } else { minute }
+  aging.is_too_old(oldest) or (@kept_from is some(first) and oldest < first)
+}
+
 // Returns the first minute that hasn't expired, or none if none has.
 pub fn State.first_kept(self, aging: Aging) -> Minute? {
   claim every minute: Minute {
-    (result is some(first) and minute < first)
-      == (aging.is_too_old(minute) or @is_marked_expired(minute))
+    (result is some(first) and minute < first) == @has_expired(minute, aging)
   }
 
-  cutoff = aging.cutoff() else return @kept_from
-  max(cutoff, @kept_from else cutoff)
+  claim if result is some(first) { first % 60 == 0 or not aging.closes(first) }
+
+  cutoff = try (aging.cutoff() else @kept_from)
+  @round_up(max(cutoff, @kept_from else cutoff), aging)
 }
 
 pub fn State.has_rows_before(self, cutoff: Minute) -> Bool {

@@ -12,7 +12,7 @@ import ./state { database }
 // limit of 64 MiB.
 const rows_per_batch = 100
 
-// Runs until it's canceled. With no `keep`, nothing is ever removed.
+// Runs until it's canceled.
 pub fn run(budget: Budget, retention: Retention) {
   var logged_share = scales.position_count
   while tasks.sleep(1s) is :woke {
@@ -35,7 +35,7 @@ fn log_share(share: Int) {
 // Removing comes first, since it may leave room enough for the rest as they are.
 fn free_memory(budget: Budget, retention: Retention) {
   aging = Aging { now: Clock.now(), retention }
-  if aging.cutoff() is some(cutoff) { remove_rows_before(cutoff) }
+  if database.state().first_kept(aging) is some(cutoff) { remove_rows_before(cutoff) }
   shrink_rows(budget)
 }
 
