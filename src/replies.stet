@@ -23,7 +23,7 @@ pub fn answer(view: View, question: Question, aging: Aging) -> Text {
   // Nor are any read for a period that starts or ends inside a closed hour.
   claim before queries.summarize(asked) {
     every end in [asked.selection.from, asked.selection.until] {
-      end % 60 == 0 or not aging.closes(end)
+      end % 60 == 0 or not asked.state.has_closed(end, aging)
     }
   }
 

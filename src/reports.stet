@@ -16,9 +16,11 @@ pub type Minute = Int
 pub fn minute_of(time: Moment) -> Minute { time.seconds().floor_div(60) }
 
 // An hour is known by its first minute.
+pub type Hour = Int where it % 60 == 0
+
 pub spec fn hour_start(minute: Int) -> Int { minute.floor_div(60) * 60 }
 
-pub fn hour_of(minute: Minute) -> Minute {
+pub fn hour_of(minute: Minute) -> Hour {
   claim result == hour_start(minute)
 
   minute - minute.floor_mod(60)

@@ -1,17 +1,18 @@
-// The saved histograms: one row for each service, minute and host.
-part views, proofs/views
+// The saved histograms: one row for each service, minute and host, or for a whole closed hour.
+part hours, views, proofs/views
 
 import server/saved_state
 import server/store
 import ./aging { Aging }
 import ./budgets { Budget, Usage }
 import ./histograms { BucketLimit, Histogram, count_before, min_bucket_limit }
-import ./reports { Minute, Name, Receipt, Report, Status, hour_of, hour_start }
+import ./reports { Hour, Minute, Name, Receipt, Report, Status, hour_of, hour_start }
 import ./scales { Position, Scale }
 
 const max_reports_per_row = 1_000
 
-// With this limit, the total of two billion rows still fits in an Int.
+// With this limit, the total of two billion hosts' minutes still fits in an Int. It isn't for
+// hours.
 const max_observations_per_row = 0xffff_ffff
 
 // A report from further ahead has a wrong clock or unit, and would be counted in the wrong period.
@@ -22,11 +23,16 @@ pub type RowKey = (Name, Minute, Name)
 
 data Row { histogram: Histogram, receipts: List<Receipt> }
 
-data RowIndexes { bucket_count: store.Index<Int>, minute: store.Index<Minute> }
+// A row is in just one of `minute` and `hour`.
+data RowIndexes {
+  bucket_count: store.Index<Int>,
+  minute: store.Index<Minute>,
+  hour: store.Index<Minute>,
+}
 
 RowIndexes is store.Indexes<RowKey, Row> {
   fn add_keys(edit self, key: RowKey, row: Row) {
-    @minute.add(key.1)
+    if row.is_hour() { @hour.add(key.1) } else { @minute.add(key.1) }
     size = row.histogram.buckets.size
     if size > min_bucket_limit { @bucket_count.add(size) }
   }
@@ -36,6 +42,7 @@ pub type State {
   rows: store.Table<RowKey, Row, store.InMemory, RowIndexes> = store.Table(),
   pub readonly usage: Usage = Usage {},
   pub readonly kept_from: Minute? = none,  // just after the latest minute that has lost a row
+  pub readonly open_from: Hour? = none,    // just after the latest hour with anything rolled up
 }
 
 pub State is store.Tables
@@ -43,15 +50,20 @@ pub State is store.Tables
 pub State is saved_state.Stored {
   // These are proved for every change. They also run after each, and nothing is saved if one fails.
   fn rules(before: State, after: State, edit tx: saved_state.Tx) {
+    is_total_same = after.rows.total_change(before.rows, row_total) == 0
     are_rows_intact = after.rows.all_changes(before.rows, (key, old_row, new_row) => {
       earlier = old_row else return true
-      later = new_row else return after.is_marked_expired(key.1)
+      later = new_row
+        else return after.is_marked_expired(key.1)
+          or (is_total_same and after.has_rolled_up(key, earlier))
+
       later.histogram.includes(earlier.histogram)
-        and later.receipts.first_items(earlier.receipts.size) == earlier.receipts
+        and (later.is_hour()
+          or later.receipts.first_items(earlier.receipts.size) == earlier.receipts)
     })
 
     kept_rows_intact = tx.keeps_rule(
-      "a row keeps its observations and receipts until it expires, and never gets finer",
+      "a row keeps its observations and receipts until it expires or is rolled up, and never gets finer",
       are_rows_intact,
     )
     proved require kept_rows_intact
@@ -59,24 +71,40 @@ pub State is saved_state.Stored {
     are_gains_reported = after.rows.all_changes(before.rows, (key, old_row, new_row) => {
       later = new_row else return true
       gained = later.histogram.total - (old_row?.histogram.total else 0)
+      if later.is_hour() {
+        if old_row is some(earlier) and earlier.is_hour() and gained == 0 { return true }
+        return is_total_same and key.1 % 60 == 0 and after.is_marked_closed(key.1)
+      }
+
       if later.receipts.size == (old_row?.receipts.size else 0) { return gained == 0 }
-      gained > 0 and later.ends_with_new_id() and not before.is_marked_expired(key.1)
+      gained > 0
+        and later.ends_with_new_id()
+        and not before.is_marked_expired(key.1)
+        and not before.is_marked_closed(key.1)
     })
 
-    kept_gains_reported =
-      tx.keeps_rule("a row gains observations only from a report with a new id", are_gains_reported)
+    kept_gains_reported = tx.keeps_rule(
+      "a row gains observations only from a report with a new id, or by rolling up",
+      are_gains_reported,
+    )
     proved require kept_gains_reported
 
-    stays_expired = match (before.kept_from, after.kept_from) {
-      (none, _) => true
-      (some(earlier), some(later)) => earlier <= later
-      (some(_), none) => false
-    }
-
+    stays_expired = has_not_gone_back(before.kept_from, after.kept_from)
     kept_expired = tx.keeps_rule("an expired minute stays expired", stays_expired)
     proved require kept_expired
+
+    stays_closed = has_not_gone_back(before.open_from, after.open_from)
+    kept_closed = tx.keeps_rule("an hour that was rolled up stays closed", stays_closed)
+    proved require kept_closed
   }
 }
+
+fn has_not_gone_back(old_mark: Minute?, new_mark: Minute?) -> Bool {
+  earlier = old_mark else return true
+  new_mark is some(later) and earlier <= later
+}
+
+fn row_total(row: Row) -> Int { row.histogram.total }
 
 fn Row.ends_with_new_id(self) -> Bool {
   last = @receipts.last() else return false
@@ -145,12 +173,15 @@ pub fn State.record(edit self, report: Report, aging: Aging, budget: Budget) -> 
       and later.receipts == earlier.receipts + [report.receipt]
       and @rows.differs_only_at(old @rows, key_of(report))
       and @kept_from == old @kept_from
+      and @open_from == old @open_from
   }
 
   // A report that's acknowledged as saved has been counted, and its id hadn't been before.
   claim if result == :saved and report.histogram.total > 0 { @has_counted(report) }
   claim if is_counted_now {
-    is_new_id and not (old self).is_marked_expired(report.minute)
+    is_new_id
+      and not (old self).is_marked_expired(report.minute)
+      and not (old self).is_marked_closed(report.minute)
   }
 
   // One that's too old to keep takes no memory from the others, and its host is told so.
@@ -159,7 +190,9 @@ pub fn State.record(edit self, report: Report, aging: Aging, budget: Budget) -> 
     == (report.histogram.total > 0 and (old self).has_expired(report.minute, aging))
 
   claim (result == :closed)
-    == (report.histogram.total > 0 and result != :expired and aging.closes(report.minute))
+    == (report.histogram.total > 0
+      and result != :expired
+      and (old self).has_closed(report.minute, aging))
 
   // What it uses doesn't depend on its buckets or on when it came, and the share never rises.
   claim if is_counted_now {
@@ -195,7 +228,7 @@ pub fn State.record(edit self, report: Report, aging: Aging, budget: Budget) -> 
   // row.
   claim if not (old self).is_marked_expired(report.minute)
       and not aging.is_too_old(report.minute)
-      and not aging.closes(report.minute)
+      and not (old self).has_closed(report.minute, aging)
       and is_new_id
       and report.minute <= reports.minute_of(aging.now) + 1_440
       and earlier.receipts.size < 1_000
@@ -263,7 +296,7 @@ pub fn State.shrink_rows(edit self, budget: Budget, max_rows: Size) {
   // Every row keeps its receipts, and each observation stays in the bucket that covers it.
   claim every key: RowKey { is_same_or_coarser(@rows.row(key), (old @rows).row(key)) }
   claim every key: RowKey { @keeps_holding(old self, key, budget) }
-  claim @usage == old @usage and @kept_from == old @kept_from
+  claim @usage == old @usage and @kept_from == old @kept_from and @open_from == old @open_from
 
   share = @share(budget)
   for key in @oversized_rows(budget, max_rows) {
@@ -271,20 +304,6 @@ pub fn State.shrink_rows(edit self, budget: Budget, max_rows: Size) {
 
     _ = @rows.update(key, row => row.histogram.shrink(share))
   }
-}
-
-// Returns whether the minute is in a closed hour.
-fn State.is_closed(self, minute: Minute, aging: Aging) -> Bool {
-  aging.first_open() is some(first) and minute < first
-}
-
-// These two return the nearest time that isn't inside a closed hour, in each direction.
-pub fn State.round_down(self, time: Minute, aging: Aging) -> Minute {
-  if @is_closed(time, aging) { hour_of(time) } else { time }
-}
-
-pub fn State.round_up(self, time: Minute, aging: Aging) -> Minute {
-  if @is_closed(time, aging) { hour_of(time + 59) } else { time }
 }
 
 // Returns whether any of this minute's rows may have been removed.
@@ -297,7 +316,7 @@ pub fn State.is_marked_expired(self, minute: Minute) -> Bool {
 
 // A closed hour expires whole, along with its first minute.
 pub spec fn State.has_expired(self, minute: Minute, aging: Aging) -> Bool {
-  oldest = if aging.closes(minute) { hour_start(minute) } else { minute }
+  oldest = if @has_closed(minute, aging) { hour_start(minute) } else { minute }
   aging.is_too_old(oldest) or (@kept_from is some(first) and oldest < first)
 }
 
@@ -307,14 +326,21 @@ pub fn State.first_kept(self, aging: Aging) -> Minute? {
     (result is some(first) and minute < first) == @has_expired(minute, aging)
   }
 
-  claim if result is some(first) { first % 60 == 0 or not aging.closes(first) }
+  claim if result is some(first) { first % 60 == 0 or not @has_closed(first, aging) }
 
   cutoff = try (aging.cutoff() else @kept_from)
   @round_up(max(cutoff, @kept_from else cutoff), aging)
 }
 
+// Returns the keys of some of the oldest rows. No minute is older than an hour that's rolled up.
+fn State.rows_before(self, cutoff: Minute, max_rows: Size) -> List<RowKey> {
+  hours = @rows.all_by(it => it.hour).before(cutoff).limit(max_rows).keys()
+  if not hours.is_empty() { return hours }
+  @rows.all_by(it => it.minute).before(cutoff).limit(max_rows).keys()
+}
+
 pub fn State.has_rows_before(self, cutoff: Minute) -> Bool {
-  @rows.all_by(it => it.minute).before(cutoff).limit(1).count() > 0
+  not @rows_before(cutoff, 1).is_empty()
 }
 
 // Removes the oldest rows. `kept_from` follows the rows and not the cutoff, so that a clock that
@@ -332,7 +358,7 @@ pub fn State.remove_rows_before(edit self, cutoff: Minute, max_rows: Size) {
     }
   }
 
-  for key in @rows.all_by(it => it.minute).before(cutoff).limit(max_rows).keys() {
+  for key in @rows_before(cutoff, max_rows) {
     (service, minute, host) = key
     receipts = @rows.read(key, row => row.receipts.size) else panic("the index has each row once")
     @rows.remove(key)

@@ -1,3 +1,4 @@
+import ./aging { Retention }
 import ./senders { Sent, at_noon, noon }
 
 const plenty = Budget { bytes: 1 << 30 }
@@ -148,6 +149,58 @@ test "a period's rows are those of its service and minutes, whatever their neigh
   }
 }
 
+// The hours before 14:00 are closed.
+const afternoon = Aging { now: at_noon.now + 3h, retention: Retention { hourly_after: 1h } }
+
+test "each host's hour of a service becomes one row, at the coarsest scale of its own minutes" {
+  var state = State {}
+  for sent in [
+    Sent { scale: 2, buckets: [(80, 1)] },
+    Sent { minute: noon + 59, scale: 1, buckets: [(40, 2)] },
+    Sent { minute: noon + 60, scale: 3, buckets: [(160, 4)] },
+    Sent { minute: noon + 121, buckets: [(20, 8)] },
+    Sent { host: "web-2", minute: noon + 7, scale: 4, buckets: [(320, 16)] },
+    Sent { service: "mail", minute: noon + 7, buckets: [(20, 32)] },
+  ] {
+    expect state.receive(sent) == :saved
+  }
+
+  max_work = each(1, 100)
+  while state.has_rows_to_roll_up(afternoon) { state.roll_up_rows(afternoon, max_work) }
+  expect state.rows.all().keys() == [
+    ("mail", noon, "web-1"),
+    ("shop", noon, "web-1"),
+    ("shop", noon, "web-2"),
+    ("shop", noon + 60, "web-1"),
+    ("shop", noon + 121, "web-1"),
+  ]
+  expect state.rows.all().values().map(row_total) == [32, 3, 16, 4, 8]
+  expect state.saved_scales() == [0, 1, 4, 3, 0] and state.open_from == noon + 120
+}
+
+test "an hour uses the same memory however many reports it had, and gives it back when it expires" {
+  var state = State {}
+  for id in 0..each(1, 200) {
+    expect state.receive(Sent { id: u64(id), minute: noon + id % 60 }) == :saved
+  }
+
+  state.roll_up_rows(afternoon, 1)
+  expect state.usage == Usage { rows: 1, fixed_bytes: budgets.row_bytes("shopweb-1".size) }
+  state.remove_rows_before(noon + 60, 1)
+  expect state.usage == Usage {} and state.first_kept(at_noon) == noon + 60
+}
+
+test "an hour that's partly rolled up stays closed, and is finished without --hourly-after" {
+  var state = State {}
+  for host in ["a", "b"] {
+    expect state.receive(Sent { host, minute: noon + 5 }) == :saved
+  }
+
+  state.roll_up_rows(afternoon, 1)
+  expect state.receive(Sent { host: "b", minute: noon + 5 }) == :closed
+  expect state.rows_to_roll_up(at_noon, 10) == [("shop", noon + 5, "b")]
+}
+
 // The next tests break each of the saved rules on purpose. The collector never does, so nothing
 // else would notice if one were weakened.
 
@@ -169,8 +222,9 @@ fn sample_state() -> State {
   state
 }
 
-fn is_allowed(change: fn(edit State)) -> Bool {
-  before = sample_state()
+fn is_allowed(change: fn(edit State)) -> Bool { is_allowed_from(sample_state(), change) }
+
+fn is_allowed_from(before: State, change: fn(edit State)) -> Bool {
   var after = copy before, tx = saved_state.fake_tx("", Moment.epoch())
   change(edit after)
   saved_state.run_rules(before, after, edit tx)
@@ -220,4 +274,51 @@ test "the rules let a row go only once its minute has expired, and nothing bring
   expect not may_put([1], 1, sample_buckets, ("shop", noon - 1, "web-1"))
   expect not is_allowed(state => state.kept_from = noon - 1)
   expect not is_allowed(state => state.kept_from = none)
+}
+
+// The sample's host reports one more minute, and its hour is rolled up with a mistake.
+fn may_roll_up(mistake: fn(edit State)) -> Bool {
+  var before = sample_state()
+  expect before.receive(Sent { minute: noon + 1, scale: 1, buckets: [(50, 1)] }) == :saved
+  is_allowed_from(before, state => {
+    state.roll_up_rows(afternoon, 1)
+    mistake(edit state)
+  })
+}
+
+fn hour_row(scale: Int, buckets: [(Int, Int)]) -> Row {
+  Row { histogram: Sent { scale, buckets }.parsed().histogram, receipts: [] }
+}
+
+test "the rules don't let a roll-up gain, lose or move an observation" {
+  expect may_roll_up(state => state.rows.put(sample_key, hour_row(1, sample_buckets + [(50, 1)])))
+  wrong: List<(Int, Int)> = each([], [(50, 2)], [(51, 1)])
+  expect not may_roll_up(state => state.rows.put(sample_key, hour_row(1, sample_buckets + wrong)))
+}
+
+test "the rules don't let a roll-up give a minute to another service, hour or host" {
+  others: List<RowKey> = [
+    ("mail", noon, "web-1"),
+    ("shop", noon - 60, "web-1"),
+    ("shop", noon, "b"),
+  ]
+  for other in others {
+    expect not may_roll_up(state => {
+      state.rows.put(sample_key, hour_row(1, sample_buckets))
+      state.rows.put(other, hour_row(1, [(50, 1)]))
+    })
+  }
+}
+
+test "the rules keep an hour that's rolled up closed" {
+  expect not may_roll_up(state => state.open_from = noon)
+
+  var rolled = sample_state()
+  rolled.roll_up_rows(afternoon, 1)
+  expect not is_allowed_from(rolled, state => state.open_from = noon)
+  expect not is_allowed_from(rolled, state => state.open_from = none)
+  expect not is_allowed_from(rolled, state => state.rows.remove(sample_key))
+  late = Row { ..hour_row(1, [(50, 1)]), receipts: [Receipt { id: 1, digest: 0 }] }
+  expect not is_allowed_from(rolled, state => state.rows.put(("shop", noon + 59, "web-1"), late))
+  expect is_allowed_from(rolled, state => state.rows.put(("shop", noon + 60, "web-1"), late))
 }
