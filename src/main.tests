@@ -42,6 +42,7 @@ fn ask(request: Str) -> Text {
 }
 
 const noon_hour = "2020-01-06T12:00:00Z 2020-01-06T13:00:00Z"
+const noon_selection = "shop {noon_hour}"
 
 const saved: u8 = 0
 const try_again: u8 = 1
@@ -386,8 +387,8 @@ test "reports and their repeats that arrive together each count once" {
 // Each report has its own digit of the total, which shows how many times it was counted.
 fn numbered(n: Int) -> Sent { Sent { id: u64(n), buckets: [(20, 10.pow(n))] } }
 
-fn total_count() -> Int {
-  reply = ask("PERCENTILE 50 shop {noon_hour}")
+fn total_count(selection: Str = noon_selection) -> Int {
+  reply = ask("PERCENTILE 50 {selection}")
   close("reader")  // The server may restart before the next call.
   if reply == "EMPTY\n" { return 0 }
   reply.words().get(1)?.trim_prefix("count=").to_int() else panic("the reply has no count")
@@ -550,5 +551,131 @@ test "an hour that lost a minute while it was open is removed when it closes, ev
     wait(2s)
     move_clock(-1m)
     expect ask(request) == expired_error("10:51")
+  })
+}
+
+fn check_morning_replies() {
+  expect ask("TAIL 95 10 {period("10:00", "11:00")}") == morning_tail
+  expect ask("PERCENTILE 100 {period("10:00", "11:00")} web-2")
+    == "OK count=5 hosts=1 scale=8 rank=5 low_ns=129926907 high_ns=130279176\n"
+  expect ask("PERCENTILE 50 {period("10:00", "11:11")}")
+    == "OK count=200 hosts=2 scale=6 rank=100 low_ns=11360318 high_ns=11484025\n"
+  close("reader")
+}
+
+test "whole hours get the same replies before and after they're rolled up, and after a restart" {
+  with_morning_reports([], () => {
+    set_clock("2027-01-06T12:59:59Z")
+    check_morning_replies()
+    set_clock(at("13:00"))
+    check_morning_replies()
+    wait(2s)
+    check_morning_replies()
+    restart([])
+    check_morning_replies()
+    expect report(sent_for("10:59")) == closed
+  })
+}
+
+// After this, the clock and the options close no hour from 09:00 on.
+fn reopen_in_each_way() {
+  match each(0..3) {
+    0 => restart([])
+    1 => restart(["--hourly-after", "24h"])
+    else => set_clock(at("11:45"))
+  }
+}
+
+test "just the hours up to the latest that was rolled up stay closed" {
+  with_morning_reports([], () => {
+    set_clock(each("2027-01-06T14:00:30Z", "2027-01-06T18:00:00Z"))
+    expect report(sent_for("11:30")) == closed
+    wait(2s)
+    reopen_in_each_way()
+    for minute in ["11:30", "09:30"] { expect report(sent_for(minute)) == closed }
+    expect report(sent_for("12:00")) == saved
+    expect ask("BUCKETS {period("11:10", "11:11")}") == hourly_error("11:00", "12:00")
+  })
+}
+
+test "refusing a report or a question for a closed hour leaves no mark" {
+  with_server(() => {
+    restart(["--hourly-after", "2h"])
+    set_clock("2027-01-06T14:00:30Z")
+    request = "BUCKETS {period("11:30", "11:31")}"
+    expect report(sent_for("11:30")) == closed
+    expect ask(request) == hourly_error("11:00", "12:00")
+    close("reader")
+    wait(2s)
+    reopen_in_each_way()
+    expect report(sent_for("11:30")) == saved
+    expect ask(request).starts_with("OK count=1 ")
+  })
+}
+
+test "an hour that was rolled up expires whole without --hourly-after, and stays expired" {
+  with_morning_reports([], () => {
+    set_clock(at("13:01"))
+    wait(2s)
+    restart(["--keep", "3h"])
+    expect report(sent_for("10:59")) == expired
+    wait(2s)
+    restart([])
+    expect ask("BUCKETS {period("10:30", "12:00")}") == expired_error("11:00")
+    expect ask("BUCKETS {period("11:00", "11:11")}").starts_with("OK count=100 ")
+  })
+}
+
+test "an hour holds all that its sixty minutes could" {
+  with_server(() => {
+    restart(["--hourly-after", "2h"])
+    set_clock(at("11:30"))
+    for minute in 0..60 {
+      sent = Sent { ..sent_for("10:{minute.zero_pad(2)}"), buckets: [(6_000, 0xffff_ffff)] }
+      expect report(sent) == saved
+    }
+
+    set_clock(at("13:00"))
+    wait(2s)
+    restart([])
+    expect report(sent_for("10:00")) == closed
+    expect ask("BUCKETS {period("10:00", "11:00")}") == """
+      OK count=257698037700 hosts=1 scale=8 lines=1
+      index=6000 low_ns=11360318 high_ns=11391120 count=257698037700
+
+      """
+  })
+}
+
+test "whatever fails while an hour closes, it has each report that was saved, and no refused one" {
+  set_time_limit(120s)
+  with_morning_reports([], () => {
+    // The reports race with the hour's closing, and the question with its roll-up.
+    set_clock("2027-01-06T12:59:59.9Z")
+    (statuses, reply) = simulate(
+      () => tasks.all(
+        () => tasks.map_index(2, i => {
+          _ = tasks.sleep(Duration.from_ms(Sim.below(200)))
+          sent = Sent { ..numbered(i), service: "mail", minute: sent_for("10:59").minute }
+          report(sent, socket: "s{i}")
+        }),
+        () => {
+          _ = tasks.sleep(Duration.from_ms(900 + Sim.below(300)))
+          write_bytes("racer", "TAIL 95 10 {period("10:00", "11:00")}\n", 1s).bytes().utf8_lossy()
+        },
+      )
+    )
+
+    expect morning_tail.starts_with(reply)  // A crash may cut it short.
+    power_loss()
+    restart(["--hourly-after", "2h"])
+    wait(2s)
+    check_morning_replies()
+    total = total_count("mail {at("10:00")} {at("11:00")}")
+    expect [0, 1, 10, 11].has(total)
+    for i, status in statuses {
+      if status == saved { expect total / 10.pow(i) % 10 == 1 }
+      if status == closed { expect total / 10.pow(i) % 10 == 0 }
+    }
   })
 }

@@ -6,11 +6,14 @@ import ./budgets { Budget }
 import ./histograms { min_bucket_limit }
 import ./reports { Minute }
 import ./scales
-import ./state { database }
+import ./state { State, database }
 
 // Reports wait while a batch is changed. Even with the largest rows, one is far below the store's
 // limit of 64 MiB.
 const rows_per_batch = 100
+
+// This rolls up about 2,000 small rows, or fewer large ones.
+const work_per_batch = 2_000
 
 // Runs until it's canceled.
 pub fn run(budget: Budget, retention: Retention) {
@@ -32,27 +35,33 @@ fn log_share(share: Int) {
   }
 }
 
-// Removing comes first, since it may leave room enough for the rest as they are.
-fn free_memory(budget: Budget, retention: Retention) {
-  aging = Aging { now: Clock.now(), retention }
-  if database.state().first_kept(aging) is some(cutoff) { remove_rows_before(cutoff) }
-  shrink_rows(budget)
+type Chore = remove(cutoff: Minute) | roll_up | shrink
+
+// Shrinking comes last, since the others may leave room enough for the rows as they are.
+fn next_chore(state: State, budget: Budget, aging: Aging) -> Chore? {
+  if state.first_kept(aging) is some(first) and state.has_rows_before(first) {
+    return :remove(first)
+  }
+
+  if state.has_rows_to_roll_up(aging) { return :roll_up }
+  if state.has_rows_to_shrink(budget) { :shrink } else { none }
 }
 
-fn remove_rows_before(cutoff: Minute) {
-  while database.state().has_rows_before(cutoff) {
+// Each batch reads the clock again, since an hour may close in the middle of a long chore.
+fn free_memory(budget: Budget, retention: Retention) {
+  while next_chore(database.state(), budget, Aging { now: Clock.now(), retention }) is not none {
     database.change(rules.no_caller(), (state, tx) => {
       tx.allow_when_full()
-      state.remove_rows_before(cutoff, rows_per_batch)
+      run_batch(edit state, budget, Aging { now: Clock.now(), retention })
     })
   }
 }
 
-fn shrink_rows(budget: Budget) {
-  while database.state().has_rows_to_shrink(budget) {
-    database.change(rules.no_caller(), (state, tx) => {
-      tx.allow_when_full()
-      state.shrink_rows(budget, rows_per_batch)
-    })
+fn run_batch(edit state: State, budget: Budget, aging: Aging) {
+  chore = next_chore(state, budget, aging) else return
+  match chore {
+    :remove(cutoff) => state.remove_rows_before(cutoff, rows_per_batch)
+    :roll_up => state.roll_up_rows(aging, work_per_batch)
+    :shrink => state.shrink_rows(budget, rows_per_batch)
   }
 }
