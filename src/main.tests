@@ -49,6 +49,7 @@ const try_again: u8 = 1
 const invalid: u8 = 2
 const conflict: u8 = 3
 const in_the_future: u8 = 5
+const full: u8 = 6
 const expired: u8 = 7
 const closed: u8 = 8
 
@@ -677,5 +678,39 @@ test "whatever fails while an hour closes, it has each report that was saved, an
       if status == saved { expect total / 10.pow(i) % 10 == 1 }
       if status == closed { expect total / 10.pow(i) % 10 == 0 }
     }
+  })
+}
+
+// Hosts in turn report each minute from 10:00 to 10:59, with ten buckets of that minute's own.
+fn fill_with_minutes() {
+  for n in 0..3_000 {
+    (host, minute) = ("web-{n / 60}", n % 60)
+    buckets = List.filled_by(10, i => (6_000 + 10 * minute + i, 1))
+    status = report(Sent { ..sent_for("10:{minute.zero_pad(2)}"), host, buckets })
+    if status == full { return }
+    expect status == saved
+  }
+
+  panic("the memory never filled")
+}
+
+test "a full collector rolls up without losing precision, and gets its memory back" {
+  set_time_limit(120s)
+  with_server(() => {
+    restart(["--memory", "1M"])
+    set_clock(at("13:46"))
+    fill_with_minutes()
+    request = "BUCKETS {period("10:00", "11:00")}"
+    reply = ask(request)
+    expect reply.contains(" hosts=38 scale=8 lines=600\n")
+    close("reader")
+
+    restart(["--memory", "1M", "--hourly-after", "2h"])
+    wait(10s)
+    expect ask(request) == reply
+    current = Sent { ..sent_for("13:46"), buckets: List.filled_by(1_000, i => (6_000 + i, 1)) }
+    expect report(current) == saved
+    expect ask("PERCENTILE 99 {period("13:46", "13:47")}")
+      == "OK count=1000 hosts=1 scale=8 rank=990 low_ns=165330911 high_ns=165779170\n"
   })
 }

@@ -81,10 +81,10 @@ SeenRows is Tally {
   fn add(edit self, row: SeenRow) { @all.push(row) }
 }
 
-fn State.seen_scales(self) -> List<Int> {
+fn State.seen_scales(self, aging: Aging = at_noon) -> List<Int> {
   selection = Selection { service: "shop", from: noon, until: noon + 1, hosts: :all }
   var seen = SeenRows {}
-  View { state: Frozen.of(copy self), budget: tight, selection }.add_rows_to(edit seen)
+  View(Frozen.of(copy self), tight, selection, aging).add_rows_to(edit seen)
   seen.all.map(row => Int(row.histogram.scale))
 }
 
@@ -199,6 +199,23 @@ test "an hour that's partly rolled up stays closed, and is finished without --ho
   state.roll_up_rows(afternoon, 1)
   expect state.receive(Sent { host: "b", minute: noon + 5 }) == :closed
   expect state.rows_to_roll_up(at_noon, 10) == [("shop", noon + 5, "b")]
+}
+
+test "an hour's share is judged once all the closed hours are rolled up, and is any row's" {
+  var state = State {}
+  for minute in [0, 60, 61, 62, 63] {
+    expect state.receive(Sent { ..wide("a"), minute: noon + minute }) == :saved
+  }
+
+  state.roll_up_rows(afternoon, 1)
+  expect state.share(tight) == 16 and state.seen_scales(afternoon) == [3]
+  state.roll_up_rows(afternoon, 1)
+  expect state.seen_scales(afternoon) == [3] and not state.has_rows_to_shrink(tight)
+
+  expect state.receive(Sent { minute: noon + 120 }, tight) == :saved
+  expect state.seen_scales(afternoon) == [2]
+  state.shrink_rows(tight, 10)
+  expect state.saved_scales() == [2, 2, 0]
 }
 
 // The next tests break each of the saved rules on purpose. The collector never does, so nothing

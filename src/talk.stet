@@ -117,8 +117,8 @@ fn answer(
 // Returns none if it's canceled or out of time.
 fn work_out(request: Request, budget: Budget, retention: Retention) -> Text? {
   // A long period takes a while to merge, and the hosts' reports mustn't wait for it.
-  view = View { state: database.state(), budget, selection: request.selection }
   aging = Aging { now: Clock.now(), retention }
+  view = View(database.state(), budget, request.selection, aging)
   cores.compute(() => replies.answer(view, request.question, aging))
 }
 

@@ -17,7 +17,17 @@ fn State.period_rows(self, selection: Selection) -> store.Iter<RowKey, Row> {
 pub fn State.count_rows(self, selection: Selection) -> Size { @period_rows(selection).count() }
 
 // The selected rows, as they were at one moment.
-pub data View { state: Frozen<State>, budget: Budget, selection: Selection }
+pub data View { state: Frozen<State>, budget: Budget, selection: Selection, is_rolling_up: Bool }
+
+pub fn View.new(
+  take state: Frozen<State>,
+  budget: Budget,
+  take selection: Selection,
+  aging: Aging,
+) -> View {
+  is_rolling_up = state.has_rows_to_roll_up(aging)
+  View { state, budget, selection, is_rolling_up }
+}
 
 pub spec fn View.selects(self, key: RowKey) -> Bool {
   @state.rows.row(key) is not none
@@ -57,10 +67,21 @@ pub spec fn seen_count_from(rows: [SeenRow], host: Name, edge: Int) -> Int {
   })
 }
 
-// Whether a row is within its share, and as fine as that allows.
+// An hour's share is judged only once all the closed hours are rolled up.
+pub spec fn View.is_spared(self, key: RowKey) -> Bool {
+  @is_rolling_up and @state.rows.row(key) is some(row) and row.is_hour()
+}
+
+// Whether a row is within its share, unless it's spared, and as fine as that allows.
 pub spec fn View.is_fitted(self, row: SeenRow) -> Bool {
   share = @budget.fair_share(@state.usage)
-  row.histogram.buckets.size <= share and every observations: List<Position> {
+  has_right_size = if @is_spared(row.key) {
+    row.histogram == @saved(row.key)
+  } else {
+    row.histogram.buckets.size <= share
+  }
+
+  has_right_size and every observations: List<Position> {
     every ceiling: Scale {
       if @state.holds(row.key, observations, ceiling, @budget) {
         row.histogram.is_as_fine_as_fits(observations, ceiling, share)
@@ -105,8 +126,10 @@ pub fn View.add_rows_to<T: Tally>(self, edit tally: T) {
 
     key = row.key()
     if @selection.hosts is :only(names) and not names.has(key.2) { continue }
-    var shrunk = SeenRow { key, histogram: row.value().histogram }
-    shrunk.histogram.shrink(share)
+    saved = row.value()
+    is_spared = @is_rolling_up and saved.is_hour()
+    var shrunk = SeenRow { key, histogram: saved.histogram }
+    if not is_spared { shrunk.histogram.shrink(share) }
     tally.add(shrunk)
     spec seen = seen + [shrunk]
   }
@@ -128,6 +151,7 @@ pub proof fn arrival_order_does_not_matter(
   require a.budget == b.budget, a.state.usage == b.state.usage, is_permutation(a_order, b_order)
   require a.state.holds(a_row.key, a_order, ceiling, a.budget), a.is_fitted(a_row)
   require b.state.holds(b_row.key, b_order, ceiling, b.budget), b.is_fitted(b_row)
+  require not a.is_spared(a_row.key), not b.is_spared(b_row.key)
 
   claim a_row.histogram == b_row.histogram
 
