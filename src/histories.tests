@@ -1,6 +1,6 @@
-// Runs random histories of reports, repeats, shrinking, expiry and changes to the clock and
-// `--keep`, for several services, on both the collector's state and a plain list of raw latencies.
-// After each step, it asks about a random service, period and set of hosts.
+// Runs random histories of reports, repeats, shrinking, expiry, rolling up and changes to the clock
+// and the options, for several services, on both the collector's state and a plain list of raw
+// latencies. After each step, it asks about a random service, period and set of hosts.
 import random
 import ./aging { Aging, Retention }
 import ./budgets { Budget, Usage }
@@ -12,17 +12,24 @@ import ./state { State }
 // Some names begin with others, so that their rows are neighbors.
 const services: List<Text> = ["sho", "shop", "shop!"]
 const hosts: List<Text> = ["a", "ab", "b"]
-const minutes = 4
 
-data Saved { batch: Batch, id: Int }
+// These are in three hours, and some are on each side of an hour's edge.
+const minutes: List<Int> = [noon, noon + 1, noon + 59, noon + 60, noon + 61, noon + 130]
+
+const period_ends: List<Int> =
+  (minutes + [noon - 1, noon + 2, noon + 120, noon + 131, noon + 180]).sorted()
+
+// Once it's rolled up, its batch has its hour's first minute.
+data Saved { batch: Batch, id: Int, is_rolled_up: Bool = false }
 
 fn Batch.row(self) -> (Int, Text, Text) { (@minute, @service, @host) }
 
-// `lowest_share` is how far a row may have been shrunk before other rows were removed.
+// `lowest_share` is how far a row may have been shrunk before other rows were removed or rolled up.
 data Model {
   budget: Budget,
   saved: List<Saved> = [],
   kept_from: Int = 0,
+  last_rolled_hour: Int = -1,
   lowest_share: Int,
   aging: Aging = at_noon,
 }
@@ -32,42 +39,83 @@ fn rows_of(batches: [Batch]) -> List<(Int, Text, Text)> {
   Set.of(batches.map(batch => batch.row())).keys().sorted()
 }
 
-fn usage_of(batches: [Batch]) -> Usage {
+fn usage_of(saved: [Saved]) -> Usage {
   var usage = Usage {}
-  for (_, service, host) in rows_of(batches) { usage.add_row(service.size + host.size) }
-  for _ in batches { usage.add_receipt() }
+  for (_, service, host) in rows_of(saved.map(report => report.batch)) {
+    usage.add_row(service.size + host.size)
+  }
+
+  for _ in 0..saved.count(report => not report.is_rolled_up) { usage.add_receipt() }
   usage
 }
 
 fn Model.batches(self) -> List<Batch> { @saved.map(saved => saved.batch) }
 
-fn Model.share(self) -> Int { @budget.share(usage_of(@batches())) }
+fn Model.share(self) -> Int { @budget.share(usage_of(@saved)) }
+
+fn Model.is_closed(self, minute: Int) -> Bool {
+  end = Moment.from_seconds((minute / 60 + 1) * 3_600)
+  minute / 60 <= @last_rolled_hour
+    or (@aging.retention.hourly_after is some(delay) and @aging.now - end >= delay)
+}
+
+fn Model.cuts_closed_hour(self, time: Int) -> Bool { time % 60 != 0 and @is_closed(time) }
 
 fn Model.has_expired(self, minute: Int) -> Bool {
+  if not @is_closed(minute) { return @has_expired_alone(minute) }
+  List.filled_by(60, i => minute / 60 * 60 + i).any(other => @has_expired_alone(other))
+}
+
+fn Model.has_expired_alone(self, minute: Int) -> Bool {
   end = Moment.from_seconds((minute + 1) * 60)
   minute < @kept_from or (@aging.retention.keep is some(keep) and @aging.now - end >= keep)
 }
 
 fn Model.record(edit self, report: Saved) -> Status {
-  Saved { batch, id } = report
+  Saved { batch, id, is_rolled_up: _ } = report
   if @has_expired(batch.minute) { return :expired }
+  if @is_closed(batch.minute) { return :closed }
   if @saved.first_where(old_one => old_one.batch.row() == batch.row() and old_one.id == id)
       is some(earlier) {
     return if earlier.batch.sent(id) == batch.sent(id) { :saved } else { :conflict }
   }
 
-  if not @budget.has_room_for(usage_of(@batches() + [batch])) { return :full }
+  if not @budget.has_room_for(usage_of(@saved + [report])) { return :full }
   @saved.push(report)
   @lowest_share = min(@lowest_share, @share())
   :saved
 }
 
 fn Model.expire(edit self, cutoff: Int, max_rows: Size) {
-  old_rows = rows_of(@batches()).filter(row => row.0 < cutoff)
+  // A batch that removes hours removes no minutes.
+  due = @saved.filter(saved => saved.batch.minute < cutoff)
+  hours = due.filter(saved => saved.is_rolled_up)
+  old_rows = rows_of((if hours.is_empty() { due } else { hours }).map(saved => saved.batch))
   for row in old_rows.first_items(max_rows) {
     @saved.retain(saved => saved.batch.row() != row)
     @kept_from = row.0 + 1
   }
+}
+
+fn Model.rows_to_roll_up(self) -> List<(Int, Text, Text)> {
+  waiting = @saved.filter(saved => not saved.is_rolled_up and @is_closed(saved.batch.minute))
+  rows_of(waiting.map(saved => saved.batch))
+}
+
+// Rolls up one host's hour, which is the one with the oldest minute.
+fn Model.roll_up_one(edit self) {
+  waiting = @rows_to_roll_up()
+  (minute, service, host) = waiting.first() else return
+  for edit saved in @saved {
+    if saved.batch.minute / 60 == minute / 60
+        and saved.batch.service == service
+        and saved.batch.host == host {
+      saved.batch.minute = minute / 60 * 60
+      saved.is_rolled_up = true
+    }
+  }
+
+  @last_rolled_hour = minute / 60
 }
 
 fn latencies_of(batches: [Batch]) -> List<Int> { batches.flat_map(batch => batch.latencies) }
@@ -108,8 +156,8 @@ fn time_text(minute: Int) -> Text { "{Moment.from_seconds(minute * 60)}" }
 
 fn Model.check_random_question(self, state: Frozen<State>, edit rng: random.Rng) {
   service = pick(services, edit rng)
-  from = noon - 1 + rng.below(minutes + 1)
-  until = from + 1 + rng.below(minutes)
+  from = pick(period_ends[..period_ends.size - 1] + [noon, noon + 60], edit rng)
+  until = pick(period_ends.filter(end => end > from), edit rng)
   named = List.filled_by(rng.below(3), _ => pick(hosts, edit rng))
   selection = "{service} {time_text(from)} {time_text(until)} {named.join(" ")}"
   tenths = pick([0, 500, 1_000, rng.below(1_000)], edit rng)
@@ -118,6 +166,14 @@ fn Model.check_random_question(self, state: Frozen<State>, edit rng: random.Rng)
     var first_kept = from
     while @has_expired(first_kept) { first_kept += 1 }
     expect tail == "ERR expired kept_from={time_text(first_kept)}\n"
+    return
+  }
+
+  if @cuts_closed_hour(from) or @cuts_closed_hour(until) {
+    var start = from, end = until
+    while @cuts_closed_hour(start) { start -= 1 }
+    while @cuts_closed_hour(end) { end += 1 }
+    expect tail == "ERR hourly from={time_text(start)} until={time_text(end)}\n"
     return
   }
 
@@ -138,8 +194,16 @@ fn Model.check_random_question(self, state: Frozen<State>, edit rng: random.Rng)
   expect field(lines[0], "count") == latencies.size
   expect field(lines[0], "hosts") == Set.of(chosen.map(batch => batch.host)).size
 
-  // Until a row is removed, these two are the same.
-  expect finest_that_fits(chosen, @lowest_share) <= scale <= finest_that_fits(chosen, @share())
+  // Until a row is removed or rolled up, these two bounds are the same. An hour isn't held to its
+  // share while others are still to be rolled up.
+  is_rolling_up = not @rows_to_roll_up().is_empty()
+  expect finest_that_fits(chosen, @lowest_share) <= scale
+  for row in rows_of(chosen) {
+    is_spared =
+      is_rolling_up and @saved.any(saved => saved.is_rolled_up and saved.batch.row() == row)
+    share = if is_spared { Int.max_value() } else { @share() }
+    expect scale <= finest_that_fits(chosen.filter(batch => batch.row() == row), share)
+  }
 
   truth = true_percentile(latencies, tenths)
   expect field(lines[0], "low_ns") <= truth <= field(lines[0], "high_ns")
@@ -159,7 +223,7 @@ fn random_report(edit rng: random.Rng) -> Saved {
   batch = Batch {
     service: pick(services, edit rng),
     host: pick(hosts, edit rng),
-    minute: noon + rng.below(minutes),
+    minute: pick(minutes, edit rng),
     scale: pick([4, 5, rng.below(9) - 2], edit rng),
     latencies: List.filled_by(1 + rng.below(30), _ => rng.below(1 << (18 + rng.below(3)))),
   }
@@ -167,12 +231,21 @@ fn random_report(edit rng: random.Rng) -> Saved {
   Saved { batch, id: rng.below(3) }
 }
 
-// The clock may go either way, and is often within a microsecond of expiring a minute.
+// The clock may go either way, and is often within a microsecond of expiring a minute or closing
+// an hour.
 fn random_aging(edit rng: random.Rng) -> Aging {
-  keep = pick([1us, 90s, 1h], edit rng)
+  delays = [1us, 90s, 1h]
+  (keep, hourly_after) = (pick(delays, edit rng), pick(delays, edit rng))
   offset = pick([-1us, 0s, 1s * rng.below(60)], edit rng)
-  now = at_noon.now + keep + 1m * rng.below(minutes) + offset
-  Aging { now, retention: Retention { keep: if rng.below(3) == 0 { none } else { keep } } }
+  now = Moment.from_seconds(pick(period_ends, edit rng) * 60)
+    + pick([keep, hourly_after], edit rng)
+    + offset
+  retention = Retention {
+    keep: if rng.below(2) == 0 { none } else { keep },
+    hourly_after: if rng.below(3) == 0 { none } else { hourly_after },
+  }
+
+  Aging { now, retention }
 }
 
 test "every status and reply agrees with a plain list of the raw latencies" (seed: u64) {
@@ -183,15 +256,23 @@ test "every status and reply agrees with a plain list of the raw latencies" (see
   budget = Budget { bytes: 2_000 << rng.below(5) }
   var state = State.new(), model = Model { budget, lowest_share: budget.share(Usage {}) }
   var sent = List<Saved>()
-  for _ in 0..45 {
-    match rng.below(18) {
+  for _ in 0..55 {
+    match rng.below(22) {
       0 => {
-        (cutoff, max_rows) = (noon + rng.below(minutes), rng.below(8))
+        (cutoff, max_rows) = (pick(minutes, edit rng), rng.below(8))
         state.remove_rows_before(cutoff, max_rows)
         model.expire(cutoff, max_rows)
       }
       1 | 2 => state.shrink_rows(budget, rng.below(3))
       3 | 4 => model.aging = random_aging(edit rng)
+      5 | 6 | 7 => {
+        state.roll_up_rows(model.aging, 1)
+        model.roll_up_one()
+      }
+      8 => {
+        state.roll_up_rows(model.aging, 1_000)
+        while not model.rows_to_roll_up().is_empty() { model.roll_up_one() }
+      }
       else => {
         is_repeat = not sent.is_empty() and rng.below(5) == 0
         report = if is_repeat { pick(sent, edit rng) } else { random_report(edit rng) }
@@ -201,7 +282,7 @@ test "every status and reply agrees with a plain list of the raw latencies" (see
       }
     }
 
-    expect state.usage == usage_of(model.batches())
+    expect state.usage == usage_of(model.saved)
     model.check_random_question(Frozen.of(copy state), edit rng)
   }
 }
