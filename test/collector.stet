@@ -11,9 +11,15 @@ pub const day = "2020-01-06T12:00:00Z 2020-01-07T12:00:00Z"
 pub const saved: u8 = 0
 
 // A quarter of the memory limit is for the histograms.
-pub fn start_server(port: net.Port, data: Str, memory: Setting = "64M") -> exec.Child {
+pub fn start_server(
+  port: net.Port,
+  data: Str,
+  memory: Setting = "64M",
+  options: [Text] = [],
+) -> exec.Child {
   program = Env.get("PROGRAM") else panic("PROGRAM isn't set")
-  command = exec.any_program(program, ["--listen", "127.0.0.1:{port}", "--data", data])
+  args: List<Text> = ["--listen", "127.0.0.1:{port}", "--data", data]
+  command = exec.any_program(program, args + options)
   limit = exec.EnvVar { name: "STET_MEMORY", value: memory }
   start = exec.Start { output: :pipe, error: :inherit, settings: [limit] }
   :started(server) = exec.start(command, start) else panic("the server didn't start")

@@ -45,6 +45,20 @@ fn fill_memory(port: net.Port) -> Int {
   saved_counts.sum()
 }
 
+fn wait_for_room(port: net.Port) {
+  socket = open_socket(port)
+  minute = Clock.now().seconds() / 60
+  from = Moment.from_seconds(minute * 60)
+  for attempt in 0..60 {
+    _ = tasks.sleep(500ms)
+    if deliver(socket, datagram("new-{attempt}", "web-0", minute, 5_120, 256)) == full { continue }
+    reply = read_reply(send_request(port, "BUCKETS new-{attempt} {from} {from + 1m}"))
+    if reply == "OK count=256 hosts=1 scale=8 lines=256" { return }
+  }
+
+  panic("rolling up didn't give the memory back")
+}
+
 fn check_full_memory(port: net.Port) {
   server = start_server(port, "full")
   check_largest_messages(port)
@@ -60,6 +74,12 @@ fn check_full_memory(port: net.Port) {
   restarted = start_server(port, "full")
   check_reply(port, "TAIL 50 1000 shop {day}", "{median} tail_hosts=200 lines=200")
   stop_server(restarted)
+
+  // Rolling up works however little memory is left, and makes room for a report with every detail.
+  rolling = start_server(port, "full", options: ["--hourly-after", "2h"])
+  wait_for_room(port)
+  check_reply(port, "TAIL 50 1000 shop {day}", "{median} tail_hosts=200 lines=200")
+  stop_server(rolling)
 }
 
 // A reply is largest when each row has a host of its own, with the longest name.
