@@ -63,6 +63,7 @@ The acknowledgment is `FLA1`, then the report's minute, id, service and host as 
 | 5 in the future | Its minute is more than a day ahead of the collector's clock |
 | 6 full | The memory is used up, even with the buckets combined |
 | 7 expired | Its minute has expired (see Expiry) |
+| 8 closed | Its hour is closed (see Hours) |
 
 A host may send several reports for one service and minute, each with its own id and its own observations. If it gets status 1 or no reply, it should send the same bytes again, and they'll count once.
 
@@ -86,7 +87,7 @@ The reply is `EMPTY` if there are no such observations, `ERR reason` for a bad r
 The *tail* is the observations that are at least as slow as the percentile. TAIL gives the number of hosts that may have some, as `tail_hosts`, and a line for each of the `n` that are likely to have most. Of a host's `count` observations, from `at_least` to `at_most` are in the tail. The difference is those that share the percentile's own bucket. To rank the hosts, each observation in that bucket is given the same chance of being in the tail.
 
 ## Memory
-The collector keeps a histogram for each service, minute and host. `--memory` says how much they may use, and is a quarter of the process's limit (`STET_MEMORY`, or else the container's or the machine's) unless you set it lower. Each gets an equal share of buckets, rounded down to a power of two, and one that has more is coarsened until it fits. Once they can't all have 16 buckets, new reports are refused. The log says whenever the share changes.
+The collector keeps a histogram for each service, minute and host, or just one for a host's hour that's rolled up. `--memory` says how much they may use, and is a quarter of the process's limit (`STET_MEMORY`, or else the container's or the machine's) unless you set it lower. Each gets an equal share of buckets, rounded down to a power of two, and one that has more is coarsened until it fits. Once they can't all have 16 buckets, new reports are refused. The log says whenever the share changes.
 
 Readers use the memory that's left. A large question waits until there's enough for its answer, and gets `ERR busy` if that takes too long. If other readers' unread replies hold the memory, too long can be a second, so ask again. A request of over 32 KB also waits its turn to be read, and a question that takes over 20 ms waits its turn to be answered. A new connection also gets `ERR busy` if there are too many. A reader that stops reading a large reply is disconnected after a minute, or after two seconds if memory is short. So a reply is whole only when its last line has arrived, with the newline.
 
@@ -96,45 +97,72 @@ With `--memory 512M` and short names, about 1.1 million histograms fit. In one s
 
 ### Limits
 - There's no quota for a sender or a service. One that reports under ever-new names or minutes can coarsen everyone's history, and fill the collector.
-- Buckets that were combined to save memory are never split again, so that precision doesn't come back when an expiry frees some. Where memory is short, the same reports therefore give the same buckets only if no expiry falls between them. Combining lags the reports by about a second, and an expiry in that time can spare a row that was still waiting.
+- Buckets that were combined to save memory are never split again, so that precision doesn't come back when an expiry or a roll-up frees some. Where memory is short, the same reports therefore give the same buckets only if neither falls between them. Combining lags the reports by about a second, and either one in that time can spare a row that was still waiting.
 - If hundreds of 1 MB requests come at once, many may get `ERR busy`. A request that's estimated to need more than the process's whole limit always does, even on an empty collector.
 
 ## Expiry
-Nothing is removed unless you pass `--keep`, as in `--keep 168h` for a week. A minute then expires as soon as it ended that long ago by the collector's clock, whether or not it has rows, and its rows are removed within seconds.
+Nothing expires unless you pass `--keep`, as in `--keep 168h` for a week. A minute then expires as soon as it ended that long ago by the collector's clock, whether or not it has rows, and its rows are removed within seconds.
 - A report for an expired minute gets status 7 and changes nothing, even if it's a repeat. An invalid one still gets 2, and one with no observations gets 0.
 - A question whose period starts in an expired minute gets `ERR expired kept_from=TIME`, where TIME is the first minute that hasn't expired.
 - Those refusals leave no mark. If the clock is put back, or you restart with a longer `--keep` or none, only the minutes up to the latest that lost a row stay expired.
 
+## Hours
+With `--hourly-after 2h`, an hour of UTC is *closed* as soon as it ended two hours ago by the collector's clock, whether or not it has rows. Within seconds, each host's minutes of it are rolled up into one histogram for each service. So is data that's already saved, even on a full collector, and reports and questions are served meanwhile.
+- The hour has the coarsest scale among its own minutes, and the same share of `--memory` as any other histogram. It's held to that share only once all the closed hours are rolled up.
+- A report for a closed hour gets status 8 and changes nothing, even if it's a repeat. An invalid one still gets 2, one with no observations 0, and an expired one 7.
+- A question may cover any mix of whole closed hours and open minutes. If `from` or `until` is inside a closed hour, it gets `ERR hourly from=TIME until=TIME`, which is the shortest period around it that cuts none. A bad request's error and `ERR expired` come first.
+- A closed hour expires whole, as soon as any minute of it has. That's up to 59 minutes earlier than `--keep` says.
+- Refusals leave no mark. If the clock is put back, or you restart with a longer `--hourly-after` or none, only the hours up to the latest in which anything was rolled up stay closed.
+- A build from before this option won't start on data that has been rolled up.
+
+### A week of 200 hosts
+    tmp/main --listen 127.0.0.1:9000 --memory 512M --keep 169h --hourly-after 1h
+
+The 169th hour is there because an hour expires whole. This keeps one to two hours of minutes, so a service whose 200 hosts report each minute has at most about 58,000 histograms. These widths of the p99's bounds were measured with a full week saved, and as many minutes as there are just before an hour closes:
+
+| `--hourly-after` | Share | The last hour | The whole week |
+|-|-|-|-|
+| `1h` | 512 buckets | 1.1% (scale 6, as sent) | 2.2% (scale 5) |
+| `2h` | 256 buckets | 2.2% (scale 5) | 4.4% (scale 4) |
+
+The hosts sent log-normal latencies at scale 6, in about 310 buckets a minute and 520 an hour. Hours that fit in the share would stay at 1.1%. The run didn't take a week: each closed hour was sent as one report from each host, and the second row comes from adding a third hour of minutes. A question about the whole week took about a second.
+
 ## What's proved
-A *row* is one host's histogram for one service and minute. A minute is *marked as expired* once it, or a later one, has lost a row. The proofs start from a parsed report or question, and end at the numbers for the reply. They take the store's word for what its tables do.
+A *row* is one host's histogram for one service and minute, or for an hour that's rolled up. A minute is *marked as expired* once it, or a later one, has lost a row. An hour is *marked as closed* once anything in it, or in a later one, has been rolled up. The proofs start from a parsed report or question, and end at the numbers for the reply. They take the store's word for what its tables do.
 
 **Saving a report**
 - A report that's counted adds exactly its own observations to its own row, each in the bucket that covers it. No other row changes, and the row is no finer than the report or than it was.
 - A refusal, a repeat or an empty report changes nothing. A report with observations is given the status `saved` only if its row has its receipt, which is its id and a 64-bit hash of its buckets.
-- A report with observations is given the status `expired` exactly when its minute is too old for `--keep`, or is marked as expired. So one that's too old takes no memory from the others.
-- A new report is saved if it's within the limits above, its minute hasn't expired, and the memory has 2,000 bytes to spare once every row has 16 buckets.
+- A report with observations is given the status `expired` exactly when its minute is too old for `--keep`, is marked as expired, or is in a closed hour with such a minute. So one that's too old takes no memory from the others. Otherwise it's given `closed` exactly when its hour is closed.
+- A new report is saved if it's within the limits above, its minute hasn't expired, its hour isn't closed, and the memory has 2,000 bytes to spare once every row has 16 buckets.
 
 **Every change to the saved data.** These are also checked as each change is made.
-- A row keeps its receipts and each of its observations, and never gets finer. It's removed only once its minute is marked as expired, and that mark never goes back.
-- A row's total changes only by rising along with a receipt whose id is new to it, in a minute that isn't marked as expired. Receipts don't hold counts, so the exact amount is proved just of the function that saves reports.
+- A row keeps each of its observations, never gets finer, and keeps its receipts until it's rolled up. It's removed only once its minute is marked as expired, or its host's hour has its observations and the total of all rows is unchanged. Neither mark ever goes back.
+- An hour's row is made, or gains observations, only in an hour that's marked as closed, and with the total of all rows unchanged.
+- A minute's total changes only by rising along with a receipt whose id is new to it, in a minute that isn't marked as expired or closed. Receipts don't hold counts, so the exact amount is proved just of the function that saves reports.
+
+**Rolling up**
+- A batch leaves each host's hour of a service alone, or replaces all its rows with one. That one has exactly their observations, each in the bucket that covers it, at the coarsest of their scales.
+- Only a closed hour is rolled up, and doing so closes no other.
 
 **Memory and order**
 - Shrinking moves no observation out of the bucket that covers it. Expiry touches nothing from its cutoff on.
 - A share of more than 16 buckets fits in `--memory`, by the collector's estimate of its own use. A report never raises the share, and what it adds to that estimate depends only on its names and whether its row is new.
-- Saving a report and shrinking each leave every row as fine as its share allows. Only one such histogram fits in the share, and that's the one that a question is given. So the same reports give the same buckets in any order, as long as nothing expires and `--memory` stays the same. Each of those steps is proved, and a whole history of them is tested.
+- Saving a report and shrinking each leave every row as fine as its share allows. Only one such histogram fits in the share, and that's the one that a question is given. So the same reports give the same buckets in any order, as long as nothing expires or is rolled up, and `--memory` stays the same. Each of those steps is proved, and a whole history of them is tested.
 
 **Answers**
-- No rows are merged for a period that has an expired minute in it.
+- No rows are merged for a period that has an expired minute in it, or that starts or ends inside a closed hour.
 - The merged histogram has the observations of every selected row once, and counts each of their hosts once. It's no finer than any of those rows, and no coarser than one of them has to be.
 - The rank is the nearest rank. For any latencies that the merged histogram could have come from, the one with that rank is from `low_ns` to `high_ns`. Neither is more than a nanosecond outside its bucket. The table of edges behind that is checked by exact arithmetic in each build.
 - A row's true number of observations in the tail is within its two bounds, which differ by just those in the percentile's own bucket. A host's `at_least`, `at_most` and `count` are the sums over its selected rows. Each host that may be in the tail is listed once, and never after one that must have less of it.
 
 ## What's only tested
 - Which rows belong to a service and period, since that's a range of the store's keys. Picking the named hosts from them is proved.
-- Reading datagrams and requests, passing the proved numbers on to the reply and writing it, the rest of TAIL's order, and that `ERR expired` is the reply for just the expired periods. Random histories of several services, with repeats, full memory, expiry and a clock that moves both ways, go through all of that, and each reply is compared with the raw latencies.
-- That reports and questions are judged by the collector's real clock and `--keep`.
+- Reading datagrams and requests, passing the proved numbers on to the reply and writing it, the rest of TAIL's order, and that `ERR expired` and `ERR hourly` are the replies for just the periods that call for them, with the right times. Random histories of several services, with repeats, full memory, expiry, roll-ups and a clock that moves both ways, go through all of that, and each reply is compared with the raw latencies.
+- That reports and questions are judged by the collector's real clock, `--keep` and `--hourly-after`.
 - Which status any other refusal gets, and that a repeat is acknowledged as saved.
 - That old rows do get removed, and no sooner than `--keep` says, that large ones get shrunk, and that their memory is given back.
+- That closed hours do get rolled up, before any shrinking, and give their memory back. That a reply is the same before, during and after, through crashes and disk faults.
 - That an acknowledged report is on disk, and counts once, through simulated races, crashes and disk faults.
 - That crowds of large or slow questions take turns, and don't keep reports out, on a full collector or while reports change the rows that they're reading. That rests on estimates of their memory.
 - That a reader that has closed its sending side waits as long as any other, and gets the same reply.

@@ -36,6 +36,19 @@ pub spec fn Histogram.is_sum_of(self, a: Histogram, b: Histogram) -> Bool {
   }
 }
 
+// Whether this has just the observations of `parts`, each in the bucket that covers it, at the
+// coarsest of their scales.
+pub spec fn Histogram.is_merge_of(self, parts: [Histogram]) -> Bool {
+  @total == parts.sum(part => part.total)
+    and (every part in parts { @scale <= part.scale })
+    and (@scale == scales.finest or any part in parts { @scale == part.scale })
+    and every edge: Int {
+      if is_edge(edge, @scale) {
+        count_before(@buckets, edge) == parts.sum(part => count_before(part.buckets, edge))
+      }
+    }
+}
+
 // Whether this has just the observations of `fine`, each in the bucket that covers it.
 pub spec fn Histogram.is_coarsening_of(self, fine: Histogram) -> Bool {
   @total == fine.total and @scale <= fine.scale and every edge: Int {

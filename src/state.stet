@@ -1,5 +1,5 @@
 // The saved histograms: one row for each service, minute and host, or for a whole closed hour.
-part hours, views, proofs/views
+part hours, views, proofs/hours, proofs/views
 
 import server/saved_state
 import server/store

@@ -6,7 +6,7 @@ import ./budgets { Budget }
 import ./histograms { min_bucket_limit }
 import ./reports { Minute }
 import ./scales
-import ./state { State, database }
+import ./state { database }
 
 // Reports wait while a batch is changed. Even with the largest rows, one is far below the store's
 // limit of 64 MiB.
@@ -35,33 +35,41 @@ fn log_share(share: Int) {
   }
 }
 
-type Chore = remove(cutoff: Minute) | roll_up | shrink
-
-// Shrinking comes last, since the others may leave room enough for the rows as they are.
-fn next_chore(state: State, budget: Budget, aging: Aging) -> Chore? {
-  if state.first_kept(aging) is some(first) and state.has_rows_before(first) {
-    return :remove(first)
-  }
-
-  if state.has_rows_to_roll_up(aging) { return :roll_up }
-  if state.has_rows_to_shrink(budget) { :shrink } else { none }
-}
-
-// Each batch reads the clock again, since an hour may close in the middle of a long chore.
+// Shrinking comes last, since the others may leave room enough for the rows as they are. The clock
+// is read for each batch, since an hour may close in the middle of long work.
 fn free_memory(budget: Budget, retention: Retention) {
-  while next_chore(database.state(), budget, Aging { now: Clock.now(), retention }) is not none {
-    database.change(rules.no_caller(), (state, tx) => {
-      tx.allow_when_full()
-      run_batch(edit state, budget, Aging { now: Clock.now(), retention })
-    })
+  loop {
+    aging = Aging { now: Clock.now(), retention }
+    if database.state().first_kept(aging) is some(cutoff)
+        and database.state().has_rows_before(cutoff) {
+      remove_batch(cutoff)
+    } else if database.state().has_rows_to_roll_up(aging) {
+      roll_up_batch(aging)
+    } else if database.state().has_rows_to_shrink(budget) {
+      shrink_batch(budget)
+    } else {
+      return
+    }
   }
 }
 
-fn run_batch(edit state: State, budget: Budget, aging: Aging) {
-  chore = next_chore(state, budget, aging) else return
-  match chore {
-    :remove(cutoff) => state.remove_rows_before(cutoff, rows_per_batch)
-    :roll_up => state.roll_up_rows(aging, work_per_batch)
-    :shrink => state.shrink_rows(budget, rows_per_batch)
-  }
+fn remove_batch(cutoff: Minute) {
+  database.change(rules.no_caller(), (state, tx) => {
+    tx.allow_when_full()
+    state.remove_rows_before(cutoff, rows_per_batch)
+  })
+}
+
+fn roll_up_batch(aging: Aging) {
+  database.change(rules.no_caller(), (state, tx) => {
+    tx.allow_when_full()
+    state.roll_up_rows(aging, work_per_batch)
+  })
+}
+
+fn shrink_batch(budget: Budget) {
+  database.change(rules.no_caller(), (state, tx) => {
+    tx.allow_when_full()
+    state.shrink_rows(budget, rows_per_batch)
+  })
 }

@@ -188,3 +188,50 @@ pub proof fn coarsening_covers_it(coarse: Histogram, fine: Histogram) {
   about coarse.is_coarsening_of(fine)
   claim if coarse.is_coarsening_of(fine) { coarse.covers(fine) }
 }
+
+pub proof fn merging_one_more(
+  later: Histogram,
+  earlier: Histogram,
+  parts: [Histogram],
+  part: Histogram,
+) {
+  require earlier.is_merge_of(parts), later.is_sum_of(earlier, part)
+  require later.scale == min(earlier.scale, part.scale)
+
+  claim later.is_merge_of(parts + [part])
+
+  scales.coarse_edges_are_fine_edges(later.scale, earlier.scale)
+}
+
+pub proof fn merge_covers_its_parts(whole: Histogram, parts: [Histogram]) {
+  require whole.is_merge_of(parts)
+
+  claim every part in parts { whole.covers(part) } by {
+    prove every start: Position {
+      if is_edge(start, whole.scale) {
+        end = start + scales.width(whole.scale)
+        count_before(whole.buckets, end) - count_before(whole.buckets, start)
+          >= count_before(part.buckets, end) - count_before(part.buckets, start)
+      }
+    } by {
+      count_at_start(whole, start)
+      no_part_has_more_than_all(parts, part, start, start + scales.width(whole.scale))
+    }
+  }
+}
+
+proof fn no_part_has_more_than_all(parts: [Histogram], one: Histogram, start: Int, end: Int) {
+  require start <= end
+
+  spec between = parts.sum(part => count_before(part.buckets, end))
+    - parts.sum(part => count_before(part.buckets, start))
+  claim between >= 0
+  claim if parts.has(one) {
+    between >= count_before(one.buckets, end) - count_before(one.buckets, start)
+  }
+
+  if parts.last() is some(last) {
+    no_part_has_more_than_all(parts[..parts.size - 1], one, start, end)
+    prove count_before(last.buckets, start) <= count_before(last.buckets, end)
+  }
+}

@@ -1,0 +1,50 @@
+// The lemmas behind `State.roll_up_rows`.
+part of state
+
+proof fn same_rows_same_histograms(a: State, b: State, first: RowKey, until: Int) {
+  require every minute: Minute {
+    if first.1 <= minute < until {
+      identical(a.rows.row((first.0, minute, first.2)), b.rows.row((first.0, minute, first.2)))
+    }
+  }
+
+  decreases max(until - first.1, 0)
+
+  claim a.histograms_from(first, until) == b.histograms_from(first, until)
+
+  if until > first.1 { same_rows_same_histograms(a, b, first, until - 1) }
+}
+
+spec fn State.hour_covers(self, key: RowKey, minute: Row) -> Bool {
+  hour_start(key.1) >= Int.min_value()
+    and @rows.row((key.0, hour_start(key.1), key.2)) is some(hour)
+    and hour.is_hour()
+    and hour.histogram.covers(minute.histogram)
+}
+
+// Whether the row has become its host's hour, or has gone into that.
+spec fn State.has_moved_to_hour(self, before: State, key: RowKey) -> Bool {
+  later = @rows.row(key) else {
+    earlier = before.rows.row(key) else return true
+    return @hour_covers(key, earlier)
+  }
+
+  later.is_hour()
+    and key.1 % 60 == 0
+    and @is_marked_closed(key.1)
+    and if before.rows.row(key) is some(earlier) {
+      later.histogram.covers(earlier.histogram)
+    } else {
+      true
+    }
+}
+
+proof fn rolled_up_rows_have_moved(after: State, before: State, key: RowKey) {
+  require after.is_rolled_up_from(before, (key.0, hour_of(key.1), key.2))
+
+  claim after.has_moved_to_hour(before, key)
+
+  prove hour_of(key.1) <= key.1 < hour_of(key.1) + 60
+  prove identical(before.rows.row((key.0, key.1, key.2)), before.rows.row(key))
+  prove identical(after.rows.row((key.0, key.1, key.2)), after.rows.row(key))
+}
