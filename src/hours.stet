@@ -103,7 +103,7 @@ pub fn State.roll_up_rows(edit self, aging: Aging, max_work: Size) {
     identical(@rows.row(key), (old @rows).row(key)) or @has_moved_to_hour(old self, key)
   } by {
     if not identical(@rows.row(key), (old @rows).row(key)) {
-      rolled_up_rows_have_moved(self, old self, key)
+      rolled_up_rows_have_moved(self, old self, key, hour_of(key.1))
     }
   }
 
