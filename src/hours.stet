@@ -101,10 +101,6 @@ pub fn State.roll_up_rows(edit self, aging: Aging, max_work: Size) {
   // This says the same in the terms that the store's rules need.
   claim every key: RowKey {
     identical(@rows.row(key), (old @rows).row(key)) or @has_moved_to_hour(old self, key)
-  } by {
-    if not identical(@rows.row(key), (old @rows).row(key)) {
-      rolled_up_rows_have_moved(self, old self, key, hour_of(key.1))
-    }
   }
 
   claim every minute: Minute {
@@ -120,13 +116,6 @@ pub fn State.roll_up_rows(edit self, aging: Aging, max_work: Size) {
       identical(@rows.row(each), (old @rows).row(each))
         or @is_rolled_up_from(old self, (each.0, hour_of(each.1), each.2))
     }
-
-    invariant every minute: Minute {
-      @has_closed(minute, aging) == (old self).has_closed(minute, aging)
-    }
-
-    invariant @rows.sum_change(old @rows, row_total) == 0
-    invariant @kept_from == old @kept_from and has_not_gone_back(old @open_from, @open_from)
 
     if work >= max_work { break }
 

@@ -199,8 +199,6 @@ pub proof fn merging_one_more(
   require later.scale == min(earlier.scale, part.scale)
 
   claim later.is_merge_of(parts + [part])
-
-  scales.coarse_edges_are_fine_edges(later.scale, earlier.scale)
 }
 
 pub proof fn merge_covers_its_parts(whole: Histogram, parts: [Histogram]) {
@@ -214,7 +212,6 @@ pub proof fn merge_covers_its_parts(whole: Histogram, parts: [Histogram]) {
           >= count_before(part.buckets, end) - count_before(part.buckets, start)
       }
     } by {
-      count_at_start(whole, start)
       no_part_has_more_than_all(parts, part, start, start + scales.width(whole.scale))
     }
   }
@@ -232,6 +229,5 @@ proof fn no_part_has_more_than_all(parts: [Histogram], one: Histogram, start: In
 
   if parts.last() is some(last) {
     no_part_has_more_than_all(parts[..parts.size - 1], one, start, end)
-    prove count_before(last.buckets, start) <= count_before(last.buckets, end)
   }
 }

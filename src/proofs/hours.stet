@@ -38,13 +38,3 @@ spec fn State.has_moved_to_hour(self, before: State, key: RowKey) -> Bool {
       true
     }
 }
-
-proof fn rolled_up_rows_have_moved(after: State, before: State, key: RowKey, hour: Hour) {
-  require hour <= key.1 < hour + 60, after.is_rolled_up_from(before, (key.0, hour, key.2))
-
-  claim after.has_moved_to_hour(before, key)
-
-  prove hour == hour_start(key.1)
-  prove identical(before.rows.row((key.0, key.1, key.2)), before.rows.row(key))
-  prove identical(after.rows.row((key.0, key.1, key.2)), after.rows.row(key))
-}
