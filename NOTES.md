@@ -1,6 +1,7 @@
 # Notes
 
 ## Open questions about the spec
+- **What should SERIES do with a step that starts or ends inside a closed hour?** Its ticket doesn't mention `--hourly-after`. A rolled-up hour can't be divided among steps, so any line for such a step would break rule 11. The whole question gets `ERR hourly`, as PERCENTILE would for that step, even if the hour has no rows. The times in it are those of the whole period, widened to cut no closed hour, so they may be the ones that were asked for. A chart that reaches back into closed hours needs steps of whole hours, or two questions.
 - **Which definition of a percentile?** The nearest rank: of n observations, the p-th percentile is the ⌈p·n/100⌉-th fastest, and the 0th is the fastest. Nothing is interpolated.
 - **Can "the same buckets in any order" hold when memory runs short?** Not if buckets are combined only at the moment that memory fills, since that moment depends on the order. So each host's minute, or rolled-up hour, gets an equal share of the memory, which depends only on how many there are. One that's over its share is coarsened even if others leave theirs unused.
 - **Should the data survive a restart, and for how long?** It's saved to disk, and kept until the operator says otherwise. A collector that's full refuses reports, and doesn't drop old ones.
@@ -17,7 +18,8 @@
 8. A report that's already too old when it arrives never makes an answer coarser, or gets another report refused.
 9. I'm never given an answer that passes for a whole period's when some of the period has expired.
 10. Rolling up never gains or loses an observation, or gives it to another host, service or hour, even across a crash. Where memory is ample, a question that cuts no closed hour gets the same reply before, during and after it.
-11. An answer covers exactly the period that I asked about, or I'm refused.
+11. An answer covers exactly the period that I asked about, and each line of a SERIES exactly its step, or I'm refused.
+12. In a SERIES, each observation of my hosts and period is counted in exactly one line, so the lines' counts add up to the first line's, even while reports arrive.
 
 ## Other rules
 - A report with no observations is acknowledged as saved, and has no effect. It doesn't use up its id.
@@ -25,6 +27,7 @@
 - Names are case-sensitive.
 - A named host with no reports isn't an error. It's just left out of `hosts`.
 - A time that isn't a whole minute is refused, and so is a period that's empty or backward.
+- SERIES's `step` is read as TAIL's `n` is, so `+5` and `05` are 5. Steps with no observations count toward the limit of 10,080, and so does a short last one.
 - An unknown command, a line of over 1 MiB, or a long request that doesn't get its turn, closes the reader's connection. Other errors leave it open.
 - One request of over 32 KB is read at a time for each 8 MB of `--memory`, or two if that's more, and an address may have half of those places. One that waits 20 s for its turn gets `ERR busy`.
 - A question that isn't answered in 20 ms starts again when it has a turn, with the rows as they are then. Two of those are answered at a time, and an address may have one of the places. One that waits 60 s for its turn gets `ERR busy`.
