@@ -1,0 +1,41 @@
+// Gives a percentile for each step of a period.
+import ./reports { Minute }
+import ./state { Selection }
+
+// A step is up to a week, in minutes.
+pub type StepSize = Int where 1 <= it <= 10_080
+
+// It includes the minute `from`, and stops before `until`.
+pub data Step { from: Minute, until: Minute }
+
+// The last step counts even if it's short.
+pub fn step_count(selection: Selection, size: StepSize) -> Int {
+  (selection.until - selection.from).ceil_div(size)
+}
+
+pub fn steps(selection: Selection, size: StepSize) -> List<Step> {
+  require selection.from < selection.until
+
+  // They follow each other from the period's start to its end, and only the last may be short.
+  claim result.size >= 1 and result[0].from == selection.from
+  claim result[result.size - 1].until == selection.until
+  claim every step in result { 0 < step.until - step.from <= size }
+  claim every at in 1..result.size {
+    result[at].from == result[at - 1].until and result[at].from == result[at - 1].from + size
+  }
+
+  // No minute is left out, counted twice, or brought in from outside the period.
+  claim every minute: Minute {
+    result.count(step => step.from <= minute < step.until)
+      == Int(selection.from <= minute < selection.until)
+  }
+
+  var steps = List<Step>(), from = selection.from
+  while from < selection.until {
+    until = min(from + size, selection.until)
+    steps.push(Step { from, until })
+    from = until
+  }
+
+  steps
+}
