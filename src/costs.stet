@@ -2,6 +2,7 @@
 import ./budgets
 import ./requests { Rejection, Request }
 import ./scales
+import ./series
 import ./state { State }
 
 const longest_name = 255
@@ -11,6 +12,9 @@ const bytes_per_word = 128
 
 // A bucket is in the merged histogram, in a line, and in the reply.
 const bytes_per_listed_bucket = 200
+
+// A step is in the list of steps, in a point, in a line of up to 200 bytes, and in the reply.
+const bytes_per_step = 800
 
 pub fn memory_needed(line: [u8], state: State) -> Int fails Rejection {
   Request { question, selection } = requests.parse_start(line)
@@ -22,6 +26,7 @@ pub fn memory_needed(line: [u8], state: State) -> Int fails Rejection {
   answering = match question {
     :percentile(_) => row_bytes / 2
     :buckets => row_bytes / 2 + scales.position_count * bytes_per_listed_bucket
+    :series(_, size) => row_bytes / 2 + series.step_count(selection, size) * bytes_per_step
     :tail(_, _) => 2 * row_bytes
   }
 

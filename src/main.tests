@@ -714,3 +714,109 @@ test "a full collector rolls up without losing precision, and gets its memory ba
       == "OK count=1000 hosts=1 scale=8 rank=990 low_ns=165330911 high_ns=165779170\n"
   })
 }
+
+fn with_chart_reports(options: [Text], scenario: fn()) {
+  with_server(() => {
+    restart(options)
+    set_clock(at("10:30"))
+    for sent in [
+      Sent { ..sent_for("10:00"), buckets: [(6_000, 99), (6_400, 1)] },
+      Sent { ..sent_for("10:00"), host: "web-2", buckets: [(6_100, 100)] },
+      Sent { ..sent_for("10:01"), buckets: [(6_000, 100)] },
+      Sent { ..sent_for("10:04"), host: "web-2", scale: 3, buckets: [(190, 8), (230, 2)] },
+      Sent { ..sent_for("10:05"), scale: 6, buckets: [(1_500, 45), (1_700, 5)] },
+      Sent { ..sent_for("10:07"), buckets: [(7_000, 3)] },
+    ] {
+      expect report(sent) == saved
+    }
+
+    scenario()
+  })
+}
+
+// How a line of a SERIES begins.
+fn step(from: Str, until: Str) -> Text {
+  "from=2027-01-06T{from}:00.000Z until=2027-01-06T{until}:00.000Z"
+}
+
+test "a series has a line for each step with observations, at that step's own scale" {
+  with_chart_reports([], () => {
+    expect ask("SERIES 99 1 {period("10:00", "10:06")}") == """
+      OK count=360 lines=4
+      {step("10:00", "10:01")} count=200 hosts=2 scale=8 rank=198 low_ns=14892937 high_ns=14933317
+      {step("10:01", "10:02")} count=100 hosts=1 scale=8 rank=99 low_ns=11360318 high_ns=11391120
+      {step("10:04", "10:05")} count=10 hosts=1 scale=3 rank=10 low_ns=451452825 high_ns=492312797
+      {step("10:05", "10:06")} count=50 hosts=1 scale=6 rank=50 low_ns=99108124 high_ns=100187342
+
+      """
+  })
+}
+
+test "a series' last step stops at the end of the period" {
+  with_chart_reports([], () => {
+    expect ask("SERIES 99 3 {period("10:00", "10:05")}") == """
+      OK count=310 lines=2
+      {step("10:00", "10:03")} count=300 hosts=2 scale=8 rank=297 low_ns=14892937 high_ns=14933317
+      {step("10:03", "10:05")} count=10 hosts=1 scale=3 rank=10 low_ns=451452825 high_ns=492312797
+
+      """
+    expect ask("SERIES 99 10080 {period("10:00", "10:08")}") == """
+      OK count=363 lines=1
+      {step("10:00", "10:08")} count=363 hosts=2 scale=3 rank=360 low_ns=159612677 high_ns=174058859
+
+      """
+  })
+}
+
+fn check_steps_from_second_minute() {
+  expect ask("SERIES 50 4 {period("10:01", "10:09")}") == """
+    OK count=163 lines=2
+    {step("10:01", "10:05")} count=110 hosts=2 scale=3 rank=55 low_ns=10878678 high_ns=11863284
+    {step("10:05", "10:09")} count=53 hosts=1 scale=6 rank=27 low_ns=11360318 high_ns=11484025
+
+    """
+}
+
+test "a series' steps are counted from the start of the period" {
+  with_chart_reports([], check_steps_from_second_minute)
+}
+
+test "a series has just the named hosts" {
+  with_chart_reports([], () => {
+    request = "SERIES 100 2 {period("10:00", "10:08")}"
+    expect ask("{request} nobody") == "EMPTY\n"
+    expect ask("{request} web-2 nobody") == """
+      OK count=110 lines=2
+      {step("10:00", "10:02")} count=100 hosts=1 scale=8 rank=100 low_ns=14892937 high_ns=14933317
+      {step("10:04", "10:06")} count=10 hosts=1 scale=3 rank=10 low_ns=451452825 high_ns=492312797
+
+      """
+  })
+}
+
+test "a bad request for a series leaves the connection open" {
+  with_chart_reports([], () => {
+    selection = period("10:00", "10:08")
+    for size in ["0", "-1", "10081", "1.5", "5m"] {
+      expect ask("SERIES 99 {size} {selection}") == "ERR bad_step\n"
+    }
+
+    expect ask("SERIES 101 1 {selection}") == "ERR bad_percentile\n"
+    expect ask("SERIES 99") == "ERR missing_argument\n"
+    expect ask("SERIES 99 1 {period("10:08", "10:00")}") == "ERR bad_period\n"
+    start_of_week = "SERIES 99 1 shop {at("10:00")}"
+    expect ask("{start_of_week} 2027-01-13T10:00:00Z").starts_with("OK count=363 lines=5\n")
+    refusal = write_bytes("reader", "{start_of_week} 2027-01-13T10:01:00Z\n", 1s)
+    expect refusal.bytes() == "ERR too_many_steps\n" and not refusal.is_closed()
+  })
+}
+
+test "a series that starts in an expired minute is refused, unless it's a bad request" {
+  with_chart_reports(["--keep", "1h"], () => {
+    set_clock(at("11:01"))
+    expect ask("SERIES 99 1 {period("10:00", "10:06")}") == expired_error("10:01")
+    expect ask("SERIES 99 0 {period("10:00", "10:06")}") == "ERR bad_step\n"
+    expect ask("SERIES 99 1 shop {at("10:00")} 2027-01-13T10:01:00Z") == "ERR too_many_steps\n"
+    check_steps_from_second_minute()
+  })
+}

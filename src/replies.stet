@@ -5,6 +5,7 @@ import ./queries { Estimate, Summary }
 import ./reports { Minute }
 import ./requests { Question }
 import ./scales { Bounds }
+import ./series { Point }
 import ./state { View }
 import ./tails { HostTail }
 
@@ -38,14 +39,28 @@ pub fn answer(view: View, question: Question, aging: Aging) -> Text {
     return "ERR hourly from={time_text(from)} until={time_text(until)}\n"
   }
 
-  summary = queries.summarize(view) else return "EMPTY\n"
+  read_rows(view, question) else "EMPTY\n"
+}
+
+// Returns none if the selection has no observations.
+fn read_rows(view: View, question: Question) -> Text? {
   match question {
-    :buckets => listing(heading(summary), bucket_lines(summary.histogram))
+    :buckets => {
+      summary = try queries.summarize(view)
+      listing(heading(summary), bucket_lines(summary.histogram))
+    }
     :percentile(percentile) => {
+      summary = try queries.summarize(view)
       estimate = queries.estimate(summary.histogram, percentile)
       "{heading(summary)} {estimate_text(estimate)}\n"
     }
+    :series(percentile, size) => {
+      points = series.points(view, series.steps(view.selection, size), percentile)
+      if points.is_empty() { return none }
+      listing("OK count={points.sum(point => point.count)}", points.map(point_line))
+    }
     :tail(percentile, max_hosts) => {
+      summary = try queries.summarize(view)
       estimate = queries.estimate(summary.histogram, percentile)
       suppliers = tails.suppliers(view, estimate)
       listing(
@@ -81,6 +96,12 @@ fn bucket_lines(histogram: Histogram) -> List<Text> {
     bounds = scales.bounds(bucket.start, histogram.scale)
     "index={index} {bounds_text(bounds)} count={bucket.count}"
   })
+}
+
+fn point_line(point: Point) -> Text {
+  Point { step, count, host_count, estimate } = point
+  period = "from={time_text(step.from)} until={time_text(step.until)}"
+  "{period} count={count} hosts={host_count} scale={estimate.scale} {estimate_text(estimate)}"
 }
 
 fn tail_line(tail: HostTail) -> Text {

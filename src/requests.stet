@@ -2,9 +2,14 @@
 import time
 import ./percentiles { Percentile }
 import ./reports { Minute, Name }
+import ./series { StepSize }
 import ./state { Selection }
 
-pub type Question = buckets | percentile(Percentile) | tail(Percentile, max_hosts: Size)
+pub type Question =
+  | buckets
+  | percentile(Percentile)
+  | series(Percentile, StepSize)
+  | tail(Percentile, max_hosts: Size)
 
 pub data Request { question: Question, selection: Selection }
 
@@ -17,6 +22,10 @@ pub type Rejection =
   | bad_period
   | bad_percentile
   | bad_host_count
+  | bad_step
+  | too_many_steps
+
+const max_steps = 10_080
 
 // The longest command has six words before its hosts.
 const words_through_first_host = 7
@@ -41,13 +50,26 @@ fn parse_words(words: [[u8]]) -> Request fails Rejection {
       question: :percentile(parse_percentile(percentile)),
       selection: parse_selection(words[2..]),
     }
+    ["SERIES", percentile, step, ..] => parse_series(percentile, step, words[3..])
     ["TAIL", percentile, max_hosts, ..] => Request {
       question: :tail(parse_percentile(percentile), parse_host_count(max_hosts)),
       selection: parse_selection(words[3..]),
     }
-    ["PERCENTILE" | "TAIL", ..] => fail :missing_argument
+    ["PERCENTILE" | "SERIES" | "TAIL", ..] => fail :missing_argument
     else => fail :unknown_command
   }
+}
+
+fn parse_series(percentile: [u8], step: [u8], rest: [[u8]]) -> Request fails Rejection {
+  (wanted, size) = (parse_percentile(percentile), parse_step_size(step))
+  selection = parse_selection(rest)
+  if series.step_count(selection, size) > max_steps { fail :too_many_steps }
+  Request { question: :series(wanted, size), selection }
+}
+
+fn parse_step_size(word: [u8]) -> StepSize fails Rejection {
+  minutes = word.to_int() else fail :bad_step
+  StepSize.of(minutes) else fail :bad_step
 }
 
 fn parse_percentile(word: [u8]) -> Percentile fails Rejection {

@@ -26,6 +26,20 @@ expect parse("BUCKETS shop 2020-01-06T12:00:00.0000001Z 2020-01-06T13:00:00Z") f
 expect parse("BUCKETS shop 2020-01-06T12:00:00Z 2020-01-06T12:00:00Z") fails :bad_period
 expect parse("BUCKETS shop 2020-01-06T13:00:00Z 2020-01-06T12:00:00Z") fails :bad_period
 
+expect parse("SERIES") fails :missing_argument
+expect parse("SERIES 99 1 shop") fails :missing_argument
+expect parse("SERIES 99 shop {period}") fails :bad_step
+expect parse("SERIES 99 9223372036854775808 shop {period}") fails :bad_step
+expect parse("SERIES 99 +5 shop {period}") == parse("SERIES 99 05 shop {period}")
+
+test "a series may have 10,080 steps, and a short last one counts" {
+  step = each(1, 7, 10_080)
+  from = Moment.from_seconds(noon * 60)
+  until = from + 1m * step * 10_080
+  expect parse("SERIES 99 {step} shop {from} {until}").question is :series(_, size) and size == step
+  expect parse("SERIES 99 {step} shop {from} {until + 1m}") fails :too_many_steps
+}
+
 test "a time's fraction may be of any length, but has to be zero" {
   zeros = "0".repeat(each(0..13))
   (digit, zone) = (each(0..10), each("Z", "+00:00", "-01:30"))
@@ -45,7 +59,7 @@ test "the widest period is accepted" {
 }
 
 test "the start of a request says whether it names any hosts" {
-  command = each("BUCKETS", "PERCENTILE 50", "TAIL 50 10")
+  command = each("BUCKETS", "PERCENTILE 50", "SERIES 50 5", "TAIL 50 10")
   line = "{command}   shop 2020-01-06T12:00:00Z 2020-01-06T13:00:00Z"
   expect parse_start(line) == parse(line)
   expect parse_start("{line} a b c d e").selection.hosts is :only(names) and names.size <= 3

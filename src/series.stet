@@ -1,6 +1,8 @@
 // Gives a percentile for each step of a period.
+import ./percentiles { Percentile }
+import ./queries { Estimate }
 import ./reports { Minute }
-import ./state { Selection }
+import ./state { Selection, View }
 
 // A step is up to a week, in minutes.
 pub type StepSize = Int where 1 <= it <= 10_080
@@ -38,4 +40,26 @@ pub fn steps(selection: Selection, size: StepSize) -> List<Step> {
   }
 
   steps
+}
+
+// What PERCENTILE would say of one step.
+pub data Point { step: Step, count: Int, host_count: Size, estimate: Estimate }
+
+// Returns a point for each step that has observations. They're all read from the view's snapshot.
+pub fn points(view: View, steps: [Step], percentile: Percentile) -> List<Point> {
+  // One view serves every step, since its selection may name a great many hosts.
+  var narrowed = copy view, points = List<Point>()
+  for step in steps {
+    narrowed.selection.from = step.from
+    narrowed.selection.until = step.until
+    summary = queries.summarize(narrowed) else continue
+    points.push(Point {
+      step,
+      count: summary.histogram.total,
+      host_count: summary.host_count,
+      estimate: queries.estimate(summary.histogram, percentile),
+    })
+  }
+
+  points
 }
