@@ -820,3 +820,50 @@ test "a series that starts in an expired minute is refused, unless it's a bad re
     check_steps_from_second_minute()
   })
 }
+
+// The first is just after the hour from 10:00 closes, and the others once it's rolled up.
+fn close_morning_hour_in_each_way() {
+  set_clock(at("13:00"))
+  way = each(0..3)
+  if way >= 1 { wait(2s) }
+  if way == 2 { restart([]) }
+}
+
+test "a series with a step that starts or ends inside a closed hour is refused" {
+  with_morning_reports([], () => {
+    request = "SERIES 50 30 {period("10:00", "11:00")}"
+    expect ask(request).starts_with("OK count=100 lines=2\n")
+    close("reader")
+
+    close_morning_hour_in_each_way()
+    expect ask(request) == hourly_error("10:00", "11:00")
+    expect ask("SERIES 50 1 {period("10:00", "11:11")}") == hourly_error("10:00", "11:11")
+    expect ask("SERIES 50 90 {period("09:00", "12:00")}") == hourly_error("09:00", "12:00")
+    expect ask("SERIES 50 30 {period("08:00", "09:00")}") == hourly_error("08:00", "09:00")
+    expect ask("SERIES 50 60 {period("10:30", "11:30")}") == hourly_error("10:00", "11:30")
+    expect ask("SERIES 50 60 {period("09:00", "10:30")}") == hourly_error("09:00", "11:00")
+  })
+}
+
+fn check_morning_series() {
+  expect ask("SERIES 95 60 {period("09:00", "11:11")}") == """
+    OK count=200 lines=2
+    {step("10:00", "11:00")} count=100 hosts=2 scale=6 rank=95 low_ns=33554432 high_ns=33919816
+    {step("11:00", "11:11")} count=100 hosts=1 scale=8 rank=95 low_ns=11360318 high_ns=11391120
+
+    """
+
+  // A step needn't be whole hours if it ends in an open one, or the period stops it at an hour.
+  expect ask("SERIES 95 65 {period("10:00", "12:00")}").starts_with("OK count=200 lines=2\n")
+  expect ask("SERIES 95 65 {period("09:00", "10:00")}") == "EMPTY\n"
+  expect ask("SERIES 95 1 {period("11:00", "12:00")}").starts_with("OK count=100 lines=1\n")
+  close("reader")
+}
+
+test "a series whose steps cut no closed hour is the same before and after it's rolled up" {
+  with_morning_reports([], () => {
+    check_morning_series()
+    close_morning_hour_in_each_way()
+    check_morning_series()
+  })
+}

@@ -21,7 +21,7 @@ pub fn answer(view: View, question: Question, aging: Aging) -> Text {
     }
   }
 
-  // Nor are any read for a period that starts or ends inside a closed hour.
+  // Nor are any read for a period or a step that starts or ends inside a closed hour.
   claim before queries.summarize(asked) {
     every end in [asked.selection.from, asked.selection.until] {
       end % 60 == 0 or not asked.state.has_closed(end, aging)
@@ -35,7 +35,9 @@ pub fn answer(view: View, question: Question, aging: Aging) -> Text {
 
   from = view.state.round_down(view.selection.from, aging)
   until = view.state.round_up(view.selection.until, aging)
-  if from != view.selection.from or until != view.selection.until {
+  if from != view.selection.from
+      or until != view.selection.until
+      or (question is :series(_, size) and series.cuts_closed_hour(view, size, aging)) {
     return "ERR hourly from={time_text(from)} until={time_text(until)}\n"
   }
 
