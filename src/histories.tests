@@ -154,45 +154,30 @@ fn pick<T: Copy>(choices: [T], edit rng: random.Rng) -> T { choices[rng.below(ch
 
 fn time_text(minute: Int) -> Text { "{Moment.from_seconds(minute * 60)}" }
 
-fn Model.check_random_question(self, state: Frozen<State>, edit rng: random.Rng) {
-  service = pick(services, edit rng)
-  from = pick(period_ends[..period_ends.size - 1] + [noon, noon + 60], edit rng)
-  until = pick(period_ends.filter(end => end > from), edit rng)
-  named = List.filled_by(rng.below(3), _ => pick(hosts, edit rng))
-  selection = "{service} {time_text(from)} {time_text(until)} {named.join(" ")}"
-  tenths = pick([0, 500, 1_000, rng.below(1_000)], edit rng)
-  tail = ask(state, @budget, "TAIL {tenths / 10}.{tenths % 10} 2 {selection}", @aging)
+// Returns the error for a question, given its period's two ends and those of any steps between.
+fn Model.refusal(self, ends: [Int]) -> Text? {
+  var from = ends[0], until = ends[ends.size - 1]
   if @has_expired(from) {
-    var first_kept = from
-    while @has_expired(first_kept) { first_kept += 1 }
-    expect tail == "ERR expired kept_from={time_text(first_kept)}\n"
-    return
+    while @has_expired(from) { from += 1 }
+    return "ERR expired kept_from={time_text(from)}\n"
   }
 
-  if @cuts_closed_hour(from) or @cuts_closed_hour(until) {
-    var start = from, end = until
-    while @cuts_closed_hour(start) { start -= 1 }
-    while @cuts_closed_hour(end) { end += 1 }
-    expect tail == "ERR hourly from={time_text(start)} until={time_text(end)}\n"
-    return
-  }
+  if not ends.any(end => @cuts_closed_hour(end)) { return none }
+  while @cuts_closed_hour(from) { from -= 1 }
+  while @cuts_closed_hour(until) { until += 1 }
+  "ERR hourly from={time_text(from)} until={time_text(until)}\n"
+}
 
-  chosen = @batches().filter(batch => {
-    batch.service == service
-      and from <= batch.minute < until
-      and (named.is_empty() or named.has(batch.host))
-  })
+fn rank_of(latencies: [Int], tenths: Int) -> Int {
+  max((tenths * latencies.size).ceil_div(1_000), 1)
+}
 
-  if chosen.is_empty() {
-    expect tail == "EMPTY\n"
-    return
-  }
-
+// Checks the fields that PERCENTILE gives.
+fn Model.check_percentile(self, line: Str, chosen: [Batch], tenths: Int) {
   latencies = latencies_of(chosen)
-  lines = tail.lines()
-  scale = field(lines[0], "scale")
-  expect field(lines[0], "count") == latencies.size
-  expect field(lines[0], "hosts") == Set.of(chosen.map(batch => batch.host)).size
+  scale = field(line, "scale")
+  expect field(line, "count") == latencies.size
+  expect field(line, "hosts") == Set.of(chosen.map(batch => batch.host)).size
 
   // Until a row is removed or rolled up, these two bounds are the same. An hour isn't held to its
   // share while others are still to be rolled up.
@@ -205,11 +190,72 @@ fn Model.check_random_question(self, state: Frozen<State>, edit rng: random.Rng)
     expect scale <= finest_that_fits(chosen.filter(batch => batch.row() == row), share)
   }
 
-  truth = true_percentile(latencies, tenths)
-  expect field(lines[0], "low_ns") <= truth <= field(lines[0], "high_ns")
-  rank = max((tenths * latencies.size).ceil_div(1_000), 1)
-  expect field(lines[0], "rank") == rank
-  suppliers = tail_lines(chosen, scale, bucket_index(truth, scale), rank)
+  expect field(line, "low_ns") <= true_percentile(latencies, tenths) <= field(line, "high_ns")
+  expect field(line, "rank") == rank_of(latencies, tenths)
+}
+
+fn Model.check_series(self, reply: Str, ends: [Int], chosen: [Batch], tenths: Int) {
+  if @refusal(ends) is some(error) {
+    expect reply == error
+    return
+  }
+
+  if chosen.is_empty() {
+    expect reply == "EMPTY\n"
+    return
+  }
+
+  lines = reply.lines()
+  var listed = 0
+  for at in 1..ends.size {
+    (from, until) = (ends[at - 1], ends[at])
+    own = chosen.filter(batch => from <= batch.minute < until)
+    if own.is_empty() { continue }
+    listed += 1
+    expect lines[listed].starts_with("from={time_text(from)} until={time_text(until)} ")
+    @check_percentile(lines[listed], own, tenths)
+  }
+
+  expect lines[0] == "OK count={latencies_of(chosen).size} lines={listed}"
+  expect lines.size == listed + 1
+}
+
+fn Model.check_random_question(self, state: Frozen<State>, edit rng: random.Rng) {
+  service = pick(services, edit rng)
+  from = pick(period_ends[..period_ends.size - 1] + [noon, noon + 60], edit rng)
+  until = pick(period_ends.filter(end => end > from), edit rng)
+  named = List.filled_by(rng.below(3), _ => pick(hosts, edit rng))
+  selection = "{service} {time_text(from)} {time_text(until)} {named.join(" ")}"
+  tenths = pick([0, 500, 1_000, rng.below(1_000)], edit rng)
+  percentile = "{tenths / 10}.{tenths % 10}"
+  chosen = @batches().filter(batch => {
+    batch.service == service
+      and from <= batch.minute < until
+      and (named.is_empty() or named.has(batch.host))
+  })
+
+  step = pick([1, 60, 120, 1 + rng.below(130)], edit rng)
+  starts = List.filled_by(until - from, i => from + i).filter(start => (start - from) % step == 0)
+  series = ask(state, @budget, "SERIES {percentile} {step} {selection}", @aging)
+  @check_series(series, starts + [until], chosen, tenths)
+
+  tail = ask(state, @budget, "TAIL {percentile} 2 {selection}", @aging)
+  if @refusal([from, until]) is some(error) {
+    expect tail == error
+    return
+  }
+
+  if chosen.is_empty() {
+    expect tail == "EMPTY\n"
+    return
+  }
+
+  lines = tail.lines()
+  @check_percentile(lines[0], chosen, tenths)
+  latencies = latencies_of(chosen)
+  scale = field(lines[0], "scale")
+  index = bucket_index(true_percentile(latencies, tenths), scale)
+  suppliers = tail_lines(chosen, scale, index, rank_of(latencies, tenths))
   expect field(lines[0], "tail_hosts") == suppliers.size
   expect field(lines[0], "lines") == lines.size - 1
   expect lines[1..].join("\n") == suppliers.first_items(2).join("\n")
