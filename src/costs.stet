@@ -26,7 +26,10 @@ pub fn memory_needed(line: [u8], state: State) -> Int fails Rejection {
   answering = match question {
     :percentile(_) => row_bytes / 2
     :buckets => row_bytes / 2 + scales.position_count * bytes_per_listed_bucket
-    :series(_, size) => row_bytes / 2 + series.step_count(selection, size) * bytes_per_step
+    :series(_, size) => {
+      copied_hosts = words * bytes_per_word / 2 + line.size  // for the view that the steps share
+      row_bytes / 2 + copied_hosts + series.step_count(selection, size) * bytes_per_step
+    }
     :tail(_, _) => 2 * row_bytes
   }
 
