@@ -52,8 +52,28 @@ pub fn cuts_closed_hour(view: View, size: StepSize, aging: Aging) -> Bool {
 // What PERCENTILE would say of one step.
 pub data Point { step: Step, count: Int, host_count: Size, estimate: Estimate }
 
+// The same hosts and snapshot, for just one step.
+spec fn during(view: View, step: Step) -> View {
+  View { ..view, selection: Selection { ..view.selection, from: step.from, until: step.until } }
+}
+
+spec fn total_during(view: View, step: Step) -> Int {
+  during(view, step).keys().sum(key => view.saved(key).total)
+}
+
 // Returns a point for each step that has observations. They're all read from the view's snapshot.
 pub fn points(view: View, steps: [Step], percentile: Percentile) -> List<Point> {
+  claim result.map(point => point.step) == steps.filter(step => total_during(view, step) != 0)
+  claim every point in result { point.count == total_during(view, point.step) }
+  claim result.sum(point => point.count) == steps.sum(step => total_during(view, step))
+
+  // Each is worked out from its own step's rows, just as PERCENTILE's reply is.
+  claim every point in result {
+    queries.summarize(during(view, point.step)) is some(summary)
+      and point.host_count == summary.host_count
+      and point.estimate == queries.estimate(summary.histogram, percentile)
+  }
+
   // One view serves every step, since its selection may name a great many hosts.
   var narrowed = copy view, points = List<Point>()
   for step in steps {
