@@ -73,6 +73,7 @@ A datagram may be as large as UDP allows, but one over about 1,400 bytes is like
 A reader connects to the same port over TCP, and sends one request on each line.
 
     PERCENTILE p service from until [host …]
+    SERIES p step service from until [host …]
     TAIL p n service from until [host …]
     BUCKETS service from until [host …]
 
@@ -86,6 +87,18 @@ The reply is `EMPTY` if there are no such observations, `ERR reason` for a bad r
 
 The *tail* is the observations that are at least as slow as the percentile. TAIL gives the number of hosts that may have some, as `tail_hosts`, and a line for each of the `n` that are likely to have most. Of a host's `count` observations, from `at_least` to `at_most` are in the tail. The difference is those that share the percentile's own bucket. To rank the hosts, each observation in that bucket is given the same chance of being in the tail.
 
+### A percentile step by step
+SERIES gives a percentile for each step of the period, for a chart. `step` is a whole number of minutes from 1 to 10,080, and any other gets `ERR bad_step`. The first step starts at `from`, and the last stops at `until`, so it may be shorter. A period of more than 10,080 steps gets `ERR too_many_steps`.
+
+    SERIES 99 3 shop 2027-01-06T10:00:00Z 2027-01-06T10:05:00Z
+```
+OK count=310 lines=2
+from=2027-01-06T10:00:00.000Z until=2027-01-06T10:03:00.000Z count=300 hosts=2 scale=8 rank=297 low_ns=14892937 high_ns=14933317
+from=2027-01-06T10:03:00.000Z until=2027-01-06T10:05:00.000Z count=10 hosts=1 scale=3 rank=10 low_ns=451452825 high_ns=492312797
+```
+
+There's a line for each step that has observations, earliest first. Its fields are for that step alone, so a coarse histogram widens only its own step's bounds. All the lines are read at one moment, and their counts add up to the first line's, even while reports arrive. With `--hourly-after`, no step may start or end inside a closed hour (see Hours).
+
 ## Memory
 The collector keeps a histogram for each service, minute and host, or just one for a host's hour that's rolled up. `--memory` says how much they may use, and is a quarter of the process's limit (`STET_MEMORY`, or else the container's or the machine's) unless you set it lower. Each gets an equal share of buckets, rounded down to a power of two, and one that has more is coarsened until it fits. Once they can't all have 16 buckets, new reports are refused. The log says whenever the share changes.
 
@@ -93,7 +106,7 @@ Readers use the memory that's left. A large question waits until there's enough 
 
 A reader may close its sending side once it has asked. It waits as long as any other, and gets the same reply.
 
-With `--memory 512M` and short names, about 1.1 million histograms fit. In one such run, the collector took 15,000 reports a second, used under 170 MB, and found a percentile of them all in 0.3 s.
+With `--memory 512M` and short names, about 1.1 million histograms fit. In one such run, the collector took 15,000 reports a second, used under 170 MB, and found a percentile of them all in 0.3 s. In another, a SERIES of them all in 10,080 steps took 0.8 s.
 
 ### Limits
 - There's no quota for a sender or a service. One that reports under ever-new names or minutes can coarsen everyone's history, and fill the collector.
@@ -111,6 +124,7 @@ With `--hourly-after 2h`, an hour of UTC is *closed* as soon as it ended two hou
 - The hour has the coarsest scale among its own minutes, and the same share of `--memory` as any other histogram. It's held to that share only once all the closed hours are rolled up.
 - A report for a closed hour gets status 8 and changes nothing, even if it's a repeat. An invalid one still gets 2, one with no observations 0, and an expired one 7.
 - A question may cover any mix of whole closed hours and open minutes. If `from` or `until` is inside a closed hour, it gets `ERR hourly from=TIME until=TIME`, which is the shortest period around it that cuts none. A bad request's error and `ERR expired` come first.
+- SERIES also gets `ERR hourly` if any step starts or ends inside a closed hour. The times are still those of the whole period, so they may be the ones that you asked for. Ask for that period in steps of whole hours, or ask about the open minutes separately.
 - A closed hour expires whole, as soon as any minute of it has. That's up to 59 minutes earlier than `--keep` says.
 - Refusals leave no mark. If the clock is put back, or you restart with a longer `--hourly-after` or none, only the hours up to the latest in which anything was rolled up stay closed.
 - A build from before this option won't start on data that has been rolled up.
@@ -151,13 +165,14 @@ A *row* is one host's histogram for one service and minute, or for an hour that'
 - Saving a report and shrinking each leave every row as fine as its share allows. Only one such histogram fits in the share, and that's the one that a question is given, except that an hour is given as it's saved while other closed hours are still to be rolled up. So the same reports give the same buckets in any order, as long as nothing expires or is rolled up, and `--memory` stays the same. Each of those steps is proved, and a whole history of them is tested.
 
 **Answers**
-- No rows are merged for a period that has an expired minute in it, or that starts or ends inside a closed hour.
+- No rows are merged for a period that has an expired minute in it, or for a period or step that starts or ends inside a closed hour.
 - The merged histogram has the observations of every selected row once, and counts each of their hosts once. It's no finer than any of those rows, and no coarser than one of them has to be.
 - The rank is the nearest rank. For any latencies that the merged histogram could have come from, the one with that rank is from `low_ns` to `high_ns`. Neither is more than a nanosecond outside its bucket. The table of edges behind that is checked by exact arithmetic in each build.
 - A row's true number of observations in the tail is within its two bounds, which differ by just those in the percentile's own bucket. A host's `at_least`, `at_most` and `count` are the sums over its selected rows. Each host that may be in the tail is listed once, and never after one that must have less of it.
+- A SERIES' steps follow each other, and each minute of the period is in exactly one. Each step that has observations gets one set of numbers, in order. Those are the ones that PERCENTILE works out for that step's rows, and all come from the same snapshot.
 
 ## What's only tested
-- Which rows belong to a service and period, since that's a range of the store's keys. Picking the named hosts from them is proved.
+- Which rows belong to a service and period, since that's a range of the store's keys. Picking the named hosts from them is proved. So it's also only tested that a SERIES' steps have just the whole period's rows between them, which is done with reports arriving too.
 - Reading datagrams and requests, passing the proved numbers on to the reply and writing it, the rest of TAIL's order, and that `ERR expired` and `ERR hourly` are the replies for just the periods that call for them, with the right times. Random histories of several services, with repeats, full memory, expiry, roll-ups and a clock that moves both ways, go through all of that, and each reply is compared with the raw latencies.
 - That reports and questions are judged by the collector's real clock, `--keep` and `--hourly-after`.
 - Which status any other refusal gets, and that a repeat is acknowledged as saved.
