@@ -142,7 +142,7 @@ The 169th hour is there because an hour expires whole. This keeps one to two hou
 The hosts sent log-normal latencies at scale 6, in about 310 buckets a minute and 520 an hour. Hours that fit in the share would stay at 1.1%. The run didn't take a week: each closed hour was sent as one report from each host, and the second row comes from adding a third hour of minutes. A question about the whole week took about a second.
 
 ## What's proved
-A *row* is one host's histogram for one service and minute, or for an hour that's rolled up. A minute is *marked as expired* once it, or a later one, has lost a row. An hour is *marked as closed* once anything in it, or in a later one, has been rolled up. The proofs start from a parsed report or question, and end at the numbers for the reply. They take the store's word for what its tables do.
+A *row* is one host's histogram for one service and minute, or for an hour that's rolled up. A minute is *marked as expired* once it, or a later one, has lost a row. An hour is *marked as closed* once anything in it, or in a later one, has been rolled up. The proofs cover saving a parsed report, and each calculation behind an answer. That a question is put through the right calculations, with its own percentile and step, is only tested. The proofs take the store's word for what its tables do.
 
 **Saving a report**
 - A report that's counted adds exactly its own observations to its own row, each in the bucket that covers it. No other row changes, and the row is no finer than the report or than it was.
@@ -162,21 +162,23 @@ A *row* is one host's histogram for one service and minute, or for an hour that'
 **Memory and order**
 - Shrinking moves no observation out of the bucket that covers it. Expiry touches nothing from its cutoff on.
 - A share of more than 16 buckets fits in `--memory`, by the collector's estimate of its own use. A report never raises the share, and what it adds to that estimate depends only on its names and whether its row is new.
-- Saving a report and shrinking each leave every row as fine as its share allows. Only one such histogram fits in the share, and that's the one that a question is given, except that an hour is given as it's saved while other closed hours are still to be rolled up. So the same reports give the same buckets in any order, as long as nothing expires or is rolled up, and `--memory` stays the same. Each of those steps is proved, and a whole history of them is tested.
+- Saving a report or shrinking coarsens a row only as far as it takes to match a coarser report, or to fit the share at that time. A question sees each row as it will be once it's shrunk, except that it sees hours as they're saved while a roll-up is unfinished.
+- The same reports give the same buckets in any order, as long as nothing expires or is rolled up, and `--memory` stays the same. That's proved for one change at a time, and whole histories are only tested.
 
 **Answers**
 - No rows are merged for a period that has an expired minute in it, or for a period or step that starts or ends inside a closed hour.
-- The merged histogram has the observations of every selected row once, and counts each of their hosts once. It's no finer than any of those rows, and no coarser than one of them has to be.
+- The merged histogram has the observations of every selected row once, and counts each of their hosts once. It's no finer than any of those rows, and no coarser than the coarsest of them once they're shrunk to their share.
 - The rank is the nearest rank. For any latencies that the merged histogram could have come from, the one with that rank is from `low_ns` to `high_ns`. Neither is more than a nanosecond outside its bucket. The table of edges behind that is checked by exact arithmetic in each build.
-- A row's true number of observations in the tail is within its two bounds, which differ by just those in the percentile's own bucket. A host's `at_least`, `at_most` and `count` are the sums over its selected rows. Each host that may be in the tail is listed once, and never after one that must have less of it.
-- A SERIES' steps follow each other, and each minute of the period is in exactly one. Each step that has observations gets one set of numbers, in order. Those are the ones that PERCENTILE works out for that step's rows, and all come from the same snapshot.
+- A row's true number of observations in the tail is within its two bounds, which differ by just those in the percentile's own bucket. A host's `at_least`, `at_most` and `count` are the sums over its selected rows.
+- TAIL ranks each host that may be in the tail once. No host should come after one that must have less of the tail, but that's proved only as far as the merged scale can tell. One coarse histogram can put a busy host with none of the tail ahead of the host that has all of it (see REVIEWS.md).
+- A SERIES' steps follow each other, and each minute of the period is in exactly one. Each step that has observations gets the numbers that PERCENTILE would give for it, earliest first, and all are read at one moment. That their counts add up to the whole period's is only tested.
 
 ## What's only tested
-- Which rows belong to a service and period, since that's a range of the store's keys. Picking the named hosts from them is proved. So it's also only tested that a SERIES' steps have just the whole period's rows between them, which is done with reports arriving too.
-- Reading datagrams and requests, passing the proved numbers on to the reply and writing it, the rest of TAIL's order, and that `ERR expired` and `ERR hourly` are the replies for just the periods that call for them, with the right times. Random histories of several services, with repeats, full memory, expiry, roll-ups and a clock that moves both ways, go through all of that, and each reply is compared with the raw latencies.
+- Which rows belong to a service and period, since that's a range of the store's keys. Picking the named hosts from them is proved. The tests of a SERIES' counts include reports that arrive meanwhile.
+- Reading datagrams and requests, passing the proved numbers on to the reply and writing it, the rest of TAIL's order and keeping its first `n` hosts, and that `ERR expired` and `ERR hourly` are the replies for just the periods that call for them, with the right times. Random histories of several services, with repeats, full memory, expiry, roll-ups and a clock that moves both ways, go through all of that, and each reply is compared with the raw latencies.
 - That reports and questions are judged by the collector's real clock, `--keep` and `--hourly-after`.
 - Which status any other refusal gets, and that a repeat is acknowledged as saved.
-- That old rows do get removed, and no sooner than `--keep` says, that large ones get shrunk, and that their memory is given back.
+- That old rows do get removed, and no sooner than the sections Expiry and Hours say, that large ones get shrunk, and that their memory is given back.
 - That closed hours do get rolled up, before any shrinking, and give their memory back. That a reply is the same before, during and after, through crashes and disk faults.
 - That an acknowledged report is on disk, and counts once, through simulated races, crashes and disk faults.
 - That crowds of large or slow questions take turns, and don't keep reports out, on a full collector or while reports change the rows that they're reading. That rests on estimates of their memory.
