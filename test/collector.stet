@@ -31,7 +31,7 @@ pub fn stop_server(server: exec.Child) {
   if exec.stop(server, :term, 10s) is not :exited(0) { panic("the server didn't stop cleanly") }
 }
 
-// Builds a report at the finest scale, with `count` observations in each of these buckets.
+// Builds a report with `count` observations in each of these buckets.
 pub fn datagram(
   service: Str,
   host: Str,
@@ -39,11 +39,12 @@ pub fn datagram(
   first_index: Int,
   size: Int,
   count: u32 = 1,
+  scale: u8 = 8,
 ) -> List<u8> {
   var bytes = copy "FLH1".bytes
   bytes.put_be32(u32(minute))
   bytes.put_be64(u64(first_index))
-  bytes.extend(concat([[u8(service.size)], service, [u8(host.size)], host, [8]]))
+  bytes.extend(concat([[u8(service.size)], service, [u8(host.size)], host, [scale]]))
   bytes.put_be16(u16(size))
   for index in first_index..first_index + size {
     bytes.put_be16(u16(index))
