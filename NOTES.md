@@ -14,7 +14,7 @@
 4. The true percentile lies within the bounds that I'm told.
 5. An answer is never finer than the coarsest histogram that went into it.
 6. A host's true share of the slow tail lies within the bounds that I'm told, and no host is listed after one that must have less of it.
-7. Readers, whether they've closed their sending side or left, can't stop the collector or keep reports out, and I can always tell a whole reply from one that was cut short.
+7. Readers can't stop the collector or keep reports out, however they send their questions, and whether or not they've closed their sending side or left. Each gets all its replies, in order, and I can always tell a whole reply from one that was cut short.
 8. A report that's already too old when it arrives never makes an answer coarser, or gets another report refused.
 9. I'm never given an answer that passes for a whole period's when some of the period has expired.
 10. Rolling up never gains or loses an observation, or gives it to another host, service or hour, even across a crash. Where memory is ample, a question that cuts no closed hour gets the same reply before, during and after it.
@@ -30,7 +30,8 @@
 - SERIES's `step` is read as TAIL's `n` is, so `+5` and `05` are 5. Steps with no observations count toward the limit of 10,080, and so does a short last one.
 - An unknown command, a line of over 1 MiB, or a long request that doesn't get its turn, closes the reader's connection. Other errors leave it open.
 - One request of over 32 KB is read at a time for each 8 MB of `--memory`, or two if that's more, and an address may have half of those places. One that waits 20 s for its turn gets `ERR busy`.
-- A question that isn't answered in 20 ms starts again when it has a turn, with the rows as they are then. Two of those are answered at a time, and an address may have one of the places. One that waits 60 s for its turn gets `ERR busy`.
+- Questions start one at a time, each after the reports that are waiting, or about 64 of them in a flood. That wait has no limit, and never ends in `ERR busy`.
+- A question that isn't parsed and answered in 20 ms starts again when it has a turn, with the rows as they are then. Two of those are answered at a time, and an address may have one of the places. One that waits 60 s for its turn gets `ERR busy`.
 - A reader that has left can't be told from one that has closed its sending side, so it keeps its connection and its place until it's answered or its wait runs out.
 - There are at most as many connections as fit in half of the process's memory limit, at 128 KB each.
 - `--listen` can't have port 0, since UDP and TCP use the same number.

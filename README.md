@@ -70,7 +70,7 @@ A host may send several reports for one service and minute, each with its own id
 A datagram may be as large as UDP allows, but one over about 1,400 bytes is likelier to be lost, so split a large histogram into several reports.
 
 ## Questions
-A reader connects to the same port over TCP, and sends one request on each line.
+A reader connects to the same port over TCP, and sends one request on each line. It may send any number at a time, and gets the replies in order. Reports that are waiting go first.
 
     PERCENTILE p service from until [host …]
     SERIES p step service from until [host …]
@@ -182,4 +182,5 @@ A *row* is one host's histogram for one service and minute, or for an hour that'
 - That closed hours do get rolled up, before any shrinking, and give their memory back. That a reply is the same before, during and after, through crashes and disk faults.
 - That an acknowledged report is on disk, and counts once, through simulated races, crashes and disk faults.
 - That crowds of large or slow questions take turns, and don't keep reports out, on a full collector or while reports change the rows that they're reading. That rests on estimates of their memory.
+- That readers who send their questions in batches don't keep reports out, and get all their replies in order.
 - That a reader that has closed its sending side waits as long as any other, and gets the same reply.

@@ -12,6 +12,11 @@ const max_datagram_size = 65_535
 // Reports that wait for the disk together share one sync. Any more wait in the socket's buffer.
 const max_reports_in_progress = 1_024
 
+// A reader gives way to about this many datagrams, so that a flood of them can't keep it out.
+const max_rounds_to_catch_up = 64
+
+const arrivals = tasks.Notify.new()
+
 data Datagram { sender: net.Peer, bytes: List<u8> }
 
 // Runs until it's canceled, or the socket fails.
@@ -24,6 +29,14 @@ pub fn serve(socket: net.Socket, budget: Budget, retention: Retention) {
   )
 }
 
+// Lets the other tasks run, again and again for as long as that brings in another datagram.
+pub fn wait_to_catch_up() {
+  for _ in 0..max_rounds_to_catch_up {
+    is_behind = arrivals.watch(watch => tasks.sleep(0s) is :woke and watch.was_woken())
+    if not is_behind { return }
+  }
+}
+
 fn next_datagram(socket: net.Socket) -> tasks.Next<Datagram> {
   var bytes = List<u8>()
   match Udp.receive(socket, edit bytes, max_datagram_size) {
@@ -34,6 +47,8 @@ fn next_datagram(socket: net.Socket) -> tasks.Next<Datagram> {
 }
 
 fn handle_datagram(socket: net.Socket, datagram: Datagram, budget: Budget, retention: Retention) {
+  arrivals.wake_all()
+
   // Reply only to reports. Two servers that replied to each other's replies would never stop.
   envelope = reports.open_envelope(datagram.bytes) else return
   status = if envelope.report() is some(report) {

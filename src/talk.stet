@@ -7,6 +7,7 @@ import server/slots
 import ./aging { Aging, Retention }
 import ./budgets { Budget }
 import ./costs
+import ./intake
 import ./patience
 import ./replies
 import ./requests { Rejection, Request }
@@ -95,31 +96,43 @@ fn answer(
   budget: Budget,
   retention: Retention,
 ) -> Text {
+  give_way_to_reports()
+
   // Large questions take turns, or they'd use up the memory between them. One that's waiting holds
   // only its line, since a parsed request is far larger, and a view keeps old rows alive.
   needed = costs.memory_needed(line, database.state())
   patience.reserve_memory(edit connection, needed) catch listener.EndReason.full { return busy }
-  request = requests.parse(line)
 
   // A view keeps alive every row that's replaced while it's read, which may be all of them. So a
   // question that isn't done in a moment lets go of its view, and starts again when it has a turn.
-  if tasks.limit_waits(quick_time, () => work_out(request, budget, retention)) is some(reply) {
+  if tasks.limit_waits(quick_time, () => work_out(line, budget, retention)) is some(reply) {
     return reply
   }
 
   reply = slots.run_when_free("slow questions", () => max_slow_questions, slow_wait, 1, () => {
-    work_out(request, budget, retention) else fail listener.EndReason.aborted
+    work_out(line, budget, retention) else fail listener.EndReason.aborted
   })
 
   reply else busy
 }
 
+// The intake gets only about one datagram for each round of the tasks that are ready to run, and a
+// reader whose next question has arrived is always ready. So readers stand in line, where they
+// aren't, and the one at its head lets the waiting reports go first.
+fn give_way_to_reports() {
+  slots.run_when_free("questions", () => 1, forever, none, intake.wait_to_catch_up)
+    else fail listener.EndReason.aborted
+}
+
 // Returns none if it's canceled or out of time.
-fn work_out(request: Request, budget: Budget, retention: Retention) -> Text? {
-  // A long period takes a while to merge, and the hosts' reports mustn't wait for it.
+fn work_out(line: [u8], budget: Budget, retention: Retention) -> Text? {
+  // Reports mustn't wait while a long line is parsed, or a long period is merged.
   aging = Aging { now: Clock.now(), retention }
-  view = View(database.state(), budget, request.selection, aging)
-  cores.compute(() => replies.answer(view, request.question, aging))
+  snapshot = database.state()
+  cores.compute(() => {
+    Request { question, selection } = requests.parse(line)
+    replies.answer(View(snapshot, budget, selection, aging), question, aging)
+  })
 }
 
 pub fn send_goodbye(socket: net.Conn, reason: listener.EndReason) {
