@@ -867,3 +867,62 @@ test "a series whose steps cut no closed hour is the same before and after it's 
     check_morning_series()
   })
 }
+
+// The whole tail is `slow`'s, though `old` makes the merged scale too coarse to show it.
+fn with_one_coarse_host(slow_index: Int, coarse: (Int, Int), scenario: fn()) {
+  with_server(() => {
+    set_clock(at("10:30"))
+    for sent in [
+      Sent { ..sent_for("10:00"), host: "fast", buckets: [(5_137, 1_000)] },
+      Sent { ..sent_for("10:00"), host: "slow", buckets: [(slow_index, 20)] },
+      Sent { ..sent_for("10:00"), host: "old", scale: coarse.0, buckets: [(coarse.1, 1)] },
+    ] {
+      expect report(sent) == saved
+    }
+
+    scenario()
+  })
+}
+
+test "a coarse report from outside the tail doesn't change which host TAIL names" {
+  with_one_coarse_host(5_358, (0, 18), () => {
+    expect ask("TAIL 99 1 {period("10:00", "10:01")}") == """
+      OK count=1021 hosts=3 scale=0 rank=1011 low_ns=1048576 high_ns=2097152 tail_hosts=2 lines=1
+      host=slow at_least=0 at_most=20 count=20
+
+      """
+  })
+}
+
+test "a coarse report that may be in the tail doesn't change which host TAIL names" {
+  with_one_coarse_host(6_102, (-2, 5), () => {
+    expect ask("TAIL 99 1 {period("10:00", "10:01")}") == """
+      OK count=1021 hosts=3 scale=-2 rank=1011 low_ns=1048576 high_ns=16777216 tail_hosts=3 lines=1
+      host=slow at_least=0 at_most=20 count=20
+
+      """
+  })
+}
+
+test "TAIL's order is the same once a host's fine and coarse minutes are rolled up" {
+  with_one_coarse_host(5_358, (0, 18), () => {
+    expect report(Sent { ..sent_for("10:01"), host: "slow", scale: 3, buckets: [(167, 1)] })
+      == saved
+    request = "TAIL 99 5 {period("10:00", "11:00")}"
+    reply = """
+      OK count=1022 hosts=3 scale=0 rank=1012 low_ns=1048576 high_ns=2097152 tail_hosts=2 lines=2
+      host=slow at_least=0 at_most=21 count=21
+      host=fast at_least=0 at_most=1000 count=1000
+
+      """
+    expect ask(request) == reply
+    close("reader")
+
+    set_clock(at("12:00"))
+    restart(["--hourly-after", "1h"])
+    wait(2s)
+    restart([])
+    expect report(sent_for("10:00")) == closed
+    expect ask(request) == reply
+  })
+}
