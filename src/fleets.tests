@@ -39,3 +39,50 @@ pub fn true_percentile(latencies: [Int], tenths: Int) -> Int {
       .first_where(x => 1_000 * latencies.count(other => other <= x) >= tenths * latencies.size)
     else panic("the slowest always qualifies")
 }
+
+// One host's histogram, as BUCKETS shows it. Each bucket is its index and its count.
+pub fn own_buckets(host: Str, reply: Str) -> Sent {
+  lines = reply.lines()
+  buckets = lines[1..].map(line => (field(line, "index"), field(line, "count")))
+  Sent { host, scale: field(lines[0], "scale"), buckets }
+}
+
+// The fewest and the most observations that can be slower than a latency at this position.
+fn slower_than(own: Sent, position: Int) -> (Int, Int) {
+  index = position >> (8 - own.scale)
+  (
+    own.buckets.sum(bucket => if bucket.0 > index { bucket.1 } else { 0 }),
+    own.buckets.sum(bucket => if bucket.0 >= index { bucket.1 } else { 0 }),
+  )
+}
+
+// Looks for latencies that give one host as much of the tail as another. Wherever the tail could
+// start, it gives the first host all that it can, and the second only what the rest can't supply.
+fn may_have_as_much(fleet: [Sent], first: Size, second: Size, tail_size: Int) -> Bool {
+  edges = fleet.flat_map(own => {
+    own.buckets.flat_map(bucket => [bucket.0, bucket.0 + 1].map(index => index << (8 - own.scale)))
+  })
+
+  edges.any(position => {
+    ranges = fleet.map(own => slower_than(own, position))
+    wanted = tail_size - ranges.sum(range => range.0)
+    spare = ranges.sum(range => range.1) - tail_size
+    most = min(ranges[first].1, ranges[first].0 + wanted)
+    fewest = max(ranges[second].0, ranges[second].1 - spare)
+    wanted >= 0 and spare >= 0 and most >= fewest
+  })
+}
+
+// Checks that no host comes after one that must have less of the tail. `fleet` has each selected
+// host's own buckets.
+pub fn check_tail_order(reply: Str, fleet: [Sent]) {
+  lines = reply.lines()
+  tail_size = field(lines[0], "count") - field(lines[0], "rank") + 1
+  listed = lines[1..].map(line => {
+    fleet.find_where(own => line.starts_with("host={own.host} ")) else panic("an unknown host")
+  })
+
+  for at, later in listed {
+    for earlier in listed[..at] { expect may_have_as_much(fleet, earlier, later, tail_size) }
+  }
+}

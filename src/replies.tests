@@ -2,8 +2,8 @@
 // the latencies themselves.
 import random
 import ./budgets { Budget }
-import ./fleets { Batch, ask, field, true_percentile }
-import ./senders { at_noon, noon }
+import ./fleets { Batch, ask, check_tail_order, field, own_buckets, true_percentile }
+import ./senders { Sent, at_noon, noon }
 import ./state { State }
 
 // Some fleets are narrow and have many ties, and others cover the whole range.
@@ -132,4 +132,52 @@ test "TAIL never lists a host after one that must have less of the tail" (seed: 
       expect hosts[..at].all(earlier => field(earlier, "at_most") >= fewest)
     }
   }
+}
+
+// The latencies are close enough to share a coarse bucket, and each report has a scale of its own.
+fn mixed_fleet(edit rng: random.Rng) -> List<Batch> {
+  range = 1 << (14 + rng.below(11))
+  List.filled_by(2 + rng.below(7), _ => {
+    (fastest, spread) = ((1 << 20) + rng.below(range), 1 + (range >> rng.below(12)))
+    Batch {
+      host: "host-{rng.below(6)}",
+      minute: noon + rng.below(2),
+      scale: if rng.below(2) == 0 { 8 } else { rng.below(11) - 2 },
+      latencies: List.filled_by(1 + rng.below(1 << rng.below(7)), _ => fastest + rng.below(spread)),
+    }
+  })
+}
+
+fn each_hosts_buckets(fleet: [Batch], state: Frozen<State>, budget: Budget) -> List<Sent> {
+  Set.of(fleet.map(batch => batch.host)).keys().map(host => {
+    own_buckets(host, ask(state, budget, "BUCKETS shop {period} {host}"))
+  })
+}
+
+test "TAIL never lists a host after one that must have less, by their own buckets" (seed: u64) {
+  var rng = random.new(seed)
+  fleet = mixed_fleet(edit rng)
+
+  // The smallest of these leaves eight rows 16 buckets each.
+  budget = Budget { bytes: 3_800 << rng.below(4) }
+  state = collect(fleet, budget, edit rng)
+  own = each_hosts_buckets(fleet, state, budget)
+  for percentile in [0, 50, 90, 99, 100, rng.below(101)] {
+    check_tail_order(ask(state, budget, "TAIL {percentile} 6 shop {period}"), own)
+  }
+}
+
+// So it can't matter how a host's observations are divided among minutes, or if they're rolled up.
+test "TAIL's reply depends on nothing but each host's own buckets" (seed: u64) {
+  var rng = random.new(seed)
+  fleet = mixed_fleet(edit rng)
+  budget = Budget { bytes: 1 << 30 }
+  state = collect(fleet, budget, edit rng)
+  var merged = State.new()
+  for sent in each_hosts_buckets(fleet, state, budget) {
+    expect merged.record(sent.parsed(), at_noon, budget) == :saved
+  }
+
+  request = "TAIL {rng.below(101)} 6 shop {period}"
+  expect ask(state, budget, request) == ask(Frozen.of(merged), budget, request)
 }
