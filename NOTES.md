@@ -13,7 +13,7 @@
 3. The same reports give the same buckets, in whatever order they arrive. Where memory is short, that holds only if no expiry or roll-up falls between them, and a row that was still waiting to be shrunk may keep its precision after either.
 4. The true percentile lies within the bounds that I'm told.
 5. An answer is never finer than the coarsest histogram that went into it.
-6. A host's true share of the slow tail lies within the bounds that I'm told, and no host is listed after one that must have less of it.
+6. A host's true share of the slow tail lies within the bounds that I'm told, and no host is listed after one that must have less of it, as the hosts' own buckets show.
 7. Readers can't stop the collector or keep reports out, however they send their questions, and whether or not they've closed their sending side or left. Each gets all its replies, in order, and I can always tell a whole reply from one that was cut short.
 8. A report that's already too old when it arrives never makes an answer coarser, or gets another report refused.
 9. I'm never given an answer that passes for a whole period's when some of the period has expired.
@@ -35,7 +35,8 @@
 - A reader that has left can't be told from one that has closed its sending side, so it keeps its connection and its place until it's answered or its wait runs out.
 - There are at most as many connections as fit in half of the process's memory limit, at 128 KB each.
 - `--listen` can't have port 0, since UDP and TCP use the same number.
-- Of hosts that are likely to have as much of the tail as each other, TAIL lists the higher `at_least` first, and then goes by name. Its `n` may be from 0 to 2^56.
+- For TAIL's order, a latency may be anywhere in its bucket, and not just at a whole nanosecond. That only matters under a microsecond.
+- Of hosts that are likely to have as much of the tail as each other, which is judged to within about one observation if their scales differ, TAIL lists the higher `at_least` first, and then goes by name. Its `n` may be from 0 to 2^56.
 - Once the collector is full or a host is over its quota, which reports were refused does depend on their order. Rule 3 is about those that were saved.
 - `--keep` goes by the collector's clock, so a clock that jumps ahead removes rows early, and for good. With `--hourly-after` it likewise rolls up the current hour, whose reports then get status 8 even once the clock is right.
 - A question is judged by the clock when its rows are read, so one whose first minute expires while it waits gets `ERR expired`, and one that cuts an hour that closes meanwhile gets `ERR hourly`.

@@ -85,7 +85,8 @@ The reply is `EMPTY` if there are no such observations, `ERR reason` for a bad r
 - `rank` is the percentile's place among the observations, fastest first. Its latency is from `low_ns` to `high_ns`, inclusive.
 - `lines`, if it's there, is how many more lines follow. BUCKETS has one for each bucket that isn't empty.
 
-The *tail* is the observations that are at least as slow as the percentile. TAIL gives the number of hosts that may have some, as `tail_hosts`, and a line for each of the `n` that are likely to have most. Of a host's `count` observations, from `at_least` to `at_most` are in the tail. The difference is those that share the percentile's own bucket. To rank the hosts, each observation in that bucket is given the same chance of being in the tail.
+The *tail* is the observations that are at least as slow as the percentile. TAIL gives the number of hosts that may have some, as `tail_hosts`, and a line for each of the `n` that are likely to have most. Of a host's `count` observations, from `at_least` to `at_most` are in the tail. The difference is those that share the percentile's own bucket.
+No host is listed after one that must have less of the tail, whatever latencies lie behind what BUCKETS shows for each host alone. If it shows them all at the same scale, they're ranked by giving each observation in the percentile's bucket the same chance of being in the tail. Otherwise each host's observations are taken to fill its own buckets evenly, so the order can tell hosts apart where the bounds can't. That takes two to three times as long.
 
 ### A percentile step by step
 SERIES gives a percentile for each step of the period, for a chart. `step` is a whole number of minutes from 1 to 10,080, and any other gets `ERR bad_step`. The first step starts at `from`, and the last stops at `until`, so it may be shorter. A period of more than 10,080 steps gets `ERR too_many_steps`.
@@ -170,12 +171,12 @@ A *row* is one host's histogram for one service and minute, or for an hour that'
 - The merged histogram has the observations of every selected row once, and counts each of their hosts once. It's no finer than any of those rows, and no coarser than the coarsest of them once they're shrunk to their share.
 - The rank is the nearest rank. For any latencies that the merged histogram could have come from, the one with that rank is from `low_ns` to `high_ns`. Neither is more than a nanosecond outside its bucket. The table of edges behind that is checked by exact arithmetic in each build.
 - A row's true number of observations in the tail is within its two bounds, which differ by just those in the percentile's own bucket. A host's `at_least`, `at_most` and `count` are the sums over its selected rows.
-- TAIL ranks each host that may be in the tail once. No host should come after one that must have less of the tail, but that's proved only as far as the merged scale can tell. One coarse histogram can put a busy host with none of the tail ahead of the host that has all of it (see REVIEWS.md).
+- TAIL ranks each host that may be in the tail once. For any two, the hosts' own buckets allow a tail in which the earlier has at least as many as the later. That the hosts' counts add up to the percentile's bucket, and that the percentile could be where the ranking puts it, are checked on every call.
 - A SERIES' steps follow each other, and each minute of the period is in exactly one. Each step that has observations gets the numbers that PERCENTILE would give for it, earliest first, and all are read at one moment. That their counts add up to the whole period's is only tested.
 
 ## What's only tested
 - Which rows belong to a service and period, since that's a range of the store's keys. Picking the named hosts from them is proved. The tests of a SERIES' counts include reports that arrive meanwhile.
-- Reading datagrams and requests, passing the proved numbers on to the reply and writing it, the rest of TAIL's order and keeping its first `n` hosts, and that `ERR expired` and `ERR hourly` are the replies for just the periods that call for them, with the right times. Random histories of several services, with repeats, full memory, expiry, roll-ups and a clock that moves both ways, go through all of that, and each reply is compared with the raw latencies.
+- Reading datagrams and requests, passing the proved numbers on to the reply and writing it, the rest of TAIL's order and keeping its first `n` hosts, and that `ERR expired` and `ERR hourly` are the replies for just the periods that call for them, with the right times. Random histories of several services, with repeats, full memory, expiry, roll-ups and a clock that moves both ways, go through all of that, and each reply is compared with the raw latencies. TAIL's order is also compared with what BUCKETS shows for each host.
 - That reports and questions are judged by the collector's real clock, `--keep` and `--hourly-after`.
 - Which status any other refusal gets, and that a repeat is acknowledged as saved.
 - That old rows do get removed, and no sooner than the sections Expiry and Hours say, that large ones get shrunk, and that their memory is given back.

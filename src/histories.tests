@@ -4,7 +4,7 @@
 import random
 import ./aging { Aging, Retention }
 import ./budgets { Budget, Usage }
-import ./fleets { Batch, ask, bucket_index, field, true_percentile }
+import ./fleets { Batch, ask, bucket_index, check_tail_order, field, own_buckets, true_percentile }
 import ./reports { Status }
 import ./senders { at_noon, noon }
 import ./state { State }
@@ -131,7 +131,8 @@ fn finest_that_fits(batches: [Batch], share: Int) -> Int {
   scale
 }
 
-// Returns the lines that TAIL has to list, when the percentile has this bucket and rank.
+// Returns the lines that TAIL has to list, when the percentile has this bucket and rank. They're in
+// the order that's right if every host has this scale.
 fn tail_lines(batches: [Batch], scale: Int, index: Int, rank: Int) -> List<Text> {
   sorted = latencies_of(batches).map(latency => bucket_index(latency, scale)).sorted()
   in_bucket = sorted.count(other => other == index)
@@ -225,7 +226,8 @@ fn Model.check_random_question(self, state: Frozen<State>, edit rng: random.Rng)
   from = pick(period_ends[..period_ends.size - 1] + [noon, noon + 60], edit rng)
   until = pick(period_ends.filter(end => end > from), edit rng)
   named = List.filled_by(rng.below(3), _ => pick(hosts, edit rng))
-  selection = "{service} {time_text(from)} {time_text(until)} {named.join(" ")}"
+  period = "{service} {time_text(from)} {time_text(until)}"
+  selection = "{period} {named.join(" ")}"
   tenths = pick([0, 500, 1_000, rng.below(1_000)], edit rng)
   percentile = "{tenths / 10}.{tenths % 10}"
   chosen = @batches().filter(batch => {
@@ -258,7 +260,20 @@ fn Model.check_random_question(self, state: Frozen<State>, edit rng: random.Rng)
   suppliers = tail_lines(chosen, scale, index, rank_of(latencies, tenths))
   expect field(lines[0], "tail_hosts") == suppliers.size
   expect field(lines[0], "lines") == lines.size - 1
-  expect lines[1..].join("\n") == suppliers.first_items(2).join("\n")
+
+  whole_tail = ask(state, @budget, "TAIL {percentile} 3 {selection}", @aging)
+  listed = whole_tail.lines()[1..].map(line => "{line}")
+  expect lines[1..].join("\n") == listed.first_items(2).join("\n")
+  fleet = Set.of(chosen.map(batch => batch.host)).keys().map(host => {
+    own_buckets(host, ask(state, @budget, "BUCKETS {period} {host}", @aging))
+  })
+
+  check_tail_order(whole_tail, fleet)
+  if fleet.all(own => own.scale == scale) {
+    expect listed == suppliers
+  } else {
+    expect listed.sorted() == suppliers.sorted()
+  }
 
   buckets = ask(state, @budget, "BUCKETS {selection}", @aging)
   expect buckets.lines()[1..].map(line => (field(line, "index"), field(line, "count")))

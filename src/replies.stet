@@ -107,6 +107,6 @@ fn point_line(point: Point) -> Text {
 }
 
 fn tail_line(tail: HostTail) -> Text {
-  HostTail { host, share } = tail
+  HostTail { host, share, narrowed: _ } = tail
   "host={host} at_least={share.at_least} at_most={share.at_most} count={share.total}"
 }

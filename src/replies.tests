@@ -181,3 +181,42 @@ test "TAIL's reply depends on nothing but each host's own buckets" (seed: u64) {
   request = "TAIL {rng.below(101)} 6 shop {period}"
   expect ask(state, budget, request) == ask(Frozen.of(merged), budget, request)
 }
+
+test "if the hosts' own scales are the same, TAIL's order follows from its own lines" (seed: u64) {
+  var rng = random.new(seed)
+  scale = rng.below(11) - 2
+  fleet = mixed_fleet(edit rng).flat_map(batch => {
+    [Batch { ..batch, scale: max(batch.scale, scale) }, Batch { ..batch, minute: noon, scale }]
+  })
+
+  budget = Budget { bytes: 1 << 30 }
+  reply = ask(collect(fleet, budget, edit rng), budget, "TAIL {rng.below(101)} 6 shop {period}")
+  lines = reply.lines()
+  hosts = lines[1..]
+  tail_size = field(lines[0], "count") - field(lines[0], "rank") + 1
+  wanted = tail_size - hosts.sum(host => field(host, "at_least"))
+  spare = hosts.sum(host => field(host, "at_most")) - tail_size
+  ranks = hosts.map(host => {
+    (at_least, at_most) = (field(host, "at_least"), field(host, "at_most"))
+    (-(at_least * spare + at_most * wanted), -at_least, "{host}")
+  })
+
+  expect ranks.is_sorted()
+}
+
+// The other two do fill that bucket evenly, with half as many and half as many again.
+test "a coarse host's observations are taken to fill its bucket evenly" {
+  var state = State.new()
+  budget = Budget { bytes: 1 << 30 }
+  for sent in [
+    Sent { host: "coarse", buckets: [(20, 2 * 256)] },
+    Sent { host: "fewer", scale: 8, buckets: List.filled_by(256, i => (5_120 + i, 1)) },
+    Sent { host: "more", scale: 8, buckets: List.filled_by(256, i => (5_120 + i, 3)) },
+  ] {
+    expect state.record(sent.parsed(), at_noon, budget) == :saved
+  }
+
+  reply = ask(Frozen.of(state), budget, "TAIL {each(1, 50, 99)} 3 shop {period}")
+  expect reply.lines()[1..].map(line => line.cut(' ').0)
+    == ["host=more", "host=coarse", "host=fewer"]
+}

@@ -1,27 +1,42 @@
 // Finds the hosts that supply the slow tail, which is the observations that are at least as slow as
 // a percentile.
+//
+// A host's bounds are at the merged scale, but its place in the order isn't. One coarse host would
+// then hide what the others' own buckets show.
+part spreads, proofs/tails
+
 import ./histograms { Histogram }
 import ./queries { Estimate }
 import ./reports { Name }
 import ./state { SeenRow, Tally, View, seen_count_from }
-import ./scales { Position, is_edge }
+import ./scales { Position, Scale, bucket_start, is_edge, width }
 
 // Of `total` observations, from `at_least` to `at_most` are in the tail. The difference is those in
-// the percentile's own bucket, which could be on either side of it.
-pub data TailShare { at_least: Int = 0, at_most: Int = 0, total: Int = 0 }
+// the percentile's own bucket, which could be on either side of it. `scale` is the coarsest among
+// their histograms.
+pub data TailShare {
+  at_least: Int = 0,
+  at_most: Int = 0,
+  total: Int = 0,
+  scale: Scale = scales.finest,
+}
 
-pub data HostTail { host: Name, share: TailShare }
+// The reader is told `share`. The order goes by `narrowed`, which is the part of that range that's
+// likely, given the hosts' own buckets.
+pub data HostTail { host: Name, share: TailShare, narrowed: TailShare }
 
-// Each of the histogram's buckets has to lie inside one of the estimate's.
-pub fn tail_share(histogram: Histogram, estimate: Estimate) -> TailShare {
-  require estimate.scale <= histogram.scale
+// The percentile is in the bucket with this start and scale. Each of the histogram's buckets has to
+// lie inside one of that scale's.
+pub fn tail_share(histogram: Histogram, start: Position, scale: Scale) -> TailShare {
+  require scale <= histogram.scale, start % width(scale) == 0
 
+  spec end = start + width(scale)
   claim result.at_least <= result.at_most
 
   // Wherever in its bucket the percentile is, the host's true tail is within the bounds.
   claim every observations: List<Position> {
     every truth: Position {
-      if histogram.describes(observations) and estimate.covers(truth) {
+      if histogram.describes(observations) and start <= truth < end {
         observations.count(each => each > truth) >= result.at_least
           and observations.count(each => each >= truth) <= result.at_most
       }
@@ -32,15 +47,16 @@ pub fn tail_share(histogram: Histogram, estimate: Estimate) -> TailShare {
   claim every observations: List<Position> {
     if histogram.describes(observations) {
       result.total == observations.size
-        and result.at_most == observations.count(each => each >= estimate.start)
-        and result.at_most - result.at_least == observations.count(each => estimate.covers(each))
+        and result.at_most == observations.count(each => each >= start)
+        and result.at_most - result.at_least == observations.count(each => start <= each < end)
     }
   }
 
   TailShare {
-    at_least: histogram.count_from(estimate.end()),
-    at_most: histogram.count_from(estimate.start),
+    at_least: histogram.count_from(start + width(scale)),
+    at_most: histogram.count_from(start),
     total: histogram.total,
+    scale: histogram.scale,
   }
 }
 
@@ -48,12 +64,17 @@ fn TailShare.add(edit self, other: TailShare) {
   @at_least += other.at_least
   @at_most += other.at_most
   @total += other.total
+  @scale = min(@scale, other.scale)
 }
 
-// The likely number in the tail, times `estimate.count` to keep it whole. Each observation in the
-// percentile's own bucket is taken to have the same chance of being in the tail.
-fn TailShare.weight(self, estimate: Estimate) -> i128 {
-  i128(@at_least) * estimate.count + i128(@at_most - @at_least) * estimate.tail_count
+// Of the `count` observations that could be on either side of the percentile, `tail_count` are in
+// the tail.
+data Undecided { count: Int, tail_count: Int } where 1 <= tail_count <= count
+
+// The likely number in the tail, times `undecided.count` to keep it whole. Each undecided
+// observation is taken to have the same chance of being in the tail.
+fn TailShare.weight(self, undecided: Undecided) -> i128 {
+  i128(@at_least) * undecided.count + i128(@at_most - @at_least) * undecided.tail_count
 }
 
 // The fewest that a host can have in the tail, since the others have only so many in that bucket.
@@ -62,22 +83,126 @@ spec fn TailShare.fewest(self, estimate: Estimate) -> Int {
   @at_least + max(estimate.tail_count - from_others, 0)
 }
 
-type HostShares { estimate: Estimate, shares: Map<Name, TailShare>, rows: ProofOnly<List<SeenRow>> }
-  claim every row in @rows { @estimate.scale <= row.histogram.scale }
+// Each host is judged by the bucket that covers `position`, at its scale in `known` or else at
+// `scale`.
+data Cut { position: Position, scale: Scale, known: read Map<Name, TailShare> }
+
+fn Cut.scale_for(self, host: Name) -> Scale { @known.get(host)?.scale else @scale }
+
+fn Cut.start_for(self, host: Name) -> Position { bucket_start(@position, @scale_for(host)) }
+
+spec fn Cut.end_for(self, host: Name) -> Int { @start_for(host) + width(@scale_for(host)) }
+
+type HostShares { cut: Cut, shares: Map<Name, TailShare>, rows: ProofOnly<List<SeenRow>> }
+  claim every row in @rows { @cut.scale_for(row.key.2) <= row.histogram.scale }
   claim every host: Name {
     share = @shares.get(host) else TailShare {}
     share.total == seen_count_from(@rows, host, 0)
-      and share.at_most == seen_count_from(@rows, host, @estimate.start)
-      and share.at_least == seen_count_from(@rows, host, @estimate.end())
+      and share.at_most == seen_count_from(@rows, host, @cut.start_for(host))
+      and share.at_least == seen_count_from(@rows, host, @cut.end_for(host))
       and share.at_least <= share.at_most
+  }
+  claim every host, share in @shares { @cut.scale_for(host) <= share.scale }
+  claim every host, share in @shares {
+    share.scale == scales.finest
+      or any row in @rows { row.key.2 == host and row.histogram.scale == share.scale }
   }
 
 HostShares is Tally {
   spec fn rows(self) -> [SeenRow] { @rows }
 
   fn add(edit self, row: SeenRow) {
-    @shares.get_or_insert(row.key.2, TailShare {}).add(tail_share(row.histogram, @estimate))
+    host = row.key.2
+    share = tail_share(row.histogram, @cut.start_for(host), @cut.scale_for(host))
+    @shares.get_or_insert(host, TailShare {}).add(share)
     @rows = proof_only(@rows + [row])
+  }
+}
+
+// Whether a host's scale is no coarser than one of its selected rows has to be.
+spec fn is_own_scale(view: View, host: Name, scale: Scale) -> Bool {
+  scale == scales.finest or any row: SeenRow {
+    view.selects(row.key)
+      and view.is_fitted(row)
+      and row.key.2 == host
+      and row.histogram.scale == scale
+  }
+}
+
+fn host_shares(view: View, cut: Cut) -> Map<Name, TailShare> {
+  claim every host: Name {
+    share = result.get(host) else TailShare {}
+    share.total == view.host_count_from(host, 0)
+      and share.at_most == view.host_count_from(host, cut.start_for(host))
+      and share.at_least == view.host_count_from(host, cut.end_for(host))
+      and share.at_least <= share.at_most
+  }
+
+  claim every host, share in result {
+    cut.scale_for(host) <= share.scale and is_own_scale(view, host, share.scale)
+  }
+
+  var tally = HostShares { cut, shares: Map(), rows: proof_only([]) }
+  view.add_rows_to(edit tally)
+  prove every host: Name {
+    share = tally.shares.get(host) else TailShare {}
+    share.total == view.host_count_from(host, 0)
+      and share.at_most == view.host_count_from(host, cut.start_for(host))
+      and share.at_least == view.host_count_from(host, cut.end_for(host))
+  } by {
+    // Shrinking a row changes none of these three counts, since each starts at one of its edges.
+    ends_are_edges(cut.start_for(host), cut.scale_for(host), tally.rows, host)
+    view.host_counts_agree(tally.rows, host, 0)
+    view.host_counts_agree(tally.rows, host, cut.start_for(host))
+    view.host_counts_agree(tally.rows, host, cut.end_for(host))
+  }
+
+  tally.shares
+}
+
+// Whether this is the host's share at the merged scale.
+spec fn TailShare.is_of(self, host: Name, view: View, estimate: Estimate) -> Bool {
+  @total == view.host_count_from(host, 0)
+    and @at_most == view.host_count_from(host, estimate.start)
+    and @at_least == view.host_count_from(host, estimate.end())
+    and @at_least <= @at_most
+    and estimate.scale <= @scale
+    and is_own_scale(view, host, @scale)
+}
+
+fn merged_shares(view: View, estimate: Estimate) -> Map<Name, TailShare> {
+  claim every host, share in result { share.is_of(host, view, estimate) }
+  claim every host: Name {
+    result.has(host) or view.host_count_from(host, estimate.start) == 0
+  }
+
+  host_shares(view, Cut { position: estimate.start, scale: estimate.scale, known: Map() })
+}
+
+// Whether the host's own buckets let it have any number in `narrowed` that are slower than a
+// latency at this position.
+spec fn HostTail.is_possible_at(self, view: View, position: Position) -> Bool {
+  start = bucket_start(position, @share.scale)
+  is_own_scale(view, @host, @share.scale)
+    and view.host_count_from(@host, start + width(@share.scale)) <= @narrowed.at_least
+    and @narrowed.at_most <= view.host_count_from(@host, start)
+}
+
+spec fn HostTail.is_narrowed(self) -> Bool {
+  @share.at_least <= @narrowed.at_least <= @narrowed.at_most <= @share.at_most
+}
+
+// Whether the tail can be made up of a number in each host's `narrowed`, and for any two hosts, in
+// a way that gives the earlier at least as many as the later.
+spec fn is_possible_order(tails: [HostTail], estimate: Estimate) -> Bool {
+  tail_size = estimate.tail_count + tails.sum(tail => tail.share.at_least)
+  wanted = tail_size - tails.sum(tail => tail.narrowed.at_least)
+  spare = tails.sum(tail => tail.narrowed.at_most) - tail_size
+  wanted >= 1 and spare >= 0 and every later in 0..tails.size {
+    every earlier in 0..later {
+      min(tails[earlier].narrowed.at_most, tails[earlier].narrowed.at_least + wanted)
+        >= max(tails[later].narrowed.at_least, tails[later].narrowed.at_most - spare)
+    }
   }
 }
 
@@ -98,85 +223,80 @@ pub fn suppliers(view: View, estimate: Estimate) -> List<HostTail> {
     (any tail in result { tail.host == host }) == (view.host_count_from(host, estimate.start) > 0)
   }
 
-  // No host comes after one that must have less of the tail.
+  // No host comes after one that must have less of the tail, by the bounds that the reader is told.
   claim every later in 0..result.size {
     every earlier in 0..later {
       result[earlier].share.at_most >= result[later].share.fewest(estimate)
     }
   }
 
-  var tally = HostShares { estimate, shares: Map(), rows: proof_only([]) }
-  view.add_rows_to(edit tally)
-  proof ends_are_edges(estimate, tally.rows)
-  prove every host: Name {
-    share = tally.shares.get(host) else TailShare {}
-    share.total == view.host_count_from(host, 0)
-      and share.at_most == view.host_count_from(host, estimate.start)
-      and share.at_least == view.host_count_from(host, estimate.end())
-  } by {
-    // Shrinking a row changes none of these three counts, since each starts at one of its edges.
-    view.host_counts_agree(tally.rows, host, 0)
-    view.host_counts_agree(tally.rows, host, estimate.start)
-    view.host_counts_agree(tally.rows, host, estimate.end())
+  // Nor does one by the hosts' own buckets.
+  claim is_possible_order(result, estimate)
+  claim any position: Position {
+    estimate.covers(position) and every tail in result { tail.is_possible_at(view, position) }
   }
 
-  tails = largest_first(tally.shares, estimate)
-  prove every later in 0..tails.size {
-    every earlier in 0..later {
-      tails[earlier].share.at_most >= tails[later].share.fewest(estimate)
-    }
-  } by {
-    heavier_may_have_more(tails[earlier].share, tails[later].share, estimate)
+  shares = merged_shares(view, estimate)
+  var tails = candidates(shares)
+  spec var cut_at = estimate.start
+  if shares.any((_, share) => share.scale != estimate.scale) {
+    position = likely_position(view, estimate, shares)
+    narrow(edit tails, view, estimate, shares, position)
+    spec cut_at = position
   }
 
+  prove every tail in tails { tail.is_possible_at(view, cut_at) }
+  sort_largest_first(edit tails, estimate)
+  prove estimate.covers(cut_at) and every tail in tails { tail.is_possible_at(view, cut_at) }
   tails
 }
 
-fn largest_first(shares: Map<Name, TailShare>, estimate: Estimate) -> List<HostTail> {
+fn candidates(shares: Map<Name, TailShare>) -> List<HostTail> {
   claim every tail in result {
-    shares.get(tail.host) == tail.share and tail.share.at_most > 0
+    shares.get(tail.host) == tail.share and tail.share.at_most > 0 and tail.narrowed == tail.share
   }
 
-  claim every host, share in shares { share.at_most <= 0 or result.has(HostTail { host, share }) }
-  claim result.all_distinct(tail => tail.host)
-  claim every later in 0..result.size {
-    every earlier in 0..later {
-      result[earlier].share.weight(estimate) >= result[later].share.weight(estimate)
-    }
+  claim every host, share in shares {
+    share.at_most <= 0 or result.has(HostTail { host, share, narrowed: share })
   }
+
+  claim result.all_distinct(tail => tail.host)
 
   var tails = List<HostTail>()
   for host, share in shares {
     invariant every tail in tails {
-      shares.get(tail.host) == tail.share and tail.share.at_most > 0 and not _rest.has(tail.host)
+      shares.get(tail.host) == tail.share
+        and tail.share.at_most > 0
+        and tail.narrowed == tail.share
+        and not _rest.has(tail.host)
     }
 
     invariant tails.all_distinct(tail => tail.host)
 
-    if share.at_most > 0 { tails.push(HostTail { host, share }) }
+    if share.at_most > 0 { tails.push(HostTail { host, share, narrowed: share }) }
   }
 
-  tails.sort_by(tail => (-tail.share.weight(estimate), -tail.share.at_least, tail.host[..]))
   tails
 }
 
-proof fn ends_are_edges(estimate: Estimate, rows: [SeenRow]) {
-  require every row in rows { estimate.scale <= row.histogram.scale }
+fn sort_largest_first(edit tails: List<HostTail>, estimate: Estimate) {
+  proved require every tail in tails { tail.is_narrowed() }
+  require tails.sum(tail => tail.share.at_most - tail.share.at_least) == estimate.count
 
-  claim every row in rows {
-    is_edge(estimate.start, row.histogram.scale) and is_edge(estimate.end(), row.histogram.scale)
-  } by {
-    scales.coarse_edges_are_fine_edges(estimate.scale, row.histogram.scale)
+  claim is_permutation(tails, old tails)
+  claim is_possible_order(tails, estimate)
+  claim every later in 0..tails.size {
+    every earlier in 0..later {
+      tails[earlier].share.at_most >= tails[later].share.fewest(estimate)
+    }
   }
-}
 
-proof fn heavier_may_have_more(heavier: TailShare, lighter: TailShare, estimate: Estimate) {
-  require heavier.at_least <= heavier.at_most, lighter.at_least <= lighter.at_most
-  require heavier.weight(estimate) >= lighter.weight(estimate)
+  decided = tails.sum(tail => tail.narrowed.at_least - tail.share.at_least)
+  undecided = Undecided {
+    count: tails.sum(tail => tail.narrowed.at_most - tail.narrowed.at_least),
+    tail_count: estimate.tail_count - decided,
+  }
 
-  claim heavier.at_most >= lighter.fewest(estimate)
-
-  // A host's likely number is between the fewest and the most that it can have.
-  prove heavier.weight(estimate) <= heavier.at_most * estimate.count
-  prove lighter.weight(estimate) >= lighter.fewest(estimate) * estimate.count
+  tails.sort_by(tail => (-tail.narrowed.weight(undecided), -tail.share.at_least, tail.host[..]))
+  proof heaviest_first_is_possible(tails, estimate, undecided)
 }

@@ -79,7 +79,11 @@ fn check_long_period(port: net.Port) {
   stop_server(server)
 }
 
-fn host_report(host: Int) -> List<u8> { datagram("shop", "web-{host}", noon, 6_000, 1) }
+// TAIL takes the most memory when the hosts' scales differ.
+fn host_report(host: Int) -> List<u8> {
+  halvings = host % 9
+  datagram("shop", "web-{host}", noon, 6_000 >> halvings, 1, scale: u8(8 - halvings))
+}
 
 // New hosts report until they're refused. Returns how many were saved.
 fn fill_with_hosts(port: net.Port) -> Int {

@@ -32,7 +32,10 @@ pub proof fn View.counts_agree(self, rows: [SeenRow], edge: Int) {
 }
 
 pub proof fn View.host_counts_agree(self, rows: [SeenRow], host: Name, edge: Int) {
-  require @is_read_as(rows), every row in rows { scales.is_edge(edge, row.histogram.scale) }
+  require @is_read_as(rows)
+  require every row in rows {
+    row.key.2 != host or scales.is_edge(edge, row.histogram.scale)
+  }
 
   claim seen_count_from(rows, host, edge) == @host_count_from(host, edge)
 
@@ -47,4 +50,10 @@ pub proof fn View.host_counts_agree(self, rows: [SeenRow], host: Name, edge: Int
   } else {
     0
   })
+}
+
+pub proof fn View.later_edges_have_fewer(self, host: Name, earlier: Int, later: Int) {
+  require earlier <= later
+
+  claim @host_count_from(host, later) <= @host_count_from(host, earlier)
 }

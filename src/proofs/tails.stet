@@ -1,0 +1,86 @@
+// The lemmas behind `suppliers`.
+part of tails
+
+proof fn ends_are_edges(start: Position, scale: Scale, rows: [SeenRow], host: Name) {
+  require start % width(scale) == 0
+  require every row in rows { row.key.2 != host or scale <= row.histogram.scale }
+
+  claim every row in rows {
+    row.key.2 != host
+      or (is_edge(start, row.histogram.scale)
+        and is_edge(start + width(scale), row.histogram.scale))
+  } by {
+    if row.key.2 == host {
+      scales.coarse_edges_are_fine_edges(scale, row.histogram.scale)
+    }
+  }
+}
+
+proof fn own_bucket_is_narrower(
+  view: View,
+  host: Name,
+  estimate: Estimate,
+  position: Position,
+  scale: Scale,
+) {
+  require estimate.covers(position), estimate.scale <= scale
+
+  spec start = bucket_start(position, scale)
+  claim view.host_count_from(host, start) <= view.host_count_from(host, estimate.start)
+  claim view.host_count_from(host, estimate.end())
+    <= view.host_count_from(host, start + width(scale))
+
+  scales.coarse_edges_are_fine_edges(estimate.scale, scale)
+  view.later_edges_have_fewer(host, estimate.start, start)
+  view.later_edges_have_fewer(host, start + width(scale), estimate.end())
+}
+
+// A host's likely number is between the fewest and the most that it can have.
+proof fn heavier_may_have_more(heavier: TailShare, lighter: TailShare, undecided: Undecided) {
+  require 0 <= heavier.at_most - heavier.at_least <= undecided.count
+  require 0 <= lighter.at_most - lighter.at_least <= undecided.count
+  require heavier.weight(undecided) >= lighter.weight(undecided)
+
+  spec most = min(heavier.at_most, heavier.at_least + undecided.tail_count)
+  spec fewest = max(lighter.at_least, lighter.at_most - (undecided.count - undecided.tail_count))
+  claim most >= fewest
+
+  prove heavier.weight(undecided) <= most * undecided.count
+  prove lighter.weight(undecided) >= fewest * undecided.count
+}
+
+proof fn heaviest_first_is_possible(tails: [HostTail], estimate: Estimate, undecided: Undecided) {
+  require every tail in tails { tail.is_narrowed() }
+  require tails.sum(tail => tail.share.at_most - tail.share.at_least) == estimate.count
+  require undecided.count == tails.sum(tail => tail.narrowed.at_most - tail.narrowed.at_least)
+  require undecided.tail_count
+    == estimate.tail_count - tails.sum(tail => tail.narrowed.at_least - tail.share.at_least)
+  require every later in 0..tails.size {
+    every earlier in 0..later {
+      tails[earlier].narrowed.weight(undecided) >= tails[later].narrowed.weight(undecided)
+    }
+  }
+
+  claim is_possible_order(tails, estimate)
+  claim every later in 0..tails.size {
+    every earlier in 0..later {
+      tails[earlier].share.at_most >= tails[later].share.fewest(estimate)
+    }
+  }
+
+  spec spare = undecided.count - undecided.tail_count
+  prove every later in 0..tails.size {
+    every earlier in 0..later {
+      min(tails[earlier].narrowed.at_most, tails[earlier].narrowed.at_least + undecided.tail_count)
+        >= max(tails[later].narrowed.at_least, tails[later].narrowed.at_most - spare)
+    }
+  } by {
+    heavier_may_have_more(tails[earlier].narrowed, tails[later].narrowed, undecided)
+  }
+
+  prove estimate.count - estimate.tail_count - spare
+    == tails.sum(tail => tail.share.at_most - tail.narrowed.at_most)
+  prove every tail in tails {
+    tail.share.at_most - tail.narrowed.at_most <= estimate.count - estimate.tail_count - spare
+  }
+}
