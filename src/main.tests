@@ -926,3 +926,37 @@ test "TAIL's order is the same once a host's fine and coarse minutes are rolled 
     expect ask(request) == reply
   })
 }
+
+// One host has 2,000 buckets, which any small `--memory` would combine.
+fn with_a_fine_minute(scenario: fn()) {
+  with_server(() => {
+    restart(["--memory", "512M"])
+    set_clock(at("10:30"))
+    sent = Sent { ..sent_for("10:00"), buckets: List.filled_by(2_000, i => (5_000 + i, 1)) }
+    expect report(sent) == saved
+    scenario()
+  })
+}
+
+fn check_fine_median() {
+  expect ask("PERCENTILE 50 {period("10:00", "10:01")}")
+    == "OK count=2000 hosts=1 scale=8 rank=1000 low_ns=11329601 high_ns=11360319\n"
+  close("reader")
+}
+
+test "--memory with no unit is refused, with an example, and coarsens nothing" {
+  with_a_fine_minute(() => {
+    for size in ["512", "536870912"] {
+      since = checkpoint()
+      restart(["--memory", size])
+      wait(3s)
+      expect since.exit_codes().last() == 2
+      expect since.log_lines().any(line => line.contains("512M"))
+    }
+
+    for size in ["512M", "536870912B"] {
+      restart(["--memory", size])
+      check_fine_median()
+    }
+  })
+}
