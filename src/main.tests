@@ -960,3 +960,28 @@ test "--memory with no unit is refused, with an example, and coarsens nothing" {
     }
   })
 }
+
+// Each of these options throws data away, so a guess at its unit couldn't be undone.
+test "no option takes a number without its unit, however it's written" {
+  with_a_fine_minute(() => {
+    option = each("--memory", "--keep", "--hourly-after")
+    for number in ["1", "0512", "512 ", "512.", "512.0", "5e2", "129E6", "99999999999999"] {
+      since = checkpoint()
+      restart([option, number])
+      wait(2s)
+      expect since.exit_codes().last() == 2
+    }
+
+    restart([])
+    check_fine_median()
+  })
+}
+
+test "--memory takes a size with any unit" {
+  with_a_fine_minute(() => {
+    for size in ["1000000B", "1e6b", "900k", "512m", "512 MB", "0.5GiB", "64Mi"] {
+      restart(["--memory", size])
+      check_fine_median()
+    }
+  })
+}
