@@ -101,7 +101,7 @@ from=2027-01-06T10:03:00.000Z until=2027-01-06T10:05:00.000Z count=10 hosts=1 sc
 There's a line for each step that has observations, earliest first. Its fields are for that step alone, so a coarse histogram widens only its own step's bounds. All the lines are read at one moment, and their counts add up to the first line's, even while reports arrive. With `--hourly-after`, no step may start or end inside a closed hour (see Hours).
 
 ## Memory
-The collector keeps a histogram for each service, minute and host, or just one for a host's hour that's rolled up. `--memory` says how much they may use, and is a quarter of the process's limit (`STET_MEMORY`, or else the container's or the machine's) unless you set it lower. Each gets an equal share of buckets, rounded down to a power of two, and one that has more is coarsened until it fits. Once they can't all have 16 buckets, new reports are refused. The log says whenever the share changes.
+The collector keeps a histogram for each service, minute and host, or just one for a host's hour that's rolled up. `--memory` says how much they may use, and is a quarter of the process's limit (`STET_MEMORY`, or else the container's or the machine's) unless you set it lower. It needs a unit, as in `512M` or `536870912B`. Each histogram gets an equal share of buckets, rounded down to a power of two, and one that has more is coarsened until it fits. Once they can't all have 16 buckets, new reports are refused. The log says whenever the share changes.
 
 Readers use the memory that's left. A large question waits until there's enough for its answer, and gets `ERR busy` if that takes too long. If other readers' unread replies hold the memory, too long can be a second, so ask again. A request of over 32 KB also waits its turn to be read, and a question that takes over 20 ms waits its turn to be answered. A new connection also gets `ERR busy` if there are too many. A reader that stops reading a large reply is disconnected after a minute, or after two seconds if memory is short. So a reply is whole only when its last line has arrived, with the newline.
 

@@ -32,6 +32,12 @@ data Options is cli.Cli {
 fn memory_budget(requested: Text?) -> Budget {
   most = (runtime.read(:memory_limit) else assumed_memory_limit) / 4
   size = requested else return Budget { bytes: most }
+
+  // The parser would take a bare number as bytes, and so little memory coarsens every row for good.
+  if not (size.bytes.last() is some(last) and last.is_letter()) {
+    fail cli.invalid("fleet-latency", "--memory has to be a size with a unit, such as 512M")
+  }
+
   if settings.SizeBase.binary.parse_size(size) is some(bytes) and 0 < bytes <= most {
     return Budget { bytes }
   }
