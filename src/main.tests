@@ -985,3 +985,45 @@ test "--memory takes a size with any unit" {
     }
   })
 }
+
+// The collector is filled with minutes from 10:00 to 10:59, and restarted at 13:00 with this
+// `--keep`.
+fn with_full_collector(keep: Str, scenario: fn()) {
+  with_server(() => {
+    restart(["--memory", "1M"])
+    set_clock(at("13:00"))
+    fill_with_minutes()
+    restart(["--memory", "1M", "--keep", keep])
+    scenario()
+  })
+}
+
+test "expired rows don't get a current report refused as full, or coarsened" {
+  set_time_limit(120s)
+  with_full_collector("1h", () => {
+    buckets = List.filled_by(300, i => (6_000 + i, 1))
+    _ = tasks.map_index(40, host => {
+      _ = tasks.sleep(250ms * host)
+      sent = Sent { ..sent_for("13:00"), service: "new", host: "web-{host}", buckets }
+      var status = report(sent, socket: "s{host}")
+      while status == try_again and tasks.sleep(100ms) is :woke {
+        status = report(sent, socket: "s{host}")
+      }
+
+      expect status == saved
+    })
+
+    expect ask("PERCENTILE 50 new {at("13:00")} {at("13:01")}")
+      .starts_with("OK count=12000 hosts=40 scale=8 ")
+  })
+}
+
+test "a collector that's full of rows that haven't expired still says so" {
+  set_time_limit(120s)
+  with_full_collector("168h", () => {
+    for _ in 0..2 {
+      expect report(Sent { ..sent_for("13:00"), host: "web-99" }) == full
+      wait(2s)
+    }
+  })
+}
