@@ -189,6 +189,13 @@ pub fn State.record(edit self, report: Report, aging: Aging, budget: Budget) -> 
   claim (result == :expired)
     == (report.histogram.total > 0 and (old self).has_expired(report.minute, aging))
 
+  // Rows that have expired never get it refused as full, or make its row coarser.
+  spec has_expired_rows = (old self).holds_expired_row(aging)
+  claim if has_expired_rows { result != :full }
+  claim if has_expired_rows and is_counted_now {
+    @row_for(report).histogram.scale == min(earlier.histogram.scale, report.histogram.scale)
+  }
+
   claim (result == :closed)
     == (report.histogram.total > 0
       and result != :expired
@@ -318,6 +325,10 @@ pub fn State.is_marked_expired(self, minute: Minute) -> Bool {
 pub spec fn State.has_expired(self, minute: Minute, aging: Aging) -> Bool {
   oldest = if @has_closed(minute, aging) { hour_start(minute) } else { minute }
   aging.is_too_old(oldest) or (@kept_from is some(first) and oldest < first)
+}
+
+spec fn State.holds_expired_row(self, aging: Aging) -> Bool {
+  any key: RowKey { @rows.row(key) is not none and @has_expired(key.1, aging) }
 }
 
 // Returns the first minute that hasn't expired, or none if none has.
