@@ -15,7 +15,7 @@
 5. An answer is never finer than the coarsest histogram that went into it.
 6. A host's true share of the slow tail lies within the bounds that I'm told, and no host is listed after one that must have less of it, as the hosts' own buckets show.
 7. Readers can't stop the collector or keep reports out, however they send their questions, and whether or not they've closed their sending side or left. Each gets all its replies, in order, and I can always tell a whole reply from one that was cut short.
-8. A report that's already too old when it arrives never makes an answer coarser, or gets another report refused.
+8. A report that's already too old when it arrives never makes an answer coarser, or gets another report refused. Data that has expired never makes a new report coarser, or gets it refused as full.
 9. I'm never given an answer that passes for a whole period's when some of the period has expired.
 10. Rolling up never gains or loses an observation, or gives it to another host, service or hour, even across a crash. Where memory is ample, a question that cuts no closed hour gets the same reply before, during and after it.
 11. An answer covers exactly the period that I asked about, and each line of a SERIES exactly its step, or I'm refused.
@@ -42,5 +42,7 @@
 - A question is judged by the clock when its rows are read, so one whose first minute expires while it waits gets `ERR expired`, and one that cuts an hour that closes meanwhile gets `ERR hourly`.
 - A report for a closed hour gets 8 where it would otherwise get 3, 4, 5 or 6.
 - A report that arrives during a roll-up is judged by the memory that's been given back so far, so it may still be coarsened, or get 6.
+- While expired rows remain, a report that's short of memory gets 1 at once, even if it will still be short once they're gone. With `--keep`, that's up to about a second after each minute expires.
+- Until expired rows are removed, they count toward the share that a question sees. So an answer may be coarser for that moment, though the saved rows aren't.
 - An hour that has an expired minute when it closes is removed without being rolled up, so it doesn't stay closed. That happens even without `--keep`, if the minute lost a row in an earlier run.
 - A removal that a restart cut short in the middle of a minute is finished even without `--keep`, since nobody can read that minute's other rows.

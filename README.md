@@ -117,6 +117,7 @@ With `--memory 512M` and short names, about 1.1 million histograms fit. In one s
 ## Expiry
 Nothing expires unless you pass `--keep`, as in `--keep 168h` for a week. A minute then expires as soon as it ended that long ago by the collector's clock, whether or not it has rows, and its rows are removed within seconds.
 - A report for an expired minute gets status 7 and changes nothing, even if it's a repeat. An invalid one still gets 2, and one with no observations gets 0.
+- Expired rows never get another report refused as full, or coarsened. Until they're removed, a report that would get status 6, or be coarsened to save memory, gets 1 and changes nothing. Send it again in a second or two.
 - A question whose period starts in an expired minute gets `ERR expired kept_from=TIME`, where TIME is the first minute that hasn't expired.
 - Those refusals leave no mark. If the clock is put back, or you restart with a longer `--keep` or none, only the minutes up to the latest that lost a row stay expired.
 
@@ -149,7 +150,8 @@ A *row* is one host's histogram for one service and minute, or for an hour that'
 - A report that's counted adds exactly its own observations to its own row, each in the bucket that covers it. No other row changes, and the row is no finer than the report or than it was.
 - A refusal, a repeat or an empty report changes nothing. A report with observations is given the status `saved` only if its row has its receipt, which is its id and a 64-bit hash of its buckets.
 - A report with observations is given the status `expired` exactly when its minute is too old for `--keep`, is marked as expired, or is in a closed hour with such a minute. So one that's too old takes no memory from the others. Otherwise it's given `closed` exactly when its hour is closed.
-- A new report is saved if it's within the limits above, its minute hasn't expired, its hour isn't closed, and the memory has 2,000 bytes to spare once every row has 16 buckets.
+- A new report is saved if it's within the limits above, its minute hasn't expired, its hour isn't closed, and the memory has 2,000 bytes to spare once every row has 16 buckets. The one exception is that it may be told to try again while an expired row remains.
+- While an expired row remains, no report is given the status `full`, and one that's counted is coarsened only to match its row, or its row to match it.
 
 **Every change to the saved data.** These are also checked as each change is made.
 - A row keeps each of its observations, never gets finer, and keeps its receipts until it's rolled up. It's removed only once its minute is marked as expired, or its host's hour has its observations and the total of all rows is unchanged. Neither mark ever goes back.
@@ -178,8 +180,8 @@ A *row* is one host's histogram for one service and minute, or for an hour that'
 - Which rows belong to a service and period, since that's a range of the store's keys. Picking the named hosts from them is proved. The tests of a SERIES' counts include reports that arrive meanwhile.
 - Reading datagrams and requests, passing the proved numbers on to the reply and writing it, the rest of TAIL's order and keeping its first `n` hosts, and that `ERR expired` and `ERR hourly` are the replies for just the periods that call for them, with the right times. Random histories of several services, with repeats, full memory, expiry, roll-ups and a clock that moves both ways, go through all of that, and each reply is compared with the raw latencies. TAIL's order is also compared with what BUCKETS shows for each host.
 - That reports and questions are judged by the collector's real clock, `--keep` and `--hourly-after`.
-- Which status any other refusal gets, and that a repeat is acknowledged as saved.
-- That old rows do get removed, and no sooner than the sections Expiry and Hours say, that large ones get shrunk, and that their memory is given back.
+- Which status any other refusal gets, that a repeat is acknowledged as saved, and that expired rows put off only the reports that are short of memory.
+- That old rows do get removed, and no sooner than the sections Expiry and Hours say, that large ones get shrunk only after that, and that their memory is given back.
 - That closed hours do get rolled up, before any shrinking, and give their memory back. That a reply is the same before, during and after, through crashes and disk faults.
 - That an acknowledged report is on disk, and counts once, through simulated races, crashes and disk faults.
 - That crowds of large or slow questions take turns, and don't keep reports out, on a full collector or while reports change the rows that they're reading. That rests on estimates of their memory.

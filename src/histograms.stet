@@ -241,6 +241,7 @@ pub fn Histogram.merge(edit self, other: Histogram) {
 // Combines neighbors, no more than it has to, until there are at most `limit` buckets.
 pub fn Histogram.shrink(edit self, limit: BucketLimit) {
   claim @buckets.size <= limit and @scale <= old @scale and @total == old @total
+  claim old @buckets.size > limit or @scale == old @scale
   claim every edge: Int {
     if is_edge(edge, @scale) {
       count_before(@buckets, edge) == count_before(old @buckets, edge)

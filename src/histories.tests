@@ -71,7 +71,22 @@ fn Model.has_expired_alone(self, minute: Int) -> Bool {
   minute < @kept_from or (@aging.retention.keep is some(keep) and @aging.now - end >= keep)
 }
 
-fn Model.record(edit self, report: Saved) -> Status {
+// Whether a report's row would be over its share. An earlier shrink can leave that open, and then
+// this returns none.
+fn Model.would_coarsen(self, report: Saved) -> Bool? {
+  earlier = @batches().filter(batch => batch.row() == report.batch.row())
+  merged = earlier + [report.batch]
+  as_sent = finest_that_fits(merged, Int.max_value())
+  if finest_that_fits(merged, @budget.share(usage_of(@saved + [report]))) == as_sent {
+    return false
+  }
+
+  if earlier.is_empty() or finest_that_fits(earlier, @lowest_share) >= as_sent { return true }
+  none
+}
+
+// `given` is the collector's status, which only settles what `would_coarsen` leaves open.
+fn Model.record(edit self, report: Saved, given: Status) -> Status {
   Saved { batch, id, is_rolled_up: _ } = report
   if @has_expired(batch.minute) { return :expired }
   if @is_closed(batch.minute) { return :closed }
@@ -80,7 +95,13 @@ fn Model.record(edit self, report: Saved) -> Status {
     return if earlier.batch.sent(id) == batch.sent(id) { :saved } else { :conflict }
   }
 
-  if not @budget.has_room_for(usage_of(@saved + [report])) { return :full }
+  is_full = not @budget.has_room_for(usage_of(@saved + [report]))
+  if @saved.any(saved => @has_expired(saved.batch.minute))
+      and (is_full or (@would_coarsen(report) else (given == :try_again))) {
+    return :try_again
+  }
+
+  if is_full { return :full }
   @saved.push(report)
   @lowest_share = min(@lowest_share, @share())
   :saved
@@ -338,7 +359,7 @@ test "every status and reply agrees with a plain list of the raw latencies" (see
         is_repeat = not sent.is_empty() and rng.below(5) == 0
         report = if is_repeat { pick(sent, edit rng) } else { random_report(edit rng) }
         status = state.record(report.batch.sent(report.id).parsed(), model.aging, budget)
-        expect status == model.record(report)
+        expect status == model.record(report, status)
         sent.push(report)
       }
     }

@@ -190,9 +190,9 @@ pub fn State.record(edit self, report: Report, aging: Aging, budget: Budget) -> 
     == (report.histogram.total > 0 and (old self).has_expired(report.minute, aging))
 
   // Rows that have expired never get it refused as full, or make its row coarser.
-  spec has_expired_rows = (old self).holds_expired_row(aging)
-  claim if has_expired_rows { result != :full }
-  claim if has_expired_rows and is_counted_now {
+  spec had_expired_rows = (old self).holds_expired_row(aging)
+  claim if had_expired_rows { result != :full }
+  claim if had_expired_rows and is_counted_now {
     @row_for(report).histogram.scale == min(earlier.histogram.scale, report.histogram.scale)
   }
 
@@ -232,7 +232,7 @@ pub fn State.record(edit self, report: Report, aging: Aging, budget: Budget) -> 
   }
 
   // A new report is accepted if it's within README.md's limits, and there's room for the largest
-  // row.
+  // row. Only expired rows can put that off.
   claim if not (old self).is_marked_expired(report.minute)
       and not aging.is_too_old(report.minute)
       and not (old self).has_closed(report.minute, aging)
@@ -241,7 +241,7 @@ pub fn State.record(edit self, report: Report, aging: Aging, budget: Budget) -> 
       and earlier.receipts.size < 1_000
       and earlier.histogram.total + report.histogram.total < 1 << 32
       and old @usage.fixed_bytes + 2_000 + (old @usage.rows + 1) * 256 <= budget.bytes {
-    result == :saved
+    result == :saved or (had_expired_rows and result == :try_again)
   }
 
   // With nothing to count, its scale mustn't make the answers any coarser.
@@ -263,12 +263,20 @@ pub fn State.record(edit self, report: Report, aging: Aging, budget: Budget) -> 
   var usage = @usage
   if not @rows.has(key) { usage.add_row(report.service.size + report.host.size) }
   usage.add_receipt()
-  if not budget.has_room_for(usage) { return :full }
+  row.histogram.merge(report.histogram)
+  has_room = budget.has_room_for(usage)
+  share = budget.share(usage)
+
+  // Expired rows are about to give their memory back, and the report may fit then.
+  if (not has_room or row.histogram.buckets.size > share) and @has_expired_rows(aging) {
+    return :try_again
+  }
+
+  if not has_room { return :full }
 
   proof budgets.more_usage_never_raises_share(budget, @usage, usage)
   @usage = usage
-  row.histogram.merge(report.histogram)
-  row.histogram.shrink(budget.share(usage))
+  row.histogram.shrink(share)
   proof histograms.sum_covers_its_part(row.histogram, earlier.histogram, report.histogram)
   row.receipts.push(report.receipt)
   @rows.put(key, row)
@@ -352,6 +360,12 @@ fn State.rows_before(self, cutoff: Minute, max_rows: Size) -> List<RowKey> {
 
 pub fn State.has_rows_before(self, cutoff: Minute) -> Bool {
   not @rows_before(cutoff, 1).is_empty()
+}
+
+fn State.has_expired_rows(self, aging: Aging) -> Bool {
+  claim result == @holds_expired_row(aging)
+
+  @first_kept(aging) is some(first) and @has_rows_before(first)
 }
 
 // Removes the oldest rows. `kept_from` follows the rows and not the cutoff, so that a clock that

@@ -109,6 +109,31 @@ test "when even the smallest shares don't fit, a new row is refused and nothing 
   expect state.usage == usage and state.total() == 6 * 64
 }
 
+// The minutes before noon have expired.
+const keeping_noon = Aging { now: at_noon.now + 1m, retention: Retention { keep: 1m } }
+
+test "while expired rows remain, just a report that's short of memory has to try again" {
+  var state = State {}
+  for host in ["a", "b", "c", "d"] {
+    expect state.receive(Sent { host, minute: noon - 1 }, tight) == :saved
+  }
+
+  expect state.record(wide("e").parsed(), keeping_noon, tight) == :try_again
+  for host in ["f", "g"] {
+    expect state.record(Sent { host }.parsed(), keeping_noon, tight) == :saved
+  }
+
+  expect state.record(Sent { host: "h" }.parsed(), keeping_noon, tight) == :try_again
+  expect state.record(Sent { host: "g" }.parsed(), keeping_noon, tight) == :saved
+  expect state.record(wide("g").parsed(), keeping_noon, tight) == :conflict
+  expect state.total() == 6
+
+  // Rows that haven't expired still count, and leave it 32 buckets.
+  state.remove_rows_before(noon, 10)
+  expect state.record(wide("e").parsed(), keeping_noon, tight) == :saved
+  expect state.saved_scales() == [2, 0, 0]
+}
+
 test "a minute counts as expired as soon as it has lost a row, and the memory is given back" {
   var state = State {}
   for sent in [Sent {}, Sent { id: 2 }, Sent { service: "mail" }, Sent { minute: noon + 5 }] {

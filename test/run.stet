@@ -10,6 +10,7 @@ import ./collector {
 }
 
 const host_count = 200
+const try_again: u8 = 1
 const full: u8 = 6
 
 fn check_largest_messages(port: net.Port) {
@@ -80,6 +81,37 @@ fn check_full_memory(port: net.Port) {
   wait_for_room(port)
   check_reply(port, "TAIL 50 1000 shop {day}", "{median} tail_hosts=200 lines=200")
   stop_server(rolling)
+}
+
+// The hosts keep trying, so some reports arrive while the expired rows are partly removed.
+fn check_full_of_expired_rows(port: net.Port) {
+  server = start_server(port, "expired")
+  _ = fill_memory(port)
+  stop_server(server)
+
+  restarted = start_server(port, "expired", options: ["--keep", "1h"])
+  minute = Clock.now().seconds() / 60
+  tasks.each_index(40, host => {
+    socket = open_socket(port)
+    for _ in 0..3_000 {
+      status = deliver(socket, datagram("new", "web-{host}", minute, 6_000, 300))
+      if status == saved { return }
+      if status != try_again { panic("expired rows got a report status {status}") }
+      _ = tasks.sleep(20ms)
+    }
+
+    panic("the expired rows weren't removed")
+  })
+
+  // Until the last are gone, they count toward the share that a question sees.
+  from = Moment.from_seconds(minute * 60)
+  for _ in 0..120 {
+    reply = read_reply(send_request(port, "PERCENTILE 50 new {from} {from + 1m}"))
+    if reply.starts_with("OK count=12000 hosts=40 scale=8 ") { return stop_server(restarted) }
+    _ = tasks.sleep(500ms)
+  }
+
+  panic("expired rows cost the new reports their precision")
 }
 
 // A reply is largest when each row has a host of its own, with the longest name.
@@ -159,5 +191,6 @@ fn check_crowd_of_readers(port: net.Port) {
 fn main() {
   port = settings.port("PORT") else panic("PORT isn't set")
   check_full_memory(port)
+  check_full_of_expired_rows(port)
   check_crowd_of_readers(port)
 }
