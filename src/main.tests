@@ -1027,3 +1027,36 @@ test "a collector that's full of rows that haven't expired still says so" {
     }
   })
 }
+
+fn step_error(open_from: Str) -> Text {
+  "ERR step_in_closed_hour open_from=2027-01-06T{open_from}:00.000Z\n"
+}
+
+test "a series whose steps alone cut a closed hour is told where the open minutes start" {
+  with_server(() => {
+    restart(["--hourly-after", "1h"])
+    set_clock(at("08:23"))
+    expect ask("SERIES 99 1 {period("06:13", "08:00")}") == hourly_error("06:00", "08:00")
+    refusal = write_bytes("reader", "SERIES 99 1 {period("06:00", "08:00")}\n", 1s)
+    expect refusal.bytes().utf8_lossy() == step_error("07:00") and not refusal.is_closed()
+    expect ask("SERIES 99 30 {period("04:00", "05:00")}") == step_error("07:00")
+    expect ask("SERIES 99 1 {period("07:00", "08:00")}") == "EMPTY\n"
+    expect ask("SERIES 99 90 {period("06:00", "08:00")}") == "EMPTY\n"
+    expect ask("SERIES 99 1 {period("06:00", "08:00")} é") == "ERR bad_name\n"
+  })
+}
+
+test "the open minutes start after an hour that was rolled up, and an expiry is told first" {
+  with_server(() => {
+    set_clock(at("08:23"))
+    expect report(sent_for("05:10")) == saved
+    restart(["--hourly-after", "1h"])
+    wait(2s)
+    restart([])
+    request = "SERIES 99 1 {period("05:00", "08:00")}"
+    expect ask(request) == step_error("06:00")
+    close("reader")
+    restart(["--keep", "2h"])
+    expect ask(request) == expired_error("06:23")
+  })
+}
