@@ -242,6 +242,22 @@ fn Model.check_series(self, reply: Str, ends: [Int], chosen: [Batch], tenths: In
   expect lines.size == listed + 1
 }
 
+// A client that asks again with the times in each refusal never gets the same kind twice.
+fn Model.check_retries(self, state: Frozen<State>, question: Str, first: Int, last: Int) {
+  var from = time_text(first), until = time_text(last), reasons = Set<Text>()
+  while from < until {
+    reply = ask(state, @budget, "{question} {from} {until}", @aging)
+    refusal = reply.strip_prefix("ERR ") else return
+    words = refusal.words().list()
+    expect reasons.add(words[0])
+    for word in words[1..] {
+      (name, value) = word.cut('=')
+      time = value else panic("a refusal's fields have values")
+      if name == "until" { until = time } else { from = time }
+    }
+  }
+}
+
 fn Model.check_random_question(self, state: Frozen<State>, edit rng: random.Rng) {
   service = pick(services, edit rng)
   from = pick(period_ends[..period_ends.size - 1] + [noon, noon + 60], edit rng)
@@ -261,6 +277,9 @@ fn Model.check_random_question(self, state: Frozen<State>, edit rng: random.Rng)
   starts = List.filled_by(until - from, i => from + i).filter(start => (start - from) % step == 0)
   series = ask(state, @budget, "SERIES {percentile} {step} {selection}", @aging)
   @check_series(series, starts + [until], chosen, tenths)
+  for question in ["SERIES 50 {step} {service}", "PERCENTILE 50 {service}"] {
+    @check_retries(state, question, from, until)
+  }
 
   tail = ask(state, @budget, "TAIL {percentile} 2 {selection}", @aging)
   if @refusal([from, until]) is some(error) {
