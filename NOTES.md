@@ -1,7 +1,6 @@
 # Notes
 
 ## Open questions about the spec
-- **What should SERIES do with a step that starts or ends inside a closed hour?** Its ticket doesn't mention `--hourly-after`. A rolled-up hour can't be divided among steps, so any line for such a step would break rule 11. The whole question gets `ERR hourly`, as PERCENTILE would for that step, even if the hour has no rows. The times in it are those of the whole period, widened to cut no closed hour, so they may be the ones that were asked for. A chart that reaches back into closed hours needs steps of whole hours, or two questions.
 - **Which definition of a percentile?** The nearest rank: of n observations, the p-th percentile is the ⌈p·n/100⌉-th fastest, and the 0th is the fastest. Nothing is interpolated.
 - **Can "the same buckets in any order" hold when memory runs short?** Not if buckets are combined only at the moment that memory fills, since that moment depends on the order. So each host's minute, or rolled-up hour, gets an equal share of the memory, which depends only on how many there are. One that's over its share is coarsened even if others leave theirs unused.
 - **Should the data survive a restart, and for how long?** It's saved to disk, and kept until the operator says otherwise. A collector that's full refuses reports, and doesn't drop old ones.
@@ -18,7 +17,7 @@
 8. A report that's already too old when it arrives never makes an answer coarser, or gets another report refused. Data that has expired never makes a new report coarser, or gets it refused as full.
 9. I'm never given an answer that passes for a whole period's when some of the period has expired.
 10. Rolling up never gains or loses an observation, or gives it to another host, service or hour, even across a crash. Where memory is ample, a question that cuts no closed hour gets the same reply before, during and after it.
-11. An answer covers exactly the period that I asked about, and each line of a SERIES exactly its step, or I'm refused.
+11. An answer covers exactly the period that I asked about, and each line of a SERIES exactly its step, or I'm refused. A refusal never recommends the very question that it refused.
 12. In a SERIES, each observation of my hosts and period is counted in exactly one line, so the lines' counts add up to the first line's, even while reports arrive.
 
 ## Other rules
@@ -39,7 +38,7 @@
 - Of hosts that are likely to have as much of the tail as each other, which is judged to within about one observation if their scales differ, TAIL lists the higher `at_least` first, and then goes by name. Its `n` may be from 0 to 2^56.
 - Once the collector is full or a host is over its quota, which reports were refused does depend on their order. Rule 3 is about those that were saved.
 - `--keep` goes by the collector's clock, so a clock that jumps ahead removes rows early, and for good. With `--hourly-after` it likewise rolls up the current hour, whose reports then get status 8 even once the clock is right.
-- A question is judged by the clock when its rows are read, so one whose first minute expires while it waits gets `ERR expired`, and one that cuts an hour that closes meanwhile gets `ERR hourly`.
+- A question is judged by the clock when its rows are read, so one whose first minute expires while it waits gets `ERR expired`, and one that cuts an hour that closes meanwhile gets `ERR hourly` or `ERR step_in_closed_hour`.
 - A report for a closed hour gets 8 where it would otherwise get 3, 4, 5 or 6.
 - A report that arrives during a roll-up is judged by the memory that's been given back so far, so it may still be coarsened, or get 6.
 - While expired rows remain, a report that's short of memory gets 1 at once, even if it will still be short once they're gone. With `--keep`, that's up to about a second after each minute expires.

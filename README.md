@@ -126,7 +126,7 @@ With `--hourly-after 2h`, an hour of UTC is *closed* as soon as it ended two hou
 - The hour has the coarsest scale among its own minutes, and the same share of `--memory` as any other histogram. It's held to that share only once all the closed hours are rolled up.
 - A report for a closed hour gets status 8 and changes nothing, even if it's a repeat. An invalid one still gets 2, one with no observations 0, and an expired one 7.
 - A question may cover any mix of whole closed hours and open minutes. If `from` or `until` is inside a closed hour, it gets `ERR hourly from=TIME until=TIME`, which is the shortest period around it that cuts none. A bad request's error and `ERR expired` come first.
-- SERIES also gets `ERR hourly` if any step starts or ends inside a closed hour. The times are still those of the whole period, so they may be the ones that you asked for. Ask for that period in steps of whole hours, or ask about the open minutes separately.
+- Otherwise, a SERIES with a step that starts or ends inside a closed hour gets `ERR step_in_closed_hour open_from=TIME`, where TIME is the first minute after all the closed hours. Ask from then on, if that's before `until`, or in steps of whole hours.
 - A closed hour expires whole, as soon as any minute of it has. That's up to 59 minutes earlier than `--keep` says.
 - Refusals leave no mark. If the clock is put back, or you restart with a longer `--hourly-after` or none, only the hours up to the latest in which anything was rolled up stay closed.
 - A build from before this option won't start on data that has been rolled up.
@@ -178,7 +178,7 @@ A *row* is one host's histogram for one service and minute, or for an hour that'
 
 ## What's only tested
 - Which rows belong to a service and period, since that's a range of the store's keys. Picking the named hosts from them is proved. The tests of a SERIES' counts include reports that arrive meanwhile.
-- Reading datagrams and requests, passing the proved numbers on to the reply and writing it, the rest of TAIL's order and keeping its first `n` hosts, and that `ERR expired` and `ERR hourly` are the replies for just the periods that call for them, with the right times. Random histories of several services, with repeats, full memory, expiry, roll-ups and a clock that moves both ways, go through all of that, and each reply is compared with the raw latencies. TAIL's order is also compared with what BUCKETS shows for each host.
+- Reading datagrams and requests, passing the proved numbers on to the reply and writing it, the rest of TAIL's order and keeping its first `n` hosts, and that `ERR expired`, `ERR hourly` and `ERR step_in_closed_hour` are the replies for just the periods that call for them, with the right times. Random histories of several services, with repeats, full memory, expiry, roll-ups and a clock that moves both ways, go through all of that, and each reply is compared with the raw latencies. TAIL's order is also compared with what BUCKETS shows for each host.
 - That reports and questions are judged by the collector's real clock, `--keep` and `--hourly-after`.
 - Which status any other refusal gets, that a repeat is acknowledged as saved, and that expired rows put off only the reports that are short of memory.
 - That old rows do get removed, and no sooner than the sections Expiry and Hours say, that large ones get shrunk only after that, and that their memory is given back.

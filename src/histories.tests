@@ -185,6 +185,11 @@ fn Model.refusal(self, ends: [Int]) -> Text? {
   }
 
   if not ends.any(end => @cuts_closed_hour(end)) { return none }
+  if not @cuts_closed_hour(from) and not @cuts_closed_hour(until) {
+    while @is_closed(from) { from += 1 }
+    return "ERR step_in_closed_hour open_from={time_text(from)}\n"
+  }
+
   while @cuts_closed_hour(from) { from -= 1 }
   while @cuts_closed_hour(until) { until += 1 }
   "ERR hourly from={time_text(from)} until={time_text(until)}\n"

@@ -19,7 +19,7 @@ pub spec fn State.has_closed(self, minute: Minute, aging: Aging) -> Bool {
 }
 
 // Returns the start of the first hour that isn't closed, or none if none is.
-fn State.first_open(self, aging: Aging) -> Minute? {
+pub fn State.first_open(self, aging: Aging) -> Minute? {
   claim every minute: Minute {
     (result is some(first) and minute < first) == @has_closed(minute, aging)
   }

@@ -453,6 +453,10 @@ fn hourly_error(from: Str, until: Str) -> Text {
   "ERR hourly from=2027-01-06T{from}:00.000Z until=2027-01-06T{until}:00.000Z\n"
 }
 
+fn step_error(open_from: Str) -> Text {
+  "ERR step_in_closed_hour open_from=2027-01-06T{open_from}:00.000Z\n"
+}
+
 fn morning_reports() -> List<Sent> {
   [
     Sent { ..sent_for("10:05"), buckets: [(6_000, 90)] },
@@ -836,10 +840,10 @@ test "a series with a step that starts or ends inside a closed hour is refused" 
     close("reader")
 
     close_morning_hour_in_each_way()
-    expect ask(request) == hourly_error("10:00", "11:00")
-    expect ask("SERIES 50 1 {period("10:00", "11:11")}") == hourly_error("10:00", "11:11")
-    expect ask("SERIES 50 90 {period("09:00", "12:00")}") == hourly_error("09:00", "12:00")
-    expect ask("SERIES 50 30 {period("08:00", "09:00")}") == hourly_error("08:00", "09:00")
+    expect ask(request) == step_error("11:00")
+    expect ask("SERIES 50 1 {period("10:00", "11:11")}") == step_error("11:00")
+    expect ask("SERIES 50 90 {period("09:00", "12:00")}") == step_error("11:00")
+    expect ask("SERIES 50 30 {period("08:00", "09:00")}") == step_error("11:00")
     expect ask("SERIES 50 60 {period("10:30", "11:30")}") == hourly_error("10:00", "11:30")
     expect ask("SERIES 50 60 {period("09:00", "10:30")}") == hourly_error("09:00", "11:00")
   })
@@ -1026,10 +1030,6 @@ test "a collector that's full of rows that haven't expired still says so" {
       wait(2s)
     }
   })
-}
-
-fn step_error(open_from: Str) -> Text {
-  "ERR step_in_closed_hour open_from=2027-01-06T{open_from}:00.000Z\n"
 }
 
 test "a series whose steps alone cut a closed hour is told where the open minutes start" {

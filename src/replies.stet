@@ -35,10 +35,13 @@ pub fn answer(view: View, question: Question, aging: Aging) -> Text {
 
   from = view.state.round_down(view.selection.from, aging)
   until = view.state.round_up(view.selection.until, aging)
-  if from != view.selection.from
-      or until != view.selection.until
-      or (question is :series(_, size) and series.cuts_closed_hour(view, size, aging)) {
+  if from != view.selection.from or until != view.selection.until {
     return "ERR hourly from={time_text(from)} until={time_text(until)}\n"
+  }
+
+  if question is :series(_, size) and series.cuts_closed_hour(view, size, aging) {
+    open_from = view.state.first_open(aging) else panic("an hour is closed")
+    return "ERR step_in_closed_hour open_from={time_text(open_from)}\n"
   }
 
   read_rows(view, question) else "EMPTY\n"
