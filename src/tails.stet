@@ -246,7 +246,7 @@ pub fn suppliers(view: View, estimate: Estimate) -> List<HostTail> {
   }
 
   prove every tail in tails { tail.is_possible_at(view, cut_at) }
-  sort_largest_first(edit tails, estimate)
+  sort_largest_first(edit tails, estimate)  // allow(slow-guard): the sort takes longer
   prove estimate.covers(cut_at) and every tail in tails { tail.is_possible_at(view, cut_at) }
   tails
 }
