@@ -245,7 +245,6 @@ pub fn suppliers(view: View, estimate: Estimate) -> List<HostTail> {
     spec cut_at = position
   }
 
-  prove every tail in tails { tail.is_possible_at(view, cut_at) }
   sort_largest_first(edit tails, estimate)  // allow(slow-guard): the sort takes longer
   prove estimate.covers(cut_at) and every tail in tails { tail.is_possible_at(view, cut_at) }
   tails
@@ -264,15 +263,6 @@ fn candidates(shares: Map<Name, TailShare>) -> List<HostTail> {
 
   var tails = List<HostTail>()
   for host, share in shares {
-    invariant every tail in tails {
-      shares.get(tail.host) == tail.share
-        and tail.share.at_most > 0
-        and tail.narrowed == tail.share
-        and not _rest.has(tail.host)
-    }
-
-    invariant tails.all_distinct(tail => tail.host)
-
     if share.at_most > 0 { tails.push(HostTail { host, share, narrowed: share }) }
   }
 

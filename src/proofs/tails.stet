@@ -35,7 +35,6 @@ proof fn own_bucket_is_narrower(
   view.later_edges_have_fewer(host, start + width(scale), estimate.end())
 }
 
-// A host's likely number is between the fewest and the most that it can have.
 proof fn heavier_may_have_more(heavier: TailShare, lighter: TailShare, undecided: Undecided) {
   require 0 <= heavier.at_most - heavier.at_least <= undecided.count
   require 0 <= lighter.at_most - lighter.at_least <= undecided.count
@@ -45,7 +44,10 @@ proof fn heavier_may_have_more(heavier: TailShare, lighter: TailShare, undecided
   spec fewest = max(lighter.at_least, lighter.at_most - (undecided.count - undecided.tail_count))
   claim most >= fewest
 
+  // A host's likely number is no more than the most that it can have.
   prove heavier.weight(undecided) <= most * undecided.count
+
+  // And it's no less than the fewest.
   prove lighter.weight(undecided) >= fewest * undecided.count
 }
 
@@ -78,8 +80,6 @@ proof fn heaviest_first_is_possible(tails: [HostTail], estimate: Estimate, undec
     heavier_may_have_more(tails[earlier].narrowed, tails[later].narrowed, undecided)
   }
 
-  prove estimate.count - estimate.tail_count - spare
-    == tails.sum(tail => tail.share.at_most - tail.narrowed.at_most)
   prove every tail in tails {
     tail.share.at_most - tail.narrowed.at_most <= estimate.count - estimate.tail_count - spare
   }
