@@ -281,12 +281,23 @@ fn sort_largest_first(edit tails: List<HostTail>, estimate: Estimate) {
     }
   }
 
+  // If nothing was narrowed, the order goes by the merged bucket alone.
+  spec merged = Undecided { count: estimate.count, tail_count: estimate.tail_count }
+  claim if every tail in tails { tail.narrowed == tail.share } {
+    every later in 0..tails.size {
+      every earlier in 0..later {
+        tails[earlier].share.weight(merged) >= tails[later].share.weight(merged)
+      }
+    }
+  }
+
   decided = tails.sum(tail => tail.narrowed.at_least - tail.share.at_least)
   undecided = Undecided {
     count: tails.sum(tail => tail.narrowed.at_most - tail.narrowed.at_least),
     tail_count: estimate.tail_count - decided,
   }
 
+  prove if every tail in tails { tail.narrowed == tail.share } { undecided == merged }
   tails.sort_by(tail => (-tail.narrowed.weight(undecided), -tail.share.at_least, tail.host[..]))
   proof heaviest_first_is_possible(tails, estimate, undecided)
 }
