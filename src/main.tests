@@ -1022,6 +1022,16 @@ test "expired rows don't get a current report refused as full, or coarsened" {
   })
 }
 
+// With this much memory, the fine row fits only once the others are gone.
+test "expired rows are removed before any other is shrunk" {
+  with_a_fine_minute(() => {
+    for host in 0..110 { expect report(Sent { host: "web-{host}" }) == saved }
+    restart(["--memory", "40K", "--keep", "1h"])
+    wait(3s)
+    check_fine_median()
+  })
+}
+
 test "a collector that's full of rows that haven't expired still says so" {
   set_time_limit(120s)
   with_full_collector("168h", () => {
