@@ -85,6 +85,10 @@ fn narrow(
     tails[at].host == (old tails)[at].host and tails[at].share == (old tails)[at].share
   }
 
+  claim every earlier in old tails {
+    any tail in tails { tail.host == earlier.host }
+  }
+
   claim every tail in tails { tail.is_narrowed() and tail.is_possible_at(view, position) }
 
   own = host_shares(view, Cut { position, scale: estimate.scale, known: shares })

@@ -245,6 +245,11 @@ pub fn suppliers(view: View, estimate: Estimate) -> List<HostTail> {
     spec cut_at = position
   }
 
+  // Narrowing keeps each host, and saying so here saves the prover a long search.
+  prove every host, share in shares {
+    share.at_most <= 0 or any tail in tails { tail.host == host }
+  }
+
   sort_largest_first(edit tails, estimate)  // allow(slow-guard): the sort takes longer
   prove estimate.covers(cut_at) and every tail in tails { tail.is_possible_at(view, cut_at) }
   tails
