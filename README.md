@@ -113,6 +113,12 @@ With `--memory 512M` and short names, about 1.1 million histograms fit. In one s
 - There's no quota for a sender or a service. One that reports under ever-new names or minutes can coarsen everyone's history, and fill the collector.
 - Buckets that were combined to save memory are never split again, so that precision doesn't come back when an expiry or a roll-up frees some. Where memory is short, the same reports therefore give the same buckets only if neither falls between them. Combining lags the reports by about a second, and either one in that time can spare a row that was still waiting.
 - If hundreds of 1 MB requests come at once, many may get `ERR busy`. A request that's estimated to need more than the process's whole limit always does, even on an empty collector.
+- A full collector with a limit as small as 32M may give even a lone TAIL `ERR busy`.
+- Restarting with a lower `--memory` coarsens the saved data for good.
+- If a host has reported ahead, a brief jump of the collector's clock can shut current reports out for up to a day, with `--keep` or `--hourly-after`.
+- An hour that's partly expired goes whole when it closes, even without `--keep`. With a short `--keep`, that can leave almost nothing.
+- A large expiry can take far longer than seconds on a slow disk.
+- TAIL's order for a very coarse host is a guess, and can put a healthy one first. In one trial, one of 20 hosts at scale 6 was made 15% slower, and a healthy one reported at scale 0. The healthy one led `TAIL 99` in 18 fleets of 30, and in none when it reported at scale 3.
 
 ## Expiry
 Nothing expires unless you pass `--keep`, as in `--keep 168h` for a week. A minute then expires as soon as it ended that long ago by the collector's clock, whether or not it has rows, and its rows are removed within seconds.
