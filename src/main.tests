@@ -48,6 +48,7 @@ const saved: u8 = 0
 const try_again: u8 = 1
 const invalid: u8 = 2
 const conflict: u8 = 3
+const over_quota: u8 = 4
 const in_the_future: u8 = 5
 const full: u8 = 6
 const expired: u8 = 7
@@ -1068,5 +1069,64 @@ test "the open minutes start after an hour that was rolled up, and an expiry is 
     close("reader")
     restart(["--keep", "2h"])
     expect ask(request) == expired_error("06:23")
+  })
+}
+
+fn report_from_hosts_that_differ_in_case() {
+  expect report(Sent { ..sent_for("10:00"), host: "web-1", buckets: [(6_000, 3)] }) == saved
+  expect report(Sent { ..sent_for("10:00"), host: "Web-1", buckets: [(6_100, 1)] }) == saved
+}
+
+test "names are case-sensitive" {
+  with_server(() => {
+    report_from_hosts_that_differ_in_case()
+    expect ask("PERCENTILE 100 {period("10:00", "10:01")}")
+      == "OK count=4 hosts=2 scale=8 rank=4 low_ns=14892937 high_ns=14933317\n"
+    expect ask("PERCENTILE 100 {period("10:00", "10:01")} web-1")
+      == "OK count=3 hosts=1 scale=8 rank=3 low_ns=11360318 high_ns=11391120\n"
+    expect ask("PERCENTILE 100 Shop {at("10:00")} {at("10:01")}") == "EMPTY\n"
+  })
+}
+
+test "a TAIL that lists no hosts still counts them" {
+  with_server(() => {
+    report_from_hosts_that_differ_in_case()
+    expect ask("TAIL 50 0 {period("10:00", "10:01")}")
+      == "OK count=4 hosts=2 scale=8 rank=2 low_ns=11360318 high_ns=11391120 tail_hosts=2 lines=0\n"
+  })
+}
+
+test "a host's quota of observations is for one minute, and doesn't stop a repeat" {
+  with_server(() => {
+    largest = Sent { ..sent_for("10:00"), buckets: [(6_000, 0xffff_ffff)] }
+    expect report(largest) == saved
+    expect report(Sent { ..sent_for("10:00"), id: 2 }) == over_quota
+    expect report(largest) == saved
+    expect report(Sent { ..sent_for("10:01"), id: 2 }) == saved
+    expect ask("PERCENTILE 50 {period("10:00", "10:02")}")
+      == "OK count=4294967296 hosts=1 scale=8 rank=2147483648 low_ns=11360318 high_ns=11391120\n"
+  })
+}
+
+test "the first bucket reaches down to zero, and the last ends at 2^48 ns" {
+  with_server(() => {
+    expect report(Sent { ..sent_for("10:00"), buckets: [(0, 1), (12_287, 1)] }) == saved
+    expect ask("BUCKETS {period("10:00", "10:01")}") == """
+      OK count=2 hosts=1 scale=8 lines=2
+      index=0 low_ns=0 high_ns=2 count=1
+      index=12287 low_ns=280713884160286 high_ns=281474976710656 count=1
+
+      """
+  })
+}
+
+test "a closed hour is one of UTC, whatever offset the reader's times have" {
+  with_server(() => {
+    restart(["--hourly-after", "1h"])
+    set_clock("2027-01-07T10:00:00Z")
+    expect ask("PERCENTILE 50 shop 2027-01-06T15:00:00+05:30 2027-01-06T16:00:00+05:30")
+      == hourly_error("09:00", "11:00")
+    expect ask("PERCENTILE 50 shop 2027-01-06T15:30:00+05:30 2027-01-06T16:30:00+05:30")
+      == "EMPTY\n"
   })
 }

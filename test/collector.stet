@@ -7,24 +7,41 @@ import streams
 import tasks
 
 pub const noon = 26_305_200
+pub const noon_minute = "2020-01-06T12:00:00Z 2020-01-06T12:01:00Z"
 pub const day = "2020-01-06T12:00:00Z 2020-01-07T12:00:00Z"
 pub const saved: u8 = 0
 
-// A quarter of the memory limit is for the histograms.
+fn server_command(port: net.Port, data: Str, options: [Text]) -> exec.Command {
+  program = Env.get("PROGRAM") else panic("PROGRAM isn't set")
+  args: List<Text> = ["--listen", "127.0.0.1:{port}", "--data", data]
+  exec.any_program(program, args + options)
+}
+
+// A quarter of this limit is for the histograms.
+fn memory_limit(size: Setting) -> exec.EnvVar { exec.EnvVar { name: "STET_MEMORY", value: size } }
+
 pub fn start_server(
   port: net.Port,
   data: Str,
   memory: Setting = "64M",
   options: [Text] = [],
 ) -> exec.Child {
-  program = Env.get("PROGRAM") else panic("PROGRAM isn't set")
-  args: List<Text> = ["--listen", "127.0.0.1:{port}", "--data", data]
-  command = exec.any_program(program, args + options)
-  limit = exec.EnvVar { name: "STET_MEMORY", value: memory }
-  start = exec.Start { output: :pipe, error: :inherit, settings: [limit] }
+  command = server_command(port, data, options)
+  start = exec.Start { output: :pipe, error: :inherit, settings: [memory_limit(memory)] }
   :started(server) = exec.start(command, start) else panic("the server didn't start")
   if Exec.stream(server, :output)?.next() is none { panic("the server didn't start") }
   server
+}
+
+// Returns the exit code of a server that's expected not to start.
+pub fn failed_start(
+  port: net.Port,
+  data: Str,
+  memory: Setting = "64M",
+  options: [Text] = [],
+) -> Int {
+  start = exec.Start { settings: [memory_limit(memory)] }
+  exec.run(server_command(port, data, options), start, timeout: 60s).code()
 }
 
 pub fn stop_server(server: exec.Child) {
