@@ -1,5 +1,5 @@
-// Which minutes are too old to keep, and which hours are closed. That goes by the clock alone, so
-// nothing here is saved.
+// Which minutes the clock has expired, and which hours it has closed. Nothing here is saved, and
+// state.stet says how this is combined with the marks that are.
 import ./reports { Minute }
 
 // The collector's `--keep` and `--hourly-after`.
@@ -9,14 +9,14 @@ pub data Retention { keep: Duration? = none, hourly_after: Duration? = none }
 pub data Aging { now: Moment, retention: Retention = Retention {} }
 
 // Whether the minute ended at least `keep` ago.
-pub spec fn Aging.is_too_old(self, minute: Minute) -> Bool {
+pub spec fn Aging.is_expired_by_clock(self, minute: Minute) -> Bool {
   @retention.keep is some(keep) and @now.micros() - (minute + 1) * 60_000_000 >= keep.micros()
 }
 
-// Returns the first minute that isn't too old, or none if every minute is kept.
-pub fn Aging.cutoff(self) -> Minute? {
+// Returns the first minute that the clock hasn't expired, or none if it expires none.
+pub fn Aging.kept_from_by_clock(self) -> Minute? {
   claim every minute: Minute {
-    @is_too_old(minute) == (result is some(first) and minute < first)
+    @is_expired_by_clock(minute) == (result is some(first) and minute < first)
   }
 
   keep = try @retention.keep
@@ -24,15 +24,15 @@ pub fn Aging.cutoff(self) -> Minute? {
 }
 
 // Whether the minute's hour ended at least `hourly_after` ago.
-pub spec fn Aging.closes(self, minute: Minute) -> Bool {
+pub spec fn Aging.is_closed_by_clock(self, minute: Minute) -> Bool {
   @retention.hourly_after is some(delay)
     and @now.micros() - (minute.floor_div(60) + 1) * 3_600_000_000 >= delay.micros()
 }
 
 // Returns the start of the first hour that the clock hasn't closed, or none if it closes none.
-pub fn Aging.first_open(self) -> Minute? {
+pub fn Aging.open_from_by_clock(self) -> Minute? {
   claim every minute: Minute {
-    @closes(minute) == (result is some(first) and minute < first)
+    @is_closed_by_clock(minute) == (result is some(first) and minute < first)
   }
 
   delay = try @retention.hourly_after

@@ -7,47 +7,41 @@ part of state
 fn Row.is_hour(self) -> Bool { @receipts.is_empty() }
 
 // Returns whether any of this minute's rows may have been rolled up.
-fn State.is_marked_closed(self, minute: Minute) -> Bool {
+fn State.is_closed_by_mark(self, minute: Minute) -> Bool {
   // The rules and the code both call this, so only this claim would notice a mistake in it.
-  claim if @open_from is some(first) { result == (minute < first) } else { not result }
+  claim if @closed_mark is some(first) { result == (minute < first) } else { not result }
 
-  @open_from is some(first) and minute < first
+  @closed_mark is some(first) and minute < first
 }
 
-pub spec fn State.has_closed(self, minute: Minute, aging: Aging) -> Bool {
-  aging.closes(minute) or (@open_from is some(first) and minute < first)
+pub spec fn State.is_closed(self, minute: Minute, aging: Aging) -> Bool {
+  aging.is_closed_by_clock(minute) or (@closed_mark is some(first) and minute < first)
 }
 
 // Returns the start of the first hour that isn't closed, or none if none is.
-pub fn State.first_open(self, aging: Aging) -> Minute? {
+pub fn State.open_from(self, aging: Aging) -> Minute? {
   claim every minute: Minute {
-    (result is some(first) and minute < first) == @has_closed(minute, aging)
+    (result is some(first) and minute < first) == @is_closed(minute, aging)
   }
 
-  first = try (aging.first_open() else @open_from)
-  max(first, @open_from else first)
-}
-
-fn State.is_closed(self, minute: Minute, aging: Aging) -> Bool {
-  claim result == @has_closed(minute, aging)
-
-  @first_open(aging) is some(first) and minute < first
+  first = try (aging.open_from_by_clock() else @closed_mark)
+  max(first, @closed_mark else first)
 }
 
 // These two return the nearest time that isn't inside a closed hour, in each direction.
 pub fn State.round_down(self, time: Minute, aging: Aging) -> Minute {
-  if @is_closed(time, aging) { hour_of(time) } else { time }
+  if is_before(time, @open_from(aging)) { hour_of(time) } else { time }
 }
 
 pub fn State.round_up(self, time: Minute, aging: Aging) -> Minute {
-  if @is_closed(time, aging) { hour_of(time + 59) } else { time }
+  if is_before(time, @open_from(aging)) { hour_of(time + 59) } else { time }
 }
 
 // Returns the keys of the oldest minutes that are in closed hours.
 fn State.rows_to_roll_up(self, aging: Aging, max_rows: Size) -> List<RowKey> {
-  claim every key in result { @has_closed(key.1, aging) }
+  claim every key in result { @is_closed(key.1, aging) }
 
-  first = @first_open(aging) else return []
+  first = @open_from(aging) else return []
   @rows.all_by(it => it.minute).before(first).limit(max_rows).keys()
 }
 
@@ -73,7 +67,7 @@ spec fn State.histograms_from(self, first: RowKey, until: Int) -> [Histogram] {
 // Whether the host's hour that starts with `first` is marked as closed and has just one row, which
 // is the merge of all that it had before.
 spec fn State.is_rolled_up_from(self, before: State, first: RowKey) -> Bool {
-  @open_from is some(open)
+  @closed_mark is some(open)
     and first.1 + 60 <= open
     and @rows.row(first) is some(row)
     and row.is_hour()
@@ -104,11 +98,11 @@ pub fn State.roll_up_rows(edit self, aging: Aging, max_work: Size) {
   }
 
   claim every minute: Minute {
-    @has_closed(minute, aging) == (old self).has_closed(minute, aging)
+    @is_closed(minute, aging) == (old self).is_closed(minute, aging)
   }
 
   claim @rows.sum_change(old @rows, row_total) == 0
-  claim @kept_from == old @kept_from and has_not_gone_back(old @open_from, @open_from)
+  claim @expired_mark == old @expired_mark and has_not_gone_back(old @closed_mark, @closed_mark)
 
   var work = 0
   for key in @rows_to_roll_up(aging, max_work) {
@@ -142,8 +136,8 @@ fn State.roll_up(edit self, service: Name, hour: Hour, host: Name) -> Int {
   }
 
   claim @rows.sum_change(old @rows, row_total) == 0
-  claim @kept_from == old @kept_from
-  claim @open_from is some(first) and first == max(hour + 60, old @open_from else hour)
+  claim @expired_mark == old @expired_mark
+  claim @closed_mark is some(first) and first == max(hour + 60, old @closed_mark else hour)
 
   spec start = self
   name_bytes = service.size + host.size
@@ -179,7 +173,7 @@ fn State.roll_up(edit self, service: Name, hour: Hour, host: Name) -> Int {
   )
   @rows.put((service, hour, host), Row { histogram, receipts: [] })
   @usage.add_row(name_bytes)
-  if not @is_marked_closed(hour) { @open_from = hour + 60 }
+  if not @is_closed_by_mark(hour) { @closed_mark = hour + 60 }
   work
 }
 

@@ -14,9 +14,9 @@ pub fn answer(view: View, question: Question, aging: Aging) -> Text {
   claim before queries.summarize(asked) {
     every minute: Minute {
       if minute >= asked.selection.from {
-        not aging.is_too_old(minute)
-          and not asked.state.is_marked_expired(minute)
-          and not asked.state.has_expired(minute, aging)
+        not aging.is_expired_by_clock(minute)
+          and not asked.state.is_expired_by_mark(minute)
+          and not asked.state.is_expired(minute, aging)
       }
     }
   }
@@ -24,12 +24,12 @@ pub fn answer(view: View, question: Question, aging: Aging) -> Text {
   // Nor are any read for a period or a step that starts or ends inside a closed hour.
   claim before queries.summarize(asked) {
     every end in [asked.selection.from, asked.selection.until] {
-      end % 60 == 0 or not asked.state.has_closed(end, aging)
+      end % 60 == 0 or not asked.state.is_closed(end, aging)
     }
   }
 
   // An answer from the rows that are left would pass for the whole period's.
-  if view.state.first_kept(aging) is some(first) and view.selection.from < first {
+  if view.state.kept_from(aging) is some(first) and view.selection.from < first {
     return "ERR expired kept_from={time_text(first)}\n"
   }
 
@@ -40,7 +40,7 @@ pub fn answer(view: View, question: Question, aging: Aging) -> Text {
   }
 
   if question is :series(_, size) and series.cuts_closed_hour(view, size, aging) {
-    open_from = view.state.first_open(aging) else panic("an hour is closed")
+    open_from = view.state.open_from(aging) else panic("an hour is closed")
     return "ERR step_in_closed_hour open_from={time_text(open_from)}\n"
   }
 

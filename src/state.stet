@@ -1,4 +1,16 @@
 // The saved histograms: one row for each service, minute and host, or for a whole closed hour.
+//
+// A minute is expired, or in a closed hour, if either the clock or a saved mark says so. The marks
+// keep it that way when the clock is put back or the options change. Each name says what it goes
+// by:
+//
+//   the clock                    the mark                 both
+//   Aging.is_expired_by_clock    is_expired_by_mark       is_expired
+//   Aging.kept_from_by_clock     expired_mark             kept_from
+//   Aging.is_closed_by_clock     is_closed_by_mark        is_closed
+//   Aging.open_from_by_clock     closed_mark              open_from
+//
+// `kept_from` and `open_from` are the times that replies give under those names.
 part hours, views, proofs/hours, proofs/views
 
 import server/saved_state
@@ -41,11 +53,11 @@ RowIndexes is store.Indexes<RowKey, Row> {
 pub type State {
   rows: store.Table<RowKey, Row, store.InMemory, RowIndexes> = store.Table(),
   pub readonly usage: Usage = Usage {},
-  pub readonly kept_from: Minute? = none,  // just after the latest minute that has lost a row
-  pub readonly open_from: Hour? = none,    // just after the latest hour with anything rolled up
+  pub readonly expired_mark: Minute? = none,  // just after the latest minute that has lost a row
+  pub readonly closed_mark: Hour? = none,     // just after the latest hour with anything rolled up
 }
 
-pub State is store.Tables
+pub State is store.Tables { expired_mark as "kept_from", closed_mark as "open_from" }
 
 pub State is saved_state.Stored {
   // These are proved for every change. They also run after each, and nothing is saved if one fails.
@@ -54,7 +66,7 @@ pub State is saved_state.Stored {
     are_rows_intact = after.rows.all_changes(before.rows, (key, old_row, new_row) => {
       earlier = old_row else return true
       later = new_row
-        else return after.is_marked_expired(key.1)
+        else return after.is_expired_by_mark(key.1)
           or (is_total_same and after.has_rolled_up(key, earlier))
 
       later.histogram.includes(earlier.histogram)
@@ -73,14 +85,14 @@ pub State is saved_state.Stored {
       gained = later.histogram.total - (old_row?.histogram.total else 0)
       if later.is_hour() {
         if old_row is some(earlier) and earlier.is_hour() and gained == 0 { return true }
-        return is_total_same and key.1 % 60 == 0 and after.is_marked_closed(key.1)
+        return is_total_same and key.1 % 60 == 0 and after.is_closed_by_mark(key.1)
       }
 
       if later.receipts.size == (old_row?.receipts.size else 0) { return gained == 0 }
       gained > 0
         and later.ends_with_new_id()
-        and not before.is_marked_expired(key.1)
-        and not before.is_marked_closed(key.1)
+        and not before.is_expired_by_mark(key.1)
+        and not before.is_closed_by_mark(key.1)
     })
 
     kept_gains_reported = tx.keeps_rule(
@@ -89,11 +101,11 @@ pub State is saved_state.Stored {
     )
     proved require kept_gains_reported
 
-    stays_expired = has_not_gone_back(before.kept_from, after.kept_from)
+    stays_expired = has_not_gone_back(before.expired_mark, after.expired_mark)
     kept_expired = tx.keeps_rule("an expired minute stays expired", stays_expired)
     proved require kept_expired
 
-    stays_closed = has_not_gone_back(before.open_from, after.open_from)
+    stays_closed = has_not_gone_back(before.closed_mark, after.closed_mark)
     kept_closed = tx.keeps_rule("an hour that was rolled up stays closed", stays_closed)
     proved require kept_closed
   }
@@ -102,6 +114,11 @@ pub State is saved_state.Stored {
 fn has_not_gone_back(old_mark: Minute?, new_mark: Minute?) -> Bool {
   earlier = old_mark else return true
   new_mark is some(later) and earlier <= later
+}
+
+// No minute is before a boundary that doesn't exist.
+fn is_before(minute: Minute, boundary: Minute?) -> Bool {
+  boundary is some(first) and minute < first
 }
 
 fn row_total(row: Row) -> Int { row.histogram.total }
@@ -172,25 +189,25 @@ pub fn State.record(edit self, report: Report, aging: Aging, budget: Budget) -> 
       and later.histogram.covers(earlier.histogram)
       and later.receipts == earlier.receipts + [report.receipt]
       and @rows.differs_only_at(old @rows, key_of(report))
-      and @kept_from == old @kept_from
-      and @open_from == old @open_from
+      and @expired_mark == old @expired_mark
+      and @closed_mark == old @closed_mark
   }
 
   // A report that's acknowledged as saved has been counted, and its id hadn't been before.
   claim if result == :saved and report.histogram.total > 0 { @has_counted(report) }
   claim if is_counted_now {
     is_new_id
-      and not (old self).is_marked_expired(report.minute)
-      and not (old self).is_marked_closed(report.minute)
+      and not (old self).is_expired_by_mark(report.minute)
+      and not (old self).is_closed_by_mark(report.minute)
   }
 
   // One that's too old to keep takes no memory from the others, and its host is told so.
-  claim if aging.is_too_old(report.minute) { identical(self, old self) }
+  claim if aging.is_expired_by_clock(report.minute) { identical(self, old self) }
   claim (result == :expired)
-    == (report.histogram.total > 0 and (old self).has_expired(report.minute, aging))
+    == (report.histogram.total > 0 and (old self).is_expired(report.minute, aging))
 
   // Rows that have expired never get it refused as full, or make its row coarser.
-  spec had_expired_rows = (old self).holds_expired_row(aging)
+  spec had_expired_rows = (old self).is_any_row_expired(aging)
   claim if had_expired_rows { result != :full }
   claim if had_expired_rows and is_counted_now {
     @row_for(report).histogram.scale == min(earlier.histogram.scale, report.histogram.scale)
@@ -199,7 +216,7 @@ pub fn State.record(edit self, report: Report, aging: Aging, budget: Budget) -> 
   claim (result == :closed)
     == (report.histogram.total > 0
       and result != :expired
-      and (old self).has_closed(report.minute, aging))
+      and (old self).is_closed(report.minute, aging))
 
   // What it uses doesn't depend on its buckets or on when it came, and the share never rises.
   claim if is_counted_now {
@@ -233,9 +250,9 @@ pub fn State.record(edit self, report: Report, aging: Aging, budget: Budget) -> 
 
   // A new report is accepted if it's within README.md's limits, and there's room for the largest
   // row. Only expired rows can put that off.
-  claim if not (old self).is_marked_expired(report.minute)
-      and not aging.is_too_old(report.minute)
-      and not (old self).has_closed(report.minute, aging)
+  claim if not (old self).is_expired_by_mark(report.minute)
+      and not aging.is_expired_by_clock(report.minute)
+      and not (old self).is_closed(report.minute, aging)
       and is_new_id
       and report.minute <= reports.minute_of(aging.now) + 1_440
       and earlier.receipts.size < 1_000
@@ -248,8 +265,8 @@ pub fn State.record(edit self, report: Report, aging: Aging, budget: Budget) -> 
   if report.histogram.total == 0 { return :saved }
 
   // Even a repeat is refused, since its receipt may be gone.
-  if @first_kept(aging) is some(first) and report.minute < first { return :expired }
-  if @is_closed(report.minute, aging) { return :closed }
+  if is_before(report.minute, @kept_from(aging)) { return :expired }
+  if is_before(report.minute, @open_from(aging)) { return :closed }
 
   key = (report.service, report.minute, report.host)
   var row = @rows.get(key) else Row { histogram: Histogram(report.histogram.scale), receipts: [] }
@@ -311,7 +328,9 @@ pub fn State.shrink_rows(edit self, budget: Budget, max_rows: Size) {
   // Every row keeps its receipts, and each observation stays in the bucket that covers it.
   claim every key: RowKey { is_same_or_coarser(@rows.row(key), (old @rows).row(key)) }
   claim every key: RowKey { @keeps_holding(old self, key, budget) }
-  claim @usage == old @usage and @kept_from == old @kept_from and @open_from == old @open_from
+  claim @usage == old @usage
+    and @expired_mark == old @expired_mark
+    and @closed_mark == old @closed_mark
 
   share = @share(budget)
   for key in @oversized_rows(budget, max_rows) {
@@ -322,33 +341,33 @@ pub fn State.shrink_rows(edit self, budget: Budget, max_rows: Size) {
 }
 
 // Returns whether any of this minute's rows may have been removed.
-pub fn State.is_marked_expired(self, minute: Minute) -> Bool {
+pub fn State.is_expired_by_mark(self, minute: Minute) -> Bool {
   // The rules and the code both call this, so only this claim would notice a mistake in it.
-  claim if @kept_from is some(first) { result == (minute < first) } else { not result }
+  claim if @expired_mark is some(first) { result == (minute < first) } else { not result }
 
-  @kept_from is some(first) and minute < first
+  @expired_mark is some(first) and minute < first
 }
 
 // A closed hour expires whole, along with its first minute.
-pub spec fn State.has_expired(self, minute: Minute, aging: Aging) -> Bool {
-  oldest = if @has_closed(minute, aging) { hour_start(minute) } else { minute }
-  aging.is_too_old(oldest) or (@kept_from is some(first) and oldest < first)
+pub spec fn State.is_expired(self, minute: Minute, aging: Aging) -> Bool {
+  oldest = if @is_closed(minute, aging) { hour_start(minute) } else { minute }
+  aging.is_expired_by_clock(oldest) or (@expired_mark is some(first) and oldest < first)
 }
 
-spec fn State.holds_expired_row(self, aging: Aging) -> Bool {
-  any key: RowKey { @rows.row(key) is not none and @has_expired(key.1, aging) }
+spec fn State.is_any_row_expired(self, aging: Aging) -> Bool {
+  any key: RowKey { @rows.row(key) is not none and @is_expired(key.1, aging) }
 }
 
 // Returns the first minute that hasn't expired, or none if none has.
-pub fn State.first_kept(self, aging: Aging) -> Minute? {
+pub fn State.kept_from(self, aging: Aging) -> Minute? {
   claim every minute: Minute {
-    (result is some(first) and minute < first) == @has_expired(minute, aging)
+    (result is some(first) and minute < first) == @is_expired(minute, aging)
   }
 
-  claim if result is some(first) { first % 60 == 0 or not @has_closed(first, aging) }
+  claim if result is some(first) { first % 60 == 0 or not @is_closed(first, aging) }
 
-  cutoff = try (aging.cutoff() else @kept_from)
-  @round_up(max(cutoff, @kept_from else cutoff), aging)
+  first = try (aging.kept_from_by_clock() else @expired_mark)
+  @round_up(max(first, @expired_mark else first), aging)
 }
 
 // Returns the keys of some of the oldest rows. No minute is older than an hour that's rolled up.
@@ -363,23 +382,23 @@ pub fn State.has_rows_before(self, cutoff: Minute) -> Bool {
 }
 
 fn State.has_expired_rows(self, aging: Aging) -> Bool {
-  claim result == @holds_expired_row(aging)
+  claim result == @is_any_row_expired(aging)
 
-  @first_kept(aging) is some(first) and @has_rows_before(first)
+  @kept_from(aging) is some(first) and @has_rows_before(first)
 }
 
-// Removes the oldest rows. `kept_from` follows the rows and not the cutoff, so that a clock that
+// Removes the oldest rows. The mark follows the rows and not the cutoff, so that a clock that
 // jumps ahead for a moment doesn't shut out the reports that are still to come.
 pub fn State.remove_rows_before(edit self, cutoff: Minute, max_rows: Size) {
   // Nothing from the cutoff on is touched, and a row that's removed has its minute marked.
   claim every key: RowKey {
     identical(@rows.row(key), (old @rows).row(key))
-      or (@rows.row(key) is none and key.1 < cutoff and @is_marked_expired(key.1))
+      or (@rows.row(key) is none and key.1 < cutoff and @is_expired_by_mark(key.1))
   }
 
   claim every minute: Minute {
     if minute >= cutoff {
-      @is_marked_expired(minute) == (old self).is_marked_expired(minute)
+      @is_expired_by_mark(minute) == (old self).is_expired_by_mark(minute)
     }
   }
 
@@ -388,6 +407,6 @@ pub fn State.remove_rows_before(edit self, cutoff: Minute, max_rows: Size) {
     receipts = @rows.read(key, row => row.receipts.size) else panic("the index has each row once")
     @rows.remove(key)
     @usage.remove_row(service.size + host.size, receipts)
-    if not @is_marked_expired(minute) { @kept_from = minute + 1 }
+    if not @is_expired_by_mark(minute) { @expired_mark = minute + 1 }
   }
 }

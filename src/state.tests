@@ -141,14 +141,14 @@ test "a minute counts as expired as soon as it has lost a row, and the memory is
   }
 
   state.remove_rows_before(noon + 5, 1)
-  expect state.has_rows_before(noon + 5) and state.kept_from == noon + 1
+  expect state.has_rows_before(noon + 5) and state.expired_mark == noon + 1
   expect state.receive(Sent { service: "mail" }) == :expired
 
   state.remove_rows_before(noon + 5, 10)
   expect not state.has_rows_before(noon + 5) and state.total() == 1
 
   state.remove_rows_before(noon + 1_000_000, 10)
-  expect state.kept_from == noon + 6 and state.usage == Usage {}
+  expect state.expired_mark == noon + 6 and state.usage == Usage {}
 }
 
 test "a period's rows are those of its service and minutes, whatever their neighbors" {
@@ -200,7 +200,7 @@ test "each host's hour of a service becomes one row, at the coarsest scale of it
     ("shop", noon + 121, "web-1"),
   ]
   expect state.rows.all().values().map(row_total) == [32, 3, 16, 4, 8]
-  expect state.saved_scales() == [0, 1, 4, 3, 0] and state.open_from == noon + 120
+  expect state.saved_scales() == [0, 1, 4, 3, 0] and state.closed_mark == noon + 120
 }
 
 test "an hour uses the same memory however many reports it had, and gives it back when it expires" {
@@ -212,7 +212,7 @@ test "an hour uses the same memory however many reports it had, and gives it bac
   state.roll_up_rows(afternoon, 1)
   expect state.usage == Usage { rows: 1, fixed_bytes: budgets.row_bytes("shopweb-1".size) }
   state.remove_rows_before(noon + 60, 1)
-  expect state.usage == Usage {} and state.first_kept(at_noon) == noon + 60
+  expect state.usage == Usage {} and state.kept_from(at_noon) == noon + 60
 }
 
 test "an hour that's partly rolled up stays closed, and is finished without --hourly-after" {
@@ -314,8 +314,8 @@ test "the rules let a row go only once its minute has expired, and nothing bring
   expect is_allowed(state => state.remove_rows_before(noon + 1, 1))
   expect not is_allowed(state => state.rows.remove(sample_key))
   expect not may_put([1], 1, sample_buckets, ("shop", noon - 1, "web-1"))
-  expect not is_allowed(state => state.kept_from = noon - 1)
-  expect not is_allowed(state => state.kept_from = none)
+  expect not is_allowed(state => state.expired_mark = noon - 1)
+  expect not is_allowed(state => state.expired_mark = none)
 }
 
 // The sample's host reports one more minute, and its hour is rolled up with a mistake.
@@ -353,12 +353,12 @@ test "the rules don't let a roll-up give a minute to another service, hour or ho
 }
 
 test "the rules keep an hour that's rolled up closed" {
-  expect not may_roll_up(state => state.open_from = noon)
+  expect not may_roll_up(state => state.closed_mark = noon)
 
   var rolled = sample_state()
   rolled.roll_up_rows(afternoon, 1)
-  expect not is_allowed_from(rolled, state => state.open_from = noon)
-  expect not is_allowed_from(rolled, state => state.open_from = none)
+  expect not is_allowed_from(rolled, state => state.closed_mark = noon)
+  expect not is_allowed_from(rolled, state => state.closed_mark = none)
   expect not is_allowed_from(rolled, state => state.rows.remove(sample_key))
   late = Row { ..hour_row(1, [(50, 1)]), receipts: [Receipt { id: 1, digest: 0 }] }
   expect not is_allowed_from(rolled, state => state.rows.put(("shop", noon + 59, "web-1"), late))

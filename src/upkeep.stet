@@ -40,7 +40,7 @@ fn log_share(share: Int) {
 fn free_memory(budget: Budget, retention: Retention) {
   loop {
     aging = Aging { now: Clock.now(), retention }
-    if database.state().first_kept(aging) is some(cutoff)
+    if database.state().kept_from(aging) is some(cutoff)
         and database.state().has_rows_before(cutoff) {
       remove_batch(cutoff)
     } else if database.state().has_rows_to_roll_up(aging) {

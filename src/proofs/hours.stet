@@ -31,7 +31,7 @@ spec fn State.has_moved_to_hour(self, before: State, key: RowKey) -> Bool {
 
   later.is_hour()
     and key.1 % 60 == 0
-    and @is_marked_closed(key.1)
+    and @is_closed_by_mark(key.1)
     and if before.rows.row(key) is some(earlier) {
       later.histogram.covers(earlier.histogram)
     } else {
