@@ -11,7 +11,7 @@
 //   Aging.open_from_by_clock     closed_mark              open_from
 //
 // `kept_from` and `open_from` are the times that replies give under those names.
-part hours, views, proofs/hours, proofs/views
+part expiry, hours, saved_rules, views, proofs/hours, proofs/views
 
 import server/saved_state
 import server/store
@@ -59,74 +59,12 @@ pub type State {
 
 pub State is store.Tables { expired_mark as "kept_from", closed_mark as "open_from" }
 
-pub State is saved_state.Stored {
-  // These are proved for every change. They also run after each, and nothing is saved if one fails.
-  fn rules(before: State, after: State, edit tx: saved_state.Tx) {
-    is_total_same = after.rows.total_change(before.rows, row_total) == 0
-    are_rows_intact = after.rows.all_changes(before.rows, (key, old_row, new_row) => {
-      earlier = old_row else return true
-      later = new_row
-        else return after.is_expired_by_mark(key.1)
-          or (is_total_same and after.has_rolled_up(key, earlier))
-
-      later.histogram.includes(earlier.histogram)
-        and (later.is_hour()
-          or later.receipts.first_items(earlier.receipts.size) == earlier.receipts)
-    })
-
-    kept_rows_intact = tx.keeps_rule(
-      "a row keeps its observations and receipts until it expires or is rolled up, and never gets finer",
-      are_rows_intact,
-    )
-    proved require kept_rows_intact
-
-    are_gains_reported = after.rows.all_changes(before.rows, (key, old_row, new_row) => {
-      later = new_row else return true
-      gained = later.histogram.total - (old_row?.histogram.total else 0)
-      if later.is_hour() {
-        if old_row is some(earlier) and earlier.is_hour() and gained == 0 { return true }
-        return is_total_same and key.1 % 60 == 0 and after.is_closed_by_mark(key.1)
-      }
-
-      if later.receipts.size == (old_row?.receipts.size else 0) { return gained == 0 }
-      gained > 0
-        and later.ends_with_new_id()
-        and not before.is_expired_by_mark(key.1)
-        and not before.is_closed_by_mark(key.1)
-    })
-
-    kept_gains_reported = tx.keeps_rule(
-      "a row gains observations only from a report with a new id, or by rolling up",
-      are_gains_reported,
-    )
-    proved require kept_gains_reported
-
-    stays_expired = has_not_gone_back(before.expired_mark, after.expired_mark)
-    kept_expired = tx.keeps_rule("an expired minute stays expired", stays_expired)
-    proved require kept_expired
-
-    stays_closed = has_not_gone_back(before.closed_mark, after.closed_mark)
-    kept_closed = tx.keeps_rule("an hour that was rolled up stays closed", stays_closed)
-    proved require kept_closed
-  }
-}
-
-fn has_not_gone_back(old_mark: Minute?, new_mark: Minute?) -> Bool {
-  earlier = old_mark else return true
-  new_mark is some(later) and earlier <= later
-}
-
 // No minute is before a boundary that doesn't exist.
 fn is_before(minute: Minute, boundary: Minute?) -> Bool {
   boundary is some(first) and minute < first
 }
 
 fn row_total(row: Row) -> Int { row.histogram.total }
-
-fn Row.ends_with_new_id(self) -> Bool {
-  last = @receipts.last() else return false
-  @receipts[..@receipts.size - 1].all(receipt => receipt.id != last.id)
-}
 
 pub fn State.new() -> State {
   claim every key: RowKey {
@@ -337,76 +275,5 @@ pub fn State.shrink_rows(edit self, budget: Budget, max_rows: Size) {
     invariant every each: RowKey { is_same_or_coarser(@rows.row(each), (old @rows).row(each)) }
 
     _ = @rows.update(key, row => row.histogram.shrink(share))
-  }
-}
-
-// Returns whether any of this minute's rows may have been removed.
-pub fn State.is_expired_by_mark(self, minute: Minute) -> Bool {
-  // The rules and the code both call this, so only this claim would notice a mistake in it.
-  claim if @expired_mark is some(first) { result == (minute < first) } else { not result }
-
-  @expired_mark is some(first) and minute < first
-}
-
-// A closed hour expires whole, along with its first minute.
-pub spec fn State.is_expired(self, minute: Minute, aging: Aging) -> Bool {
-  oldest = if @is_closed(minute, aging) { hour_start(minute) } else { minute }
-  aging.is_expired_by_clock(oldest) or (@expired_mark is some(first) and oldest < first)
-}
-
-spec fn State.is_any_row_expired(self, aging: Aging) -> Bool {
-  any key: RowKey { @rows.row(key) is not none and @is_expired(key.1, aging) }
-}
-
-// Returns the first minute that hasn't expired, or none if none has.
-pub fn State.kept_from(self, aging: Aging) -> Minute? {
-  claim every minute: Minute {
-    (result is some(first) and minute < first) == @is_expired(minute, aging)
-  }
-
-  claim if result is some(first) { first % 60 == 0 or not @is_closed(first, aging) }
-
-  first = try (aging.kept_from_by_clock() else @expired_mark)
-  @round_up(max(first, @expired_mark else first), aging)
-}
-
-// Returns the keys of some of the oldest rows. No minute is older than an hour that's rolled up.
-fn State.rows_before(self, cutoff: Minute, max_rows: Size) -> List<RowKey> {
-  hours = @rows.all_by(it => it.hour).before(cutoff).limit(max_rows).keys()
-  if not hours.is_empty() { return hours }
-  @rows.all_by(it => it.minute).before(cutoff).limit(max_rows).keys()
-}
-
-pub fn State.has_rows_before(self, cutoff: Minute) -> Bool {
-  not @rows_before(cutoff, 1).is_empty()
-}
-
-fn State.has_expired_rows(self, aging: Aging) -> Bool {
-  claim result == @is_any_row_expired(aging)
-
-  @kept_from(aging) is some(first) and @has_rows_before(first)
-}
-
-// Removes the oldest rows. The mark follows the rows and not the cutoff, so that a clock that
-// jumps ahead for a moment doesn't shut out the reports that are still to come.
-pub fn State.remove_rows_before(edit self, cutoff: Minute, max_rows: Size) {
-  // Nothing from the cutoff on is touched, and a row that's removed has its minute marked.
-  claim every key: RowKey {
-    identical(@rows.row(key), (old @rows).row(key))
-      or (@rows.row(key) is none and key.1 < cutoff and @is_expired_by_mark(key.1))
-  }
-
-  claim every minute: Minute {
-    if minute >= cutoff {
-      @is_expired_by_mark(minute) == (old self).is_expired_by_mark(minute)
-    }
-  }
-
-  for key in @rows_before(cutoff, max_rows) {
-    (service, minute, host) = key
-    receipts = @rows.read(key, row => row.receipts.size) else panic("the index has each row once")
-    @rows.remove(key)
-    @usage.remove_row(service.size + host.size, receipts)
-    if not @is_expired_by_mark(minute) { @expired_mark = minute + 1 }
   }
 }

@@ -4,7 +4,6 @@ import server/rules
 import ./aging { Aging, Retention }
 import ./budgets { Budget }
 import ./histograms { min_bucket_limit }
-import ./reports { Minute }
 import ./scales
 import ./state { database }
 
@@ -40,9 +39,8 @@ fn log_share(share: Int) {
 fn free_memory(budget: Budget, retention: Retention) {
   loop {
     aging = Aging { now: Clock.now(), retention }
-    if database.state().kept_from(aging) is some(cutoff)
-        and database.state().has_rows_before(cutoff) {
-      remove_batch(cutoff)
+    if database.state().has_expired_rows(aging) {
+      remove_batch(aging)
     } else if database.state().has_rows_to_roll_up(aging) {
       roll_up_batch(aging)
     } else if database.state().has_rows_to_shrink(budget) {
@@ -53,10 +51,10 @@ fn free_memory(budget: Budget, retention: Retention) {
   }
 }
 
-fn remove_batch(cutoff: Minute) {
+fn remove_batch(aging: Aging) {
   database.change(rules.no_caller(), (state, tx) => {
     tx.allow_when_full()
-    state.remove_rows_before(cutoff, rows_per_batch)
+    state.remove_expired_rows(aging, rows_per_batch)
   })
 }
 
