@@ -11,11 +11,11 @@ import ./reports
 
 with scenarios
 
-fn with_server(scenario: fn()) {
-  scenarios.run(main, settings: ["--listen", "127.0.0.1:8090"], scenario)
-}
+const listen: List<Text> = ["--listen", "127.0.0.1:8090"]
 
-fn restart(options: [Text]) { start(["--listen", "127.0.0.1:8090"] + options) }
+fn with_server(scenario: fn()) { scenarios.run(main, settings: listen, scenario) }
+
+fn restart(options: [Text]) { start(listen + options) }
 
 fn moment(text: Str) -> Moment { time.parse(text) else panic("not a time") }
 
@@ -37,8 +37,17 @@ fn report(sent: Sent, socket: Str = "host") -> u8? {
   if reply == sent.acknowledgment(code) { code } else { none }
 }
 
+// Asks over a connection that stays open, for a test that needs several or uses one again.
+fn ask_on(connection: Str, request: Str) -> Text {
+  write_bytes(connection, "{request}\n", 1s).bytes().utf8_lossy()
+}
+
+// Each question has a connection of its own, since the server may restart before the next.
 fn ask(request: Str) -> Text {
-  write_bytes("reader", "{request}\n", 1s).bytes().utf8_lossy()
+  reply = write_bytes("asker", "{request}\n", 1s)
+  expect not reply.is_closed()
+  close("asker")
+  reply.bytes().utf8_lossy()
 }
 
 const noon_hour = "2020-01-06T12:00:00Z 2020-01-06T13:00:00Z"
@@ -157,7 +166,7 @@ test "a period includes its first minute and not its end, and only one service" 
 
 test "a bad argument leaves the connection open, and an unknown command closes it" {
   with_server(() => {
-    expect ask("BUCKETS shop") == "ERR missing_argument\n"
+    expect ask_on("reader", "BUCKETS shop") == "ERR missing_argument\n"
     reply = write_bytes("reader", "HELLO\nBUCKETS shop {noon_hour}\n", 1s)
     expect reply.bytes() == "ERR unknown_command\n" and reply.is_closed()
   })
@@ -168,22 +177,22 @@ const long_request = "BUCKETS shop {noon_hour}{" absent".repeat(10_000)}"
 test "a long request is answered like any other, until it's over the limit" {
   with_server(() => {
     expect report(Sent {}) == saved
-    expect ask("{long_request} web-1").starts_with("OK count=1 hosts=1 ")
-    expect ask("{long_request} é") == "ERR bad_name\n"
-    expect ask("BUCKETS shop {noon_hour} {"x".repeat(1 << 20)}") == "ERR too_long\n"
+    expect ask_on("reader", "{long_request} web-1").starts_with("OK count=1 hosts=1 ")
+    expect ask_on("reader", "{long_request} é") == "ERR bad_name\n"
+    expect ask_on("reader", "BUCKETS shop {noon_hour} {"x".repeat(1 << 20)}") == "ERR too_long\n"
   })
 }
 
 // With so little memory there are two places for long requests, and an address may have one.
 test "an unfinished long request holds up its address's long requests for a time, and nothing else" {
   with_server(() => {
-    start(["--listen", "127.0.0.1:8090", "--memory", "2K"])
+    restart(["--memory", "2K"])
     expect write_bytes("slow", long_request, 1s).bytes().is_empty()
     expect report(Sent { service: "mail" }) == saved
-    expect ask("BUCKETS shop {noon_hour}") == "EMPTY\n"
+    expect ask_on("reader", "BUCKETS shop {noon_hour}") == "EMPTY\n"
 
     // The reply to an earlier request isn't held back during the wait.
-    expect ask("BUCKETS shop {noon_hour}\n{long_request}") == "EMPTY\n"
+    expect ask_on("reader", "BUCKETS shop {noon_hour}\n{long_request}") == "EMPTY\n"
     refusal = write_bytes("reader", "", 20s)
     expect refusal.bytes() == "ERR busy\n" and refusal.is_closed()
 
@@ -194,7 +203,7 @@ test "an unfinished long request holds up its address's long requests for a time
 
 test "a shutdown doesn't wait for an idle reader" {
   with_server(() => {
-    expect ask("BUCKETS shop {noon_hour}") == "EMPTY\n"
+    expect ask_on("reader", "BUCKETS shop {noon_hour}") == "EMPTY\n"
     since = checkpoint()
     send_sigterm()
     expect since.exit_codes() == [0] and checkpoint().at - since.at < 1_000
@@ -203,7 +212,7 @@ test "a shutdown doesn't wait for an idle reader" {
 
 test "buckets that were combined to save memory stay so when there's more of it" {
   with_server(() => {
-    start(["--listen", "127.0.0.1:8090", "--memory", "2K"])
+    restart(["--memory", "2K"])
     buckets = List.filled_by(64, i => (160 + i, 1))
     expect report(Sent { host: "a", scale: 3, buckets }) == saved
     expect ask("BUCKETS shop {noon_hour} a").starts_with("OK count=64 hosts=1 scale=3 lines=64\n")
@@ -215,8 +224,7 @@ test "buckets that were combined to save memory stay so when there's more of it"
     since = checkpoint()
     wait(2s)
     expect since.log_lines().any(line => line.contains("may now have 32 buckets"))
-    start(["--listen", "127.0.0.1:8090"])
-    close("reader")
+    restart([])
     expect ask("BUCKETS shop {noon_hour} a") == coarse
   })
 }
@@ -229,8 +237,7 @@ test "with --keep, an old minute is removed, and can't be reported again or aske
     wait(2s)
     expect ask("BUCKETS shop {noon_hour}").starts_with("OK count=1 ")
 
-    start(["--listen", "127.0.0.1:8090", "--keep", "24h"])
-    close("reader")
+    restart(["--keep", "24h"])
     wait(2s)
     expect report(Sent {}) == expired
     cutoff = "2027-01-05T13:46:00.000Z"
@@ -239,7 +246,6 @@ test "with --keep, an old minute is removed, and can't be reported again or aske
 
     // Without --keep, only the minutes up to the one that lost a row stay expired.
     restart([])
-    close("reader")
     expect report(Sent {}) == expired
     expect ask("BUCKETS shop {noon_hour}") == "ERR expired kept_from=2020-01-06T12:01:00.000Z\n"
     expect ask("BUCKETS shop 2020-01-06T12:01:00.000Z 9999-01-01T00:00:00Z")
@@ -249,7 +255,7 @@ test "with --keep, an old minute is removed, and can't be reported again or aske
 
 test "--keep leaves a minute until that long after it ends, and then removes just that one" {
   with_server(() => {
-    start(["--listen", "127.0.0.1:8090", "--keep", "3m"])
+    restart(["--keep", "3m"])
     now = reports.minute_of(Clock.now())
     for minute in [now - 1, now] { expect report(Sent { minute }) == saved }
     from = Moment.from_seconds((now - 1) * 60)
@@ -331,7 +337,6 @@ test "refusing a report or a question as expired leaves no mark" {
     request = "PERCENTILE 50 shop {at("12:45")} {at("13:00")}"
     expect report(sent_for("12:45")) == expired
     expect ask(request).starts_with("ERR expired ")
-    close("reader")
     wait(2s)
     match each(0..3) {
       0 => restart([])
@@ -350,7 +355,7 @@ test "while a minute expires, a reader sees all of it or none, and a repeat isn'
   set_time_limit(120s)
   with_server(() => {
     for host in 0..110 { expect report(Sent { host: "web-{host}" }) == saved }
-    start(["--listen", "127.0.0.1:8090", "--keep", "24h"])
+    restart(["--keep", "24h"])
     whole = "OK count=110 hosts=110 scale=0 rank=55 low_ns=1048576 high_ns=2097152\n"
     gone = "ERR expired kept_from=2020-01-06T12:01:00.000Z\n"
 
@@ -362,14 +367,14 @@ test "while a minute expires, a reader sees all of it or none, and a repeat isn'
         status = report(Sent { host: "web-{i}" }, socket: "s{i}")
         expect status == saved or status == expired
       } else {
-        reply = write_bytes("r{i}", "PERCENTILE 50 shop {noon_hour}\n", 1s).bytes().utf8_lossy()
+        reply = ask_on("r{i}", "PERCENTILE 50 shop {noon_hour}")
         expect reply == whole or reply == gone
       }
     }))
 
     wait(2s)
     power_loss()
-    start(["--listen", "127.0.0.1:8090"])
+    restart([])
     expect report(Sent { host: "web-0" }) == expired
     expect ask("PERCENTILE 50 shop {noon_hour}") == gone
   })
@@ -391,7 +396,6 @@ fn numbered(n: Int) -> Sent { Sent { id: u64(n), buckets: [(20, 10.pow(n))] } }
 
 fn total_count(selection: Str = noon_selection) -> Int {
   reply = ask("PERCENTILE 50 {selection}")
-  close("reader")  // The server may restart before the next call.
   if reply == "EMPTY\n" { return 0 }
   reply.words().get(1)?.trim_prefix("count=").to_int() else panic("the reply has no count")
 }
@@ -407,7 +411,7 @@ test "whatever fails, a saved report is kept, and one that's sent again counts o
 
     for n in 0..3 { expect report(numbered(n), socket: "again") == saved }
     power_loss()
-    start([])
+    restart([])
     expect total_count() == 111
   })
 }
@@ -429,7 +433,7 @@ test "while the disk is full, hosts are told to try again and readers are still 
 test "an expiry that can't be saved removes nothing, and is tried again" {
   with_server(() => {
     expect report(Sent {}) == saved
-    start(["--listen", "127.0.0.1:8090", "--keep", "24h"])
+    restart(["--keep", "24h"])
     set_disk_fault(:full)
     since = checkpoint()
     wait(3s)
@@ -566,7 +570,6 @@ fn check_morning_replies() {
     == "OK count=5 hosts=1 scale=8 rank=5 low_ns=129926907 high_ns=130279176\n"
   expect ask("PERCENTILE 50 {period("10:00", "11:11")}")
     == "OK count=200 hosts=2 scale=6 rank=100 low_ns=11360318 high_ns=11484025\n"
-  close("reader")
 }
 
 test "whole hours get the same replies before and after they're rolled up, and after a restart" {
@@ -611,7 +614,6 @@ test "refusing a report or a question for a closed hour leaves no mark" {
     request = "BUCKETS {period("11:30", "11:31")}"
     expect report(sent_for("11:30")) == closed
     expect ask(request) == hourly_error("11:00", "12:00")
-    close("reader")
     wait(2s)
     reopen_in_each_way()
     expect report(sent_for("11:30")) == saved
@@ -667,7 +669,7 @@ test "whatever fails while an hour closes, it has each report that was saved, an
         }),
         () => {
           _ = tasks.sleep(Duration.from_ms(900 + Sim.below(300)))
-          write_bytes("racer", "TAIL 95 10 {period("10:00", "11:00")}\n", 1s).bytes().utf8_lossy()
+          ask_on("racer", "TAIL 95 10 {period("10:00", "11:00")}")
         },
       )
     )
@@ -708,7 +710,6 @@ test "a full collector rolls up without losing precision, and gets its memory ba
     request = "BUCKETS {period("10:00", "11:00")}"
     reply = ask(request)
     expect reply.contains(" hosts=38 scale=8 lines=600\n")
-    close("reader")
 
     restart(["--memory", "1M", "--hourly-after", "2h"])
     wait(10s)
@@ -803,14 +804,15 @@ test "a bad request for a series leaves the connection open" {
   with_chart_reports([], () => {
     selection = period("10:00", "10:08")
     for size in ["0", "-1", "10081", "1.5", "5m"] {
-      expect ask("SERIES 99 {size} {selection}") == "ERR bad_step\n"
+      expect ask_on("reader", "SERIES 99 {size} {selection}") == "ERR bad_step\n"
     }
 
-    expect ask("SERIES 101 1 {selection}") == "ERR bad_percentile\n"
-    expect ask("SERIES 99") == "ERR missing_argument\n"
-    expect ask("SERIES 99 1 {period("10:08", "10:00")}") == "ERR bad_period\n"
+    expect ask_on("reader", "SERIES 101 1 {selection}") == "ERR bad_percentile\n"
+    expect ask_on("reader", "SERIES 99") == "ERR missing_argument\n"
+    expect ask_on("reader", "SERIES 99 1 {period("10:08", "10:00")}") == "ERR bad_period\n"
     start_of_week = "SERIES 99 1 shop {at("10:00")}"
-    expect ask("{start_of_week} 2027-01-13T10:00:00Z").starts_with("OK count=363 lines=5\n")
+    expect ask_on("reader", "{start_of_week} 2027-01-13T10:00:00Z")
+      .starts_with("OK count=363 lines=5\n")
     refusal = write_bytes("reader", "{start_of_week} 2027-01-13T10:01:00Z\n", 1s)
     expect refusal.bytes() == "ERR too_many_steps\n" and not refusal.is_closed()
   })
@@ -838,7 +840,6 @@ test "a series with a step that starts or ends inside a closed hour is refused" 
   with_morning_reports([], () => {
     request = "SERIES 50 30 {period("10:00", "11:00")}"
     expect ask(request).starts_with("OK count=100 lines=2\n")
-    close("reader")
 
     close_morning_hour_in_each_way()
     expect ask(request) == step_error("11:00")
@@ -862,7 +863,6 @@ fn check_morning_series() {
   expect ask("SERIES 95 65 {period("10:00", "12:00")}").starts_with("OK count=200 lines=2\n")
   expect ask("SERIES 95 65 {period("09:00", "10:00")}") == "EMPTY\n"
   expect ask("SERIES 95 1 {period("11:00", "12:00")}").starts_with("OK count=100 lines=1\n")
-  close("reader")
 }
 
 test "a series whose steps cut no closed hour is the same before and after it's rolled up" {
@@ -921,7 +921,6 @@ test "TAIL's order is the same once a host's fine and coarse minutes are rolled 
 
       """
     expect ask(request) == reply
-    close("reader")
 
     set_clock(at("12:00"))
     restart(["--hourly-after", "1h"])
@@ -946,7 +945,6 @@ fn with_a_fine_minute(scenario: fn()) {
 fn check_fine_median() {
   expect ask("PERCENTILE 50 {period("10:00", "10:01")}")
     == "OK count=2000 hosts=1 scale=8 rank=1000 low_ns=11329601 high_ns=11360319\n"
-  close("reader")
 }
 
 test "--memory with no unit is refused, with an example, and coarsens nothing" {
@@ -1047,13 +1045,14 @@ test "a series whose steps alone cut a closed hour is told where the open minute
   with_server(() => {
     restart(["--hourly-after", "1h"])
     set_clock(at("08:23"))
-    expect ask("SERIES 99 1 {period("06:13", "08:00")}") == hourly_error("06:00", "08:00")
+    expect ask_on("reader", "SERIES 99 1 {period("06:13", "08:00")}")
+      == hourly_error("06:00", "08:00")
     refusal = write_bytes("reader", "SERIES 99 1 {period("06:00", "08:00")}\n", 1s)
     expect refusal.bytes().utf8_lossy() == step_error("07:00") and not refusal.is_closed()
-    expect ask("SERIES 99 30 {period("04:00", "05:00")}") == step_error("07:00")
-    expect ask("SERIES 99 1 {period("07:00", "08:00")}") == "EMPTY\n"
-    expect ask("SERIES 99 90 {period("06:00", "08:00")}") == "EMPTY\n"
-    expect ask("SERIES 99 1 {period("06:00", "08:00")} é") == "ERR bad_name\n"
+    expect ask_on("reader", "SERIES 99 30 {period("04:00", "05:00")}") == step_error("07:00")
+    expect ask_on("reader", "SERIES 99 1 {period("07:00", "08:00")}") == "EMPTY\n"
+    expect ask_on("reader", "SERIES 99 90 {period("06:00", "08:00")}") == "EMPTY\n"
+    expect ask_on("reader", "SERIES 99 1 {period("06:00", "08:00")} é") == "ERR bad_name\n"
   })
 }
 
@@ -1066,7 +1065,6 @@ test "the open minutes start after an hour that was rolled up, and an expiry is 
     restart([])
     request = "SERIES 99 1 {period("05:00", "08:00")}"
     expect ask(request) == step_error("06:00")
-    close("reader")
     restart(["--keep", "2h"])
     expect ask(request) == expired_error("06:23")
   })
