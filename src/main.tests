@@ -6,7 +6,7 @@ import server/scenarios {
   checkpoint, close, move_clock, power_loss, set_disk_fault, send_sigterm, start, udp_connect_to,
   wait, write_bytes,
 }
-import ./senders { Sent, noon }
+import ./senders { Sent }
 import ./reports
 
 with scenarios
@@ -17,11 +17,32 @@ fn with_server(scenario: fn()) { scenarios.run(main, settings: listen, scenario)
 
 fn restart(options: [Text]) { start(listen + options) }
 
-fn moment(text: Str) -> Moment { time.parse(text) else panic("not a time") }
+// Every time in a scene is a time of one day, such as "10:00" or "12:59:59.9". That day is in the
+// past until `set_clock` is called.
+fn at(time_of_day: Str) -> Text {
+  "2027-01-06T{time_of_day}{if time_of_day.count(":") == 1 { ":00" } else { "" }}Z"
+}
+
+// How a reply writes that time.
+fn in_reply(time_of_day: Str) -> Text { "2027-01-06T{time_of_day}:00.000Z" }
+
+fn moment(time_of_day: Str) -> Moment { time.parse(at(time_of_day)) else panic("not a time") }
+
+fn minute_at(time_of_day: Str) -> Int { reports.minute_of(moment(time_of_day)) }
 
 // The clock moves by whole milliseconds, and mustn't stop short of the time.
-fn set_clock(text: Str) {
-  move_clock(1ms * (moment(text) - Clock.now()).micros().ceil_div(1_000))
+fn set_clock(time_of_day: Str) {
+  move_clock(1ms * (moment(time_of_day) - Clock.now()).micros().ceil_div(1_000))
+}
+
+fn period(from: Str, until: Str, service: Str = "shop") -> Text {
+  "{service} {at(from)} {at(until)}"
+}
+
+const shop_hour = period("10:00", "11:00")
+
+fn sent_for(time_of_day: Str) -> Sent {
+  Sent { minute: minute_at(time_of_day), scale: 8, buckets: [(6_000, 1)] }
 }
 
 // Returns the datagram that comes back, which is empty if none does.
@@ -50,9 +71,6 @@ fn ask(request: Str) -> Text {
   reply.bytes().utf8_lossy()
 }
 
-const noon_hour = "2020-01-06T12:00:00Z 2020-01-06T13:00:00Z"
-const noon_selection = "shop {noon_hour}"
-
 const saved: u8 = 0
 const try_again: u8 = 1
 const invalid: u8 = 2
@@ -65,31 +83,38 @@ const closed: u8 = 8
 
 test "a report is acknowledged, and a bad one is refused" {
   with_server(() => {
-    expect report(Sent {}) == saved
-    expect report(Sent { id: 2, scale: 9 }) == invalid
-    expect report(Sent { scale: 1 }) == conflict
-    expect report(Sent { minute: 60 * noon }) == in_the_future
+    expect report(sent_for("10:00")) == saved
+    expect report(Sent { ..sent_for("10:00"), id: 2, scale: 9 }) == invalid
+    expect report(Sent { ..sent_for("10:00"), scale: 7 }) == conflict
+    expect report(Sent { ..sent_for("10:00"), minute: moment("10:00").seconds() }) == in_the_future
   })
 }
 
 test "a datagram that isn't a report gets no reply" {
   with_server(() => {
-    expect send_datagram("host", Sent {}.acknowledgment(saved)).is_empty()
+    expect send_datagram("host", sent_for("10:00").acknowledgment(saved)).is_empty()
     expect send_datagram("host", "FLH1").is_empty()
   })
 }
 
 test "hosts' histograms are merged at the coarsest scale among those that were asked for" {
   with_server(() => {
-    expect report(Sent { host: "fine", scale: 1, buckets: [(40, 3), (41, 4), (44, 1)] }) == saved
-    expect report(Sent { host: "coarse", scale: 0, buckets: [(20, 10)] }) == saved
-    expect ask("BUCKETS shop {noon_hour}") == """
+    expect report(Sent {
+      ..sent_for("10:00"),
+      host: "fine",
+      scale: 1,
+      buckets: [(40, 3), (41, 4), (44, 1)],
+    }) == saved
+
+    expect report(Sent { ..sent_for("10:00"), host: "coarse", scale: 0, buckets: [(20, 10)] })
+      == saved
+    expect ask("BUCKETS {shop_hour}") == """
       OK count=18 hosts=2 scale=0 lines=2
       index=20 low_ns=1048576 high_ns=2097152 count=17
       index=22 low_ns=4194304 high_ns=8388608 count=1
 
       """
-    expect ask("BUCKETS shop {noon_hour} fine absent") == """
+    expect ask("BUCKETS {shop_hour} fine absent") == """
       OK count=8 hosts=1 scale=1 lines=3
       index=40 low_ns=1048576 high_ns=1482911 count=3
       index=41 low_ns=1482910 high_ns=2097152 count=4
@@ -102,37 +127,44 @@ test "hosts' histograms are merged at the coarsest scale among those that were a
 // The average of the two hosts' own 99th percentiles would be over half a second.
 test "a percentile is that of the whole fleet's observations" {
   with_server(() => {
-    expect report(Sent { host: "busy", buckets: [(20, 990)] }) == saved
-    expect report(Sent { host: "quiet", buckets: [(30, 10)] }) == saved
-    expect ask("PERCENTILE 99 shop {noon_hour}")
+    expect report(Sent { ..sent_for("10:00"), host: "busy", scale: 0, buckets: [(20, 990)] })
+      == saved
+    expect report(Sent { ..sent_for("10:00"), host: "quiet", scale: 0, buckets: [(30, 10)] })
+      == saved
+    expect ask("PERCENTILE 99 {shop_hour}")
       == "OK count=1000 hosts=2 scale=0 rank=990 low_ns=1048576 high_ns=2097152\n"
-    expect ask("PERCENTILE 99.01 shop {noon_hour}")
+    expect ask("PERCENTILE 99.01 {shop_hour}")
       == "OK count=1000 hosts=2 scale=0 rank=991 low_ns=1073741824 high_ns=2147483648\n"
-    expect ask("PERCENTILE 99 mail {noon_hour}") == "EMPTY\n"
+    expect ask("PERCENTILE 99 {period("10:00", "11:00", "mail")}") == "EMPTY\n"
   })
 }
 
 test "the tail's hosts are listed with the largest supplier first, across minutes and scales" {
   with_server(() => {
     for sent in [
-      Sent { host: "fast", buckets: [(20, 80)] },
-      Sent { host: "near-b", buckets: [(25, 3)] },
-      Sent { host: "near-a", scale: 2, buckets: [(99, 4), (100, 1), (103, 2)] },
-      Sent { host: "slow", buckets: [(20, 5), (25, 1), (26, 1)] },
-      Sent { host: "slow", minute: noon + 1, scale: 1, buckets: [(52, 3)] },
+      Sent { ..sent_for("10:00"), host: "fast", scale: 0, buckets: [(20, 80)] },
+      Sent { ..sent_for("10:00"), host: "near-b", scale: 0, buckets: [(25, 3)] },
+      Sent {
+        ..sent_for("10:00"),
+        host: "near-a",
+        scale: 2,
+        buckets: [(99, 4), (100, 1), (103, 2)],
+      },
+      Sent { ..sent_for("10:00"), host: "slow", scale: 0, buckets: [(20, 5), (25, 1), (26, 1)] },
+      Sent { ..sent_for("10:01"), host: "slow", scale: 1, buckets: [(52, 3)] },
     ] {
       expect report(sent) == saved
     }
 
     heading = "OK count=100 hosts=4 scale=0 rank=95 low_ns=33554432 high_ns=67108864 tail_hosts=3"
-    expect ask("TAIL 95 10 shop {noon_hour}") == """
+    expect ask("TAIL 95 10 {shop_hour}") == """
       {heading} lines=3
       host=slow at_least=4 at_most=5 count=10
       host=near-a at_least=0 at_most=3 count=7
       host=near-b at_least=0 at_most=3 count=3
 
       """
-    expect ask("TAIL 95 1 shop {noon_hour}")
+    expect ask("TAIL 95 1 {shop_hour}")
       == "{heading} lines=1\nhost=slow at_least=4 at_most=5 count=10\n"
   })
 }
@@ -140,9 +172,21 @@ test "the tail's hosts are listed with the largest supplier first, across minute
 // The tail has at least 11 observations, and all but one are the same host's.
 test "a host whose timeouts are the percentile comes before one with a single slower request" {
   with_server(() => {
-    expect report(Sent { host: "timeouts", buckets: [(20, 480), (29, 20)] }) == saved
-    expect report(Sent { host: "stray", buckets: [(20, 499), (30, 1)] }) == saved
-    expect ask("TAIL 99 1 shop {noon_hour}") == """
+    expect report(Sent {
+      ..sent_for("10:00"),
+      host: "timeouts",
+      scale: 0,
+      buckets: [(20, 480), (29, 20)],
+    }) == saved
+
+    expect report(Sent {
+      ..sent_for("10:00"),
+      host: "stray",
+      scale: 0,
+      buckets: [(20, 499), (30, 1)],
+    }) == saved
+
+    expect ask("TAIL 99 1 {shop_hour}") == """
       OK count=1000 hosts=2 scale=0 rank=990 low_ns=536870912 high_ns=1073741824 tail_hosts=2 lines=1
       host=timeouts at_least=0 at_most=20 count=500
 
@@ -152,34 +196,34 @@ test "a host whose timeouts are the percentile comes before one with a single sl
 
 test "a period includes its first minute and not its end, and only one service" {
   with_server(() => {
-    for (offset, count) in [(-1, 1), (0, 10), (59, 100), (60, 1_000)] {
+    for (minute, count) in [("09:59", 1), ("10:00", 10), ("10:59", 100), ("11:00", 1_000)] {
       for service in ["sho", "shop", "shop2"] {
-        expect report(Sent { service, minute: noon + offset, buckets: [(20, count)] }) == saved
+        expect report(Sent { ..sent_for(minute), service, buckets: [(6_000, count)] }) == saved
       }
     }
 
-    expect ask("BUCKETS shop {noon_hour}").starts_with("OK count=110 hosts=1 ")
-    expect ask("BUCKETS mail {noon_hour}") == "EMPTY\n"
-    expect ask("BUCKETS shop {noon_hour} absent") == "EMPTY\n"
+    expect ask("BUCKETS {shop_hour}").starts_with("OK count=110 hosts=1 ")
+    expect ask("BUCKETS {period("10:00", "11:00", "mail")}") == "EMPTY\n"
+    expect ask("BUCKETS {shop_hour} absent") == "EMPTY\n"
   })
 }
 
 test "a bad argument leaves the connection open, and an unknown command closes it" {
   with_server(() => {
     expect ask_on("reader", "BUCKETS shop") == "ERR missing_argument\n"
-    reply = write_bytes("reader", "HELLO\nBUCKETS shop {noon_hour}\n", 1s)
+    reply = write_bytes("reader", "HELLO\nBUCKETS {shop_hour}\n", 1s)
     expect reply.bytes() == "ERR unknown_command\n" and reply.is_closed()
   })
 }
 
-const long_request = "BUCKETS shop {noon_hour}{" absent".repeat(10_000)}"
+const long_request = "BUCKETS {shop_hour}{" absent".repeat(10_000)}"
 
 test "a long request is answered like any other, until it's over the limit" {
   with_server(() => {
-    expect report(Sent {}) == saved
+    expect report(sent_for("10:00")) == saved
     expect ask_on("reader", "{long_request} web-1").starts_with("OK count=1 hosts=1 ")
     expect ask_on("reader", "{long_request} é") == "ERR bad_name\n"
-    expect ask_on("reader", "BUCKETS shop {noon_hour} {"x".repeat(1 << 20)}") == "ERR too_long\n"
+    expect ask_on("reader", "BUCKETS {shop_hour} {"x".repeat(1 << 20)}") == "ERR too_long\n"
   })
 }
 
@@ -188,11 +232,11 @@ test "an unfinished long request holds up its address's long requests for a time
   with_server(() => {
     restart(["--memory", "2K"])
     expect write_bytes("slow", long_request, 1s).bytes().is_empty()
-    expect report(Sent { service: "mail" }) == saved
-    expect ask_on("reader", "BUCKETS shop {noon_hour}") == "EMPTY\n"
+    expect report(Sent { ..sent_for("10:00"), service: "mail" }) == saved
+    expect ask_on("reader", "BUCKETS {shop_hour}") == "EMPTY\n"
 
     // The reply to an earlier request isn't held back during the wait.
-    expect ask_on("reader", "BUCKETS shop {noon_hour}\n{long_request}") == "EMPTY\n"
+    expect ask_on("reader", "BUCKETS {shop_hour}\n{long_request}") == "EMPTY\n"
     refusal = write_bytes("reader", "", 20s)
     expect refusal.bytes() == "ERR busy\n" and refusal.is_closed()
 
@@ -203,7 +247,7 @@ test "an unfinished long request holds up its address's long requests for a time
 
 test "a shutdown doesn't wait for an idle reader" {
   with_server(() => {
-    expect ask_on("reader", "BUCKETS shop {noon_hour}") == "EMPTY\n"
+    expect ask_on("reader", "BUCKETS {shop_hour}") == "EMPTY\n"
     since = checkpoint()
     send_sigterm()
     expect since.exit_codes() == [0] and checkpoint().at - since.at < 1_000
@@ -214,77 +258,65 @@ test "buckets that were combined to save memory stay so when there's more of it"
   with_server(() => {
     restart(["--memory", "2K"])
     buckets = List.filled_by(64, i => (160 + i, 1))
-    expect report(Sent { host: "a", scale: 3, buckets }) == saved
-    expect ask("BUCKETS shop {noon_hour} a").starts_with("OK count=64 hosts=1 scale=3 lines=64\n")
+    expect report(Sent { ..sent_for("10:00"), host: "a", scale: 3, buckets }) == saved
+    expect ask("BUCKETS {shop_hour} a").starts_with("OK count=64 hosts=1 scale=3 lines=64\n")
 
-    expect report(Sent { host: "b", scale: 3, buckets }) == saved
-    coarse = ask("BUCKETS shop {noon_hour} a")
+    expect report(Sent { ..sent_for("10:00"), host: "b", scale: 3, buckets }) == saved
+    coarse = ask("BUCKETS {shop_hour} a")
     expect coarse.starts_with("OK count=64 hosts=1 scale=2 lines=32\n")
 
     since = checkpoint()
     wait(2s)
     expect since.log_lines().any(line => line.contains("may now have 32 buckets"))
     restart([])
-    expect ask("BUCKETS shop {noon_hour} a") == coarse
+    expect ask("BUCKETS {shop_hour} a") == coarse
   })
 }
 
 test "with --keep, an old minute is removed, and can't be reported again or asked about" {
   with_server(() => {
-    set_clock("2027-01-06T13:46:30Z")
-    now = reports.minute_of(Clock.now())
-    for minute in [noon, now] { expect report(Sent { minute }) == saved }
+    set_clock("13:46:30")
+    for minute in ["10:00", "13:46"] { expect report(sent_for(minute)) == saved }
     wait(2s)
-    expect ask("BUCKETS shop {noon_hour}").starts_with("OK count=1 ")
+    expect ask("BUCKETS {shop_hour}").starts_with("OK count=1 ")
 
-    restart(["--keep", "24h"])
+    restart(["--keep", "1h"])
     wait(2s)
-    expect report(Sent {}) == expired
-    cutoff = "2027-01-05T13:46:00.000Z"
-    expect ask("BUCKETS shop {noon_hour}") == "ERR expired kept_from={cutoff}\n"
-    expect ask("BUCKETS shop {cutoff} 9999-01-01T00:00:00Z").starts_with("OK count=1 ")
+    expect report(sent_for("10:00")) == expired
+    expect ask("BUCKETS {shop_hour}") == expired_error("12:46")
+    expect ask("BUCKETS shop {in_reply("12:46")} 9999-01-01T00:00:00Z").starts_with("OK count=1 ")
 
     // Without --keep, only the minutes up to the one that lost a row stay expired.
     restart([])
-    expect report(Sent {}) == expired
-    expect ask("BUCKETS shop {noon_hour}") == "ERR expired kept_from=2020-01-06T12:01:00.000Z\n"
-    expect ask("BUCKETS shop 2020-01-06T12:01:00.000Z 9999-01-01T00:00:00Z")
-      .starts_with("OK count=1 ")
+    expect report(sent_for("10:00")) == expired
+    expect ask("BUCKETS {shop_hour}") == expired_error("10:01")
+    expect ask("BUCKETS shop {in_reply("10:01")} 9999-01-01T00:00:00Z").starts_with("OK count=1 ")
   })
 }
 
 test "--keep leaves a minute until that long after it ends, and then removes just that one" {
   with_server(() => {
     restart(["--keep", "3m"])
-    now = reports.minute_of(Clock.now())
-    for minute in [now - 1, now] { expect report(Sent { minute }) == saved }
-    from = Moment.from_seconds((now - 1) * 60)
-    until = from + 1m
-    request = "BUCKETS shop {from} {until}"
+    set_clock("10:01")
+    for minute in ["10:00", "10:01"] { expect report(sent_for(minute)) == saved }
+    request = "BUCKETS {period("10:00", "10:01")}"
 
-    wait(until + 3m - 3s - Clock.now())
+    wait(moment("10:03:57") - Clock.now())
     expect ask(request).starts_with("OK count=1 ")
     wait(5s)
-    expect ask(request) == "ERR expired kept_from={until}\n"
-    expect ask("BUCKETS shop {until} {until + 1m}").starts_with("OK count=1 ")
+    expect ask(request) == expired_error("10:01")
+    expect ask("BUCKETS {period("10:01", "10:02")}").starts_with("OK count=1 ")
 
     // The row is gone, so putting the clock back doesn't bring its minute back.
     move_clock(-1m)
-    expect ask(request) == "ERR expired kept_from={until}\n"
+    expect ask(request) == expired_error("10:01")
   })
-}
-
-// The next tests give their times as hours and minutes of one day.
-fn at(time_of_day: Str) -> Text { "2027-01-06T{time_of_day}:00Z" }
-
-fn sent_for(time_of_day: Str) -> Sent {
-  Sent { minute: reports.minute_of(moment(at(time_of_day))), scale: 8, buckets: [(6_000, 1)] }
 }
 
 fn with_an_hour_kept(scenario: fn()) {
   with_server(() => {
     restart(["--memory", "1M", "--keep", "1h"])
-    set_clock("2027-01-06T13:46:30Z")
+    set_clock("13:46:30")
     scenario()
   })
 }
@@ -303,7 +335,7 @@ test "a backlog that's too old to keep is refused, and doesn't coarsen a current
 
     current = Sent { ..sent_for("13:46"), buckets: List.filled_by(1_000, i => (6_000 + i, 1)) }
     expect report(current) == saved
-    expect ask("PERCENTILE 99 shop {at("13:46")} {at("13:47")}")
+    expect ask("PERCENTILE 99 {period("13:46", "13:47")}")
       == "OK count=1000 hosts=1 scale=8 rank=990 low_ns=165330911 high_ns=165779170\n"
     expect statuses.all(own => own.all(status => status == expired))
   })
@@ -311,16 +343,15 @@ test "a backlog that's too old to keep is refused, and doesn't coarsen a current
 
 test "a minute expires by the clock, whether or not it has rows" {
   with_an_hour_kept(() => {
-    expect ask("BUCKETS shop {at("12:45")} {at("13:00")}")
-      == "ERR expired kept_from=2027-01-06T12:46:00.000Z\n"
-    expect ask("BUCKETS shop {at("12:46")} {at("13:00")}") == "EMPTY\n"
+    expect ask("BUCKETS {period("12:45", "13:00")}") == expired_error("12:46")
+    expect ask("BUCKETS {period("12:46", "13:00")}") == "EMPTY\n"
     expect report(sent_for("12:45")) == expired
     expect report(sent_for("12:46")) == saved
-    request = "PERCENTILE 50 shop {at("12:46")} {at("13:00")}"
+    request = "PERCENTILE 50 {period("12:46", "13:00")}"
     expect ask(request) == "OK count=1 hosts=1 scale=8 rank=1 low_ns=11360318 high_ns=11391120\n"
 
-    set_clock(at("13:47"))
-    expect ask(request) == "ERR expired kept_from=2027-01-06T12:47:00.000Z\n"
+    set_clock("13:47")
+    expect ask(request) == expired_error("12:47")
     expect report(sent_for("12:46")) == expired
   })
 }
@@ -334,14 +365,14 @@ test "an empty or invalid report for an expired minute gets its usual status" {
 
 test "refusing a report or a question as expired leaves no mark" {
   with_an_hour_kept(() => {
-    request = "PERCENTILE 50 shop {at("12:45")} {at("13:00")}"
+    request = "PERCENTILE 50 {period("12:45", "13:00")}"
     expect report(sent_for("12:45")) == expired
     expect ask(request).starts_with("ERR expired ")
     wait(2s)
     match each(0..3) {
       0 => restart([])
       1 => restart(["--keep", "2h"])
-      else => set_clock("2027-01-06T13:45:50Z")
+      else => set_clock("13:45:50")
     }
 
     expect ask(request) == "EMPTY\n"
@@ -354,20 +385,23 @@ test "refusing a report or a question as expired leaves no mark" {
 test "while a minute expires, a reader sees all of it or none, and a repeat isn't counted again" {
   set_time_limit(120s)
   with_server(() => {
-    for host in 0..110 { expect report(Sent { host: "web-{host}" }) == saved }
-    restart(["--keep", "24h"])
-    whole = "OK count=110 hosts=110 scale=0 rank=55 low_ns=1048576 high_ns=2097152\n"
-    gone = "ERR expired kept_from=2020-01-06T12:01:00.000Z\n"
+    for host in 0..110 {
+      expect report(Sent { ..sent_for("10:00"), host: "web-{host}" }) == saved
+    }
+
+    restart(["--keep", "1h"])
+    whole = "OK count=110 hosts=110 scale=8 rank=55 low_ns=11360318 high_ns=11391120\n"
+    gone = expired_error("10:01")
 
     // The minute expires just before the first removal, which is a second after the server starts.
-    set_clock("2020-01-07T12:00:59.1Z")
+    set_clock("11:00:59.1")
     _ = simulate(only: [], () => tasks.map_index(4, i => {
       _ = tasks.sleep(Duration.from_ms(800 + Sim.below(300)))
       if i % 2 == 0 {
-        status = report(Sent { host: "web-{i}" }, socket: "s{i}")
+        status = report(Sent { ..sent_for("10:00"), host: "web-{i}" }, socket: "s{i}")
         expect status == saved or status == expired
       } else {
-        reply = ask_on("r{i}", "PERCENTILE 50 shop {noon_hour}")
+        reply = ask_on("r{i}", "PERCENTILE 50 {shop_hour}")
         expect reply == whole or reply == gone
       }
     }))
@@ -375,26 +409,31 @@ test "while a minute expires, a reader sees all of it or none, and a repeat isn'
     wait(2s)
     power_loss()
     restart([])
-    expect report(Sent { host: "web-0" }) == expired
-    expect ask("PERCENTILE 50 shop {noon_hour}") == gone
+    expect report(Sent { ..sent_for("10:00"), host: "web-0" }) == expired
+    expect ask("PERCENTILE 50 {shop_hour}") == gone
   })
 }
 
 test "reports and their repeats that arrive together each count once" {
   with_server(() => {
     statuses = simulate(only: [], () => tasks.map_index(4, i => {
-      report(Sent { id: u64(i % 2), scale: i % 2, buckets: [(20 << (i % 2), 5)] }, socket: "s{i}")
+      report(
+        Sent { ..sent_for("10:00"), id: u64(i % 2), scale: i % 2, buckets: [(20 << (i % 2), 5)] },
+        socket: "s{i}",
+      )
     }))
 
     expect statuses.all(status => status == saved)
-    expect ask("BUCKETS shop {noon_hour}").starts_with("OK count=10 hosts=1 scale=0 lines=1\n")
+    expect ask("BUCKETS {shop_hour}").starts_with("OK count=10 hosts=1 scale=0 lines=1\n")
   })
 }
 
 // Each report has its own digit of the total, which shows how many times it was counted.
-fn numbered(n: Int) -> Sent { Sent { id: u64(n), buckets: [(20, 10.pow(n))] } }
+fn numbered(n: Int) -> Sent {
+  Sent { ..sent_for("10:00"), id: u64(n), buckets: [(6_000, 10.pow(n))] }
+}
 
-fn total_count(selection: Str = noon_selection) -> Int {
+fn total_count(selection: Str = shop_hour) -> Int {
   reply = ask("PERCENTILE 50 {selection}")
   if reply == "EMPTY\n" { return 0 }
   reply.words().get(1)?.trim_prefix("count=").to_int() else panic("the reply has no count")
@@ -432,34 +471,32 @@ test "while the disk is full, hosts are told to try again and readers are still 
 
 test "an expiry that can't be saved removes nothing, and is tried again" {
   with_server(() => {
-    expect report(Sent {}) == saved
+    expect report(sent_for("10:00")) == saved
     restart(["--keep", "24h"])
     set_disk_fault(:full)
     since = checkpoint()
     wait(3s)
     expect since.log_lines().any(line => line.contains("can't free memory"))
-    expect report(Sent {}) == expired
+    expect report(sent_for("10:00")) == expired
 
     // Only a clock that's put back shows whether the row is still there.
-    set_clock("2020-01-06T13:00:00Z")
+    set_clock("11:00")
     expect total_count() == 1
 
     move_clock(24h)
     set_disk_fault(:ok)
     wait(10s)
     move_clock(-24h)
-    expect ask("BUCKETS shop {noon_hour}") == "ERR expired kept_from=2020-01-06T12:01:00.000Z\n"
+    expect ask("BUCKETS {shop_hour}") == expired_error("10:01")
   })
 }
 
-fn period(from: Str, until: Str) -> Text { "shop {at(from)} {at(until)}" }
-
 fn hourly_error(from: Str, until: Str) -> Text {
-  "ERR hourly from=2027-01-06T{from}:00.000Z until=2027-01-06T{until}:00.000Z\n"
+  "ERR hourly from={in_reply(from)} until={in_reply(until)}\n"
 }
 
 fn step_error(open_from: Str) -> Text {
-  "ERR step_in_closed_hour open_from=2027-01-06T{open_from}:00.000Z\n"
+  "ERR step_in_closed_hour open_from={in_reply(open_from)}\n"
 }
 
 fn morning_reports() -> List<Sent> {
@@ -475,7 +512,7 @@ fn morning_reports() -> List<Sent> {
 fn with_morning_reports(options: [Text], scenario: fn()) {
   with_server(() => {
     restart(["--hourly-after", "2h"] + options)
-    set_clock(at("11:30"))
+    set_clock("11:30")
     for sent in morning_reports() { expect report(sent) == saved }
     scenario()
   })
@@ -484,10 +521,10 @@ fn with_morning_reports(options: [Text], scenario: fn()) {
 test "a period that cuts a closed hour is refused, and the shortest one that doesn't is named" {
   with_morning_reports([], () => {
     request = "PERCENTILE 50 {period("10:05", "10:06")}"
-    set_clock("2027-01-06T12:59:59Z")
+    set_clock("12:59:59")
     expect ask(request) == "OK count=90 hosts=1 scale=8 rank=45 low_ns=11360318 high_ns=11391120\n"
 
-    set_clock(at("13:00"))
+    set_clock("13:00")
     expect ask(request) == hourly_error("10:00", "11:00")
     expect ask("PERCENTILE 50 {period("10:30", "11:11")}") == hourly_error("10:00", "11:11")
     expect ask("TAIL 50 1 {period("08:00", "09:30")}") == hourly_error("08:00", "10:00")
@@ -501,13 +538,13 @@ test "a period that cuts a closed hour is refused, and the shortest one that doe
 
 test "a report for a closed hour is refused, even if it's a repeat" {
   with_morning_reports([], () => {
-    set_clock(at("13:00"))
+    set_clock("13:00")
     expect report(sent_for("10:59")) == closed
     expect report(morning_reports()[0]) == closed
     expect report(Sent { ..sent_for("10:59"), buckets: [] }) == saved
     expect report(Sent { ..sent_for("10:59"), scale: 9 }) == invalid
     expect report(sent_for("11:00")) == saved
-    expect ask("BUCKETS {period("10:00", "11:00")}").starts_with("OK count=100 ")
+    expect ask("BUCKETS {shop_hour}").starts_with("OK count=100 ")
   })
 }
 
@@ -519,9 +556,7 @@ test "--keep and --hourly-after each have to be a duration of more than 0" {
   })
 }
 
-fn expired_error(kept_from: Str) -> Text {
-  "ERR expired kept_from=2027-01-06T{kept_from}:00.000Z\n"
-}
+fn expired_error(kept_from: Str) -> Text { "ERR expired kept_from={in_reply(kept_from)}\n" }
 
 const morning_tail = """
   OK count=100 hosts=2 scale=6 rank=95 low_ns=33554432 high_ns=33919816 tail_hosts=2 lines=2
@@ -532,11 +567,11 @@ const morning_tail = """
 
 test "a closed hour expires whole, as soon as its first minute does" {
   with_morning_reports(["--keep", "4h"], () => {
-    set_clock("2027-01-06T14:00:57Z")
+    set_clock("14:00:57")
     wait(2s)
-    expect ask("TAIL 95 10 {period("10:00", "11:00")}") == morning_tail
+    expect ask("TAIL 95 10 {shop_hour}") == morning_tail
 
-    set_clock(at("14:01"))
+    set_clock("14:01")
     for from in ["10:00", "10:30"] {
       expect ask("PERCENTILE 50 {period(from, "12:00")}") == expired_error("11:00")
     }
@@ -552,9 +587,9 @@ test "an hour that lost a minute while it was open is removed when it closes, ev
     restart(["--keep", "1h"])
     wait(2s)
     restart(["--hourly-after", "2h"])
-    request = "BUCKETS {period("10:00", "11:00")}"
+    request = "BUCKETS {shop_hour}"
     expect ask(request) == expired_error("10:21")
-    set_clock(at("13:00"))
+    set_clock("13:00")
     expect ask(request) == expired_error("11:00")
 
     // The row for 10:50 is removed and not rolled up, so the hour can open again.
@@ -565,8 +600,8 @@ test "an hour that lost a minute while it was open is removed when it closes, ev
 }
 
 fn check_morning_replies() {
-  expect ask("TAIL 95 10 {period("10:00", "11:00")}") == morning_tail
-  expect ask("PERCENTILE 100 {period("10:00", "11:00")} web-2")
+  expect ask("TAIL 95 10 {shop_hour}") == morning_tail
+  expect ask("PERCENTILE 100 {shop_hour} web-2")
     == "OK count=5 hosts=1 scale=8 rank=5 low_ns=129926907 high_ns=130279176\n"
   expect ask("PERCENTILE 50 {period("10:00", "11:11")}")
     == "OK count=200 hosts=2 scale=6 rank=100 low_ns=11360318 high_ns=11484025\n"
@@ -574,9 +609,9 @@ fn check_morning_replies() {
 
 test "whole hours get the same replies before and after they're rolled up, and after a restart" {
   with_morning_reports([], () => {
-    set_clock("2027-01-06T12:59:59Z")
+    set_clock("12:59:59")
     check_morning_replies()
-    set_clock(at("13:00"))
+    set_clock("13:00")
     check_morning_replies()
     wait(2s)
     check_morning_replies()
@@ -591,13 +626,13 @@ fn reopen_in_each_way() {
   match each(0..3) {
     0 => restart([])
     1 => restart(["--hourly-after", "24h"])
-    else => set_clock(at("11:45"))
+    else => set_clock("11:45")
   }
 }
 
 test "just the hours up to the latest that was rolled up stay closed" {
   with_morning_reports([], () => {
-    set_clock(each("2027-01-06T14:00:30Z", "2027-01-06T18:00:00Z"))
+    set_clock(each("14:00:30", "18:00"))
     expect report(sent_for("11:30")) == closed
     wait(2s)
     reopen_in_each_way()
@@ -610,7 +645,7 @@ test "just the hours up to the latest that was rolled up stay closed" {
 test "refusing a report or a question for a closed hour leaves no mark" {
   with_server(() => {
     restart(["--hourly-after", "2h"])
-    set_clock("2027-01-06T14:00:30Z")
+    set_clock("14:00:30")
     request = "BUCKETS {period("11:30", "11:31")}"
     expect report(sent_for("11:30")) == closed
     expect ask(request) == hourly_error("11:00", "12:00")
@@ -623,7 +658,7 @@ test "refusing a report or a question for a closed hour leaves no mark" {
 
 test "an hour that was rolled up expires whole without --hourly-after, and stays expired" {
   with_morning_reports([], () => {
-    set_clock(at("13:01"))
+    set_clock("13:01")
     wait(2s)
     restart(["--keep", "3h"])
     expect report(sent_for("10:59")) == expired
@@ -637,17 +672,17 @@ test "an hour that was rolled up expires whole without --hourly-after, and stays
 test "an hour holds all that its sixty minutes could" {
   with_server(() => {
     restart(["--hourly-after", "2h"])
-    set_clock(at("11:30"))
+    set_clock("11:30")
     for minute in 0..60 {
       sent = Sent { ..sent_for("10:{minute.zero_pad(2)}"), buckets: [(6_000, 0xffff_ffff)] }
       expect report(sent) == saved
     }
 
-    set_clock(at("13:00"))
+    set_clock("13:00")
     wait(2s)
     restart([])
     expect report(sent_for("10:00")) == closed
-    expect ask("BUCKETS {period("10:00", "11:00")}") == """
+    expect ask("BUCKETS {shop_hour}") == """
       OK count=257698037700 hosts=1 scale=8 lines=1
       index=6000 low_ns=11360318 high_ns=11391120 count=257698037700
 
@@ -659,17 +694,17 @@ test "whatever fails while an hour closes, it has each report that was saved, an
   set_time_limit(120s)
   with_morning_reports([], () => {
     // The reports race with the hour's closing, and the question with its roll-up.
-    set_clock("2027-01-06T12:59:59.9Z")
+    set_clock("12:59:59.9")
     (statuses, reply) = simulate(
       () => tasks.all(
         () => tasks.map_index(2, i => {
           _ = tasks.sleep(Duration.from_ms(Sim.below(200)))
-          sent = Sent { ..numbered(i), service: "mail", minute: sent_for("10:59").minute }
+          sent = Sent { ..numbered(i), service: "mail", minute: minute_at("10:59") }
           report(sent, socket: "s{i}")
         }),
         () => {
           _ = tasks.sleep(Duration.from_ms(900 + Sim.below(300)))
-          ask_on("racer", "TAIL 95 10 {period("10:00", "11:00")}")
+          ask_on("racer", "TAIL 95 10 {shop_hour}")
         },
       )
     )
@@ -679,7 +714,7 @@ test "whatever fails while an hour closes, it has each report that was saved, an
     restart(["--hourly-after", "2h"])
     wait(2s)
     check_morning_replies()
-    total = total_count("mail {at("10:00")} {at("11:00")}")
+    total = total_count(period("10:00", "11:00", "mail"))
     expect [0, 1, 10, 11].has(total)
     for i, status in statuses {
       if status == saved { expect total / 10.pow(i) % 10 == 1 }
@@ -705,9 +740,9 @@ test "a full collector rolls up without losing precision, and gets its memory ba
   set_time_limit(120s)
   with_server(() => {
     restart(["--memory", "1M"])
-    set_clock(at("13:46"))
+    set_clock("13:46")
     fill_with_minutes()
-    request = "BUCKETS {period("10:00", "11:00")}"
+    request = "BUCKETS {shop_hour}"
     reply = ask(request)
     expect reply.contains(" hosts=38 scale=8 lines=600\n")
 
@@ -724,7 +759,7 @@ test "a full collector rolls up without losing precision, and gets its memory ba
 fn with_chart_reports(options: [Text], scenario: fn()) {
   with_server(() => {
     restart(options)
-    set_clock(at("10:30"))
+    set_clock("10:30")
     for sent in [
       Sent { ..sent_for("10:00"), buckets: [(6_000, 99), (6_400, 1)] },
       Sent { ..sent_for("10:00"), host: "web-2", buckets: [(6_100, 100)] },
@@ -741,9 +776,7 @@ fn with_chart_reports(options: [Text], scenario: fn()) {
 }
 
 // How a line of a SERIES begins.
-fn step(from: Str, until: Str) -> Text {
-  "from=2027-01-06T{from}:00.000Z until=2027-01-06T{until}:00.000Z"
-}
+fn step(from: Str, until: Str) -> Text { "from={in_reply(from)} until={in_reply(until)}" }
 
 test "a series has a line for each step with observations, at that step's own scale" {
   with_chart_reports([], () => {
@@ -820,7 +853,7 @@ test "a bad request for a series leaves the connection open" {
 
 test "a series that starts in an expired minute is refused, unless it's a bad request" {
   with_chart_reports(["--keep", "1h"], () => {
-    set_clock(at("11:01"))
+    set_clock("11:01")
     expect ask("SERIES 99 1 {period("10:00", "10:06")}") == expired_error("10:01")
     expect ask("SERIES 99 0 {period("10:00", "10:06")}") == "ERR bad_step\n"
     expect ask("SERIES 99 1 shop {at("10:00")} 2027-01-13T10:01:00Z") == "ERR too_many_steps\n"
@@ -830,7 +863,7 @@ test "a series that starts in an expired minute is refused, unless it's a bad re
 
 // The first is just after the hour from 10:00 closes, and the others once it's rolled up.
 fn close_morning_hour_in_each_way() {
-  set_clock(at("13:00"))
+  set_clock("13:00")
   way = each(0..3)
   if way >= 1 { wait(2s) }
   if way == 2 { restart([]) }
@@ -838,7 +871,7 @@ fn close_morning_hour_in_each_way() {
 
 test "a series with a step that starts or ends inside a closed hour is refused" {
   with_morning_reports([], () => {
-    request = "SERIES 50 30 {period("10:00", "11:00")}"
+    request = "SERIES 50 30 {shop_hour}"
     expect ask(request).starts_with("OK count=100 lines=2\n")
 
     close_morning_hour_in_each_way()
@@ -876,7 +909,7 @@ test "a series whose steps cut no closed hour is the same before and after it's 
 // The whole tail is `slow`'s, though `old` makes the merged scale too coarse to show it.
 fn with_one_coarse_host(slow_index: Int, coarse: (Int, Int), scenario: fn()) {
   with_server(() => {
-    set_clock(at("10:30"))
+    set_clock("10:30")
     for sent in [
       Sent { ..sent_for("10:00"), host: "fast", buckets: [(5_137, 1_000)] },
       Sent { ..sent_for("10:00"), host: "slow", buckets: [(slow_index, 20)] },
@@ -913,7 +946,7 @@ test "TAIL's order is the same once a host's fine and coarse minutes are rolled 
   with_one_coarse_host(5_358, (0, 18), () => {
     expect report(Sent { ..sent_for("10:01"), host: "slow", scale: 3, buckets: [(167, 1)] })
       == saved
-    request = "TAIL 99 5 {period("10:00", "11:00")}"
+    request = "TAIL 99 5 {shop_hour}"
     reply = """
       OK count=1022 hosts=3 scale=0 rank=1012 low_ns=1048576 high_ns=2097152 tail_hosts=2 lines=2
       host=slow at_least=0 at_most=21 count=21
@@ -922,7 +955,7 @@ test "TAIL's order is the same once a host's fine and coarse minutes are rolled 
       """
     expect ask(request) == reply
 
-    set_clock(at("12:00"))
+    set_clock("12:00")
     restart(["--hourly-after", "1h"])
     wait(2s)
     restart([])
@@ -935,7 +968,7 @@ test "TAIL's order is the same once a host's fine and coarse minutes are rolled 
 fn with_a_fine_minute(scenario: fn()) {
   with_server(() => {
     restart(["--memory", "512M"])
-    set_clock(at("10:30"))
+    set_clock("10:30")
     sent = Sent { ..sent_for("10:00"), buckets: List.filled_by(2_000, i => (5_000 + i, 1)) }
     expect report(sent) == saved
     scenario()
@@ -994,7 +1027,7 @@ test "--memory takes a size with any unit" {
 fn with_full_collector(keep: Str, scenario: fn()) {
   with_server(() => {
     restart(["--memory", "1M"])
-    set_clock(at("13:00"))
+    set_clock("13:00")
     fill_with_minutes()
     restart(["--memory", "1M", "--keep", keep])
     scenario()
@@ -1016,7 +1049,7 @@ test "expired rows don't get a current report refused as full, or coarsened" {
       expect status == saved
     })
 
-    expect ask("PERCENTILE 50 new {at("13:00")} {at("13:01")}")
+    expect ask("PERCENTILE 50 {period("13:00", "13:01", "new")}")
       .starts_with("OK count=12000 hosts=40 scale=8 ")
   })
 }
@@ -1024,7 +1057,10 @@ test "expired rows don't get a current report refused as full, or coarsened" {
 // With this much memory, the fine row fits only once the others are gone.
 test "expired rows are removed before any other is shrunk" {
   with_a_fine_minute(() => {
-    for host in 0..110 { expect report(Sent { host: "web-{host}" }) == saved }
+    for host in 0..110 {
+      expect report(Sent { ..sent_for("08:00"), host: "web-{host}" }) == saved
+    }
+
     restart(["--memory", "40K", "--keep", "1h"])
     wait(3s)
     check_fine_median()
@@ -1044,7 +1080,7 @@ test "a collector that's full of rows that haven't expired still says so" {
 test "a series whose steps alone cut a closed hour is told where the open minutes start" {
   with_server(() => {
     restart(["--hourly-after", "1h"])
-    set_clock(at("08:23"))
+    set_clock("08:23")
     expect ask_on("reader", "SERIES 99 1 {period("06:13", "08:00")}")
       == hourly_error("06:00", "08:00")
     refusal = write_bytes("reader", "SERIES 99 1 {period("06:00", "08:00")}\n", 1s)
@@ -1058,7 +1094,7 @@ test "a series whose steps alone cut a closed hour is told where the open minute
 
 test "the open minutes start after an hour that was rolled up, and an expiry is told first" {
   with_server(() => {
-    set_clock(at("08:23"))
+    set_clock("08:23")
     expect report(sent_for("05:10")) == saved
     restart(["--hourly-after", "1h"])
     wait(2s)
@@ -1082,7 +1118,7 @@ test "names are case-sensitive" {
       == "OK count=4 hosts=2 scale=8 rank=4 low_ns=14892937 high_ns=14933317\n"
     expect ask("PERCENTILE 100 {period("10:00", "10:01")} web-1")
       == "OK count=3 hosts=1 scale=8 rank=3 low_ns=11360318 high_ns=11391120\n"
-    expect ask("PERCENTILE 100 Shop {at("10:00")} {at("10:01")}") == "EMPTY\n"
+    expect ask("PERCENTILE 100 {period("10:00", "10:01", "Shop")}") == "EMPTY\n"
   })
 }
 
@@ -1121,7 +1157,8 @@ test "the first bucket reaches down to zero, and the last ends at 2^48 ns" {
 test "a closed hour is one of UTC, whatever offset the reader's times have" {
   with_server(() => {
     restart(["--hourly-after", "1h"])
-    set_clock("2027-01-07T10:00:00Z")
+    set_clock("10:00")
+    move_clock(24h)
     expect ask("PERCENTILE 50 shop 2027-01-06T15:00:00+05:30 2027-01-06T16:00:00+05:30")
       == hourly_error("09:00", "11:00")
     expect ask("PERCENTILE 50 shop 2027-01-06T15:30:00+05:30 2027-01-06T16:30:00+05:30")
