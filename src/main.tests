@@ -1,85 +1,21 @@
 // These tests run the real main on a simulated network, disk and clock.
 import sim
 import tasks
-import time
 import server/scenarios {
-  checkpoint, close, move_clock, power_loss, set_disk_fault, send_sigterm, start, udp_connect_to,
-  wait, write_bytes,
+  checkpoint, move_clock, power_loss, send_sigterm, set_disk_fault, wait, write_bytes,
 }
 import ./senders { Sent }
-import ./reports
+import ./scenes/collector {
+  ask, ask_on, at, closed, conflict, expired, expired_error, full, hourly_error, in_reply,
+  in_the_future, invalid, minute_at, moment, over_quota, period, report, restart, saved,
+  send_datagram, sent_for, set_clock, shop_hour, total_count, try_again, with_server,
+}
+import ./scenes/samples {
+  check_fine_median, morning_reports, morning_tail, numbered, report_from_hosts_that_differ_in_case,
+  with_a_fine_minute, with_morning_reports,
+}
 
 with scenarios
-
-const listen: List<Text> = ["--listen", "127.0.0.1:8090"]
-
-fn with_server(scenario: fn()) { scenarios.run(main, settings: listen, scenario) }
-
-fn restart(options: [Text]) { start(listen + options) }
-
-// Every time in a scene is a time of one day, such as "10:00" or "12:59:59.9". That day is in the
-// past until `set_clock` is called.
-fn at(time_of_day: Str) -> Text {
-  "2027-01-06T{time_of_day}{if time_of_day.count(":") == 1 { ":00" } else { "" }}Z"
-}
-
-// How a reply writes that time.
-fn in_reply(time_of_day: Str) -> Text { "2027-01-06T{time_of_day}:00.000Z" }
-
-fn moment(time_of_day: Str) -> Moment { time.parse(at(time_of_day)) else panic("not a time") }
-
-fn minute_at(time_of_day: Str) -> Int { reports.minute_of(moment(time_of_day)) }
-
-// The clock moves by whole milliseconds, and mustn't stop short of the time.
-fn set_clock(time_of_day: Str) {
-  move_clock(1ms * (moment(time_of_day) - Clock.now()).micros().ceil_div(1_000))
-}
-
-fn period(from: Str, until: Str, service: Str = "shop") -> Text {
-  "{service} {at(from)} {at(until)}"
-}
-
-const shop_hour = period("10:00", "11:00")
-
-fn sent_for(time_of_day: Str) -> Sent {
-  Sent { minute: minute_at(time_of_day), scale: 8, buckets: [(6_000, 1)] }
-}
-
-// Returns the datagram that comes back, which is empty if none does.
-fn send_datagram(socket: Str, bytes: [u8]) -> List<u8> {
-  udp_connect_to(socket, 8090)
-  write_bytes(socket, bytes, 1s).bytes()
-}
-
-// Returns the status that the report was acknowledged with.
-fn report(sent: Sent, socket: Str = "host") -> u8? {
-  reply = send_datagram(socket, sent.datagram())
-  code = try reply.last()
-  if reply == sent.acknowledgment(code) { code } else { none }
-}
-
-// Asks over a connection that stays open, for a test that needs several or uses one again.
-fn ask_on(connection: Str, request: Str) -> Text {
-  write_bytes(connection, "{request}\n", 1s).bytes().utf8_lossy()
-}
-
-// Each question has a connection of its own, since the server may restart before the next.
-fn ask(request: Str) -> Text {
-  reply = write_bytes("asker", "{request}\n", 1s)
-  expect not reply.is_closed()
-  close("asker")
-  reply.bytes().utf8_lossy()
-}
-
-const saved: u8 = 0
-const try_again: u8 = 1
-const invalid: u8 = 2
-const conflict: u8 = 3
-const over_quota: u8 = 4
-const in_the_future: u8 = 5
-const full: u8 = 6
-const expired: u8 = 7
-const closed: u8 = 8
 
 test "a report is acknowledged, and a bad one is refused" {
   with_server(() => {
@@ -428,17 +364,6 @@ test "reports and their repeats that arrive together each count once" {
   })
 }
 
-// Each report has its own digit of the total, which shows how many times it was counted.
-fn numbered(n: Int) -> Sent {
-  Sent { ..sent_for("10:00"), id: u64(n), buckets: [(6_000, 10.pow(n))] }
-}
-
-fn total_count(selection: Str = shop_hour) -> Int {
-  reply = ask("PERCENTILE 50 {selection}")
-  if reply == "EMPTY\n" { return 0 }
-  reply.words().get(1)?.trim_prefix("count=").to_int() else panic("the reply has no count")
-}
-
 test "whatever fails, a saved report is kept, and one that's sent again counts once" {
   with_server(() => {
     // The third is a repeat of the first, and mustn't be acknowledged before that one is on disk.
@@ -491,31 +416,8 @@ test "an expiry that can't be saved removes nothing, and is tried again" {
   })
 }
 
-fn hourly_error(from: Str, until: Str) -> Text {
-  "ERR hourly from={in_reply(from)} until={in_reply(until)}\n"
-}
-
 fn step_error(open_from: Str) -> Text {
   "ERR step_in_closed_hour open_from={in_reply(open_from)}\n"
-}
-
-fn morning_reports() -> List<Sent> {
-  [
-    Sent { ..sent_for("10:05"), buckets: [(6_000, 90)] },
-    Sent { ..sent_for("10:50"), scale: 6, buckets: [(1_600, 5)] },
-    Sent { ..sent_for("10:20"), host: "web-2", buckets: [(6_000, 3), (6_900, 2)] },
-    Sent { ..sent_for("11:10"), host: "web-2", buckets: [(6_000, 100)] },
-  ]
-}
-
-// The hour from 10:00 closes at 13:00.
-fn with_morning_reports(options: [Text], scenario: fn()) {
-  with_server(() => {
-    restart(["--hourly-after", "2h"] + options)
-    set_clock("11:30")
-    for sent in morning_reports() { expect report(sent) == saved }
-    scenario()
-  })
 }
 
 test "a period that cuts a closed hour is refused, and the shortest one that doesn't is named" {
@@ -555,15 +457,6 @@ test "--keep and --hourly-after each have to be a duration of more than 0" {
     expect since.exit_codes().last() == 2
   })
 }
-
-fn expired_error(kept_from: Str) -> Text { "ERR expired kept_from={in_reply(kept_from)}\n" }
-
-const morning_tail = """
-  OK count=100 hosts=2 scale=6 rank=95 low_ns=33554432 high_ns=33919816 tail_hosts=2 lines=2
-  host=web-1 at_least=0 at_most=5 count=95
-  host=web-2 at_least=2 at_most=2 count=5
-
-  """
 
 test "a closed hour expires whole, as soon as its first minute does" {
   with_morning_reports(["--keep", "4h"], () => {
@@ -964,22 +857,6 @@ test "TAIL's order is the same once a host's fine and coarse minutes are rolled 
   })
 }
 
-// One host has 2,000 buckets, which any small `--memory` would combine.
-fn with_a_fine_minute(scenario: fn()) {
-  with_server(() => {
-    restart(["--memory", "512M"])
-    set_clock("10:30")
-    sent = Sent { ..sent_for("10:00"), buckets: List.filled_by(2_000, i => (5_000 + i, 1)) }
-    expect report(sent) == saved
-    scenario()
-  })
-}
-
-fn check_fine_median() {
-  expect ask("PERCENTILE 50 {period("10:00", "10:01")}")
-    == "OK count=2000 hosts=1 scale=8 rank=1000 low_ns=11329601 high_ns=11360319\n"
-}
-
 test "--memory with no unit is refused, with an example, and coarsens nothing" {
   with_a_fine_minute(() => {
     for size in ["512", "536870912"] {
@@ -1104,11 +981,6 @@ test "the open minutes start after an hour that was rolled up, and an expiry is 
     restart(["--keep", "2h"])
     expect ask(request) == expired_error("06:23")
   })
-}
-
-fn report_from_hosts_that_differ_in_case() {
-  expect report(Sent { ..sent_for("10:00"), host: "web-1", buckets: [(6_000, 3)] }) == saved
-  expect report(Sent { ..sent_for("10:00"), host: "Web-1", buckets: [(6_100, 1)] }) == saved
 }
 
 test "names are case-sensitive" {
