@@ -1,5 +1,4 @@
 // Reports that the scenes of several subjects start from.
-import server/scenarios
 import ../senders { Sent }
 import ./collector { ask, period, report, restart, saved, sent_for, set_clock, with_server }
 
