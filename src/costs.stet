@@ -22,7 +22,7 @@ pub fn memory_needed(line: [u8], state: State) -> Int fails Rejection {
   most_hosts = if selection.hosts is :all { state.count_rows(selection) } else { words }
   row_bytes = min(most_hosts * budgets.row_bytes(longest_name), state.usage.fixed_bytes)
 
-  // Every question keeps each host's name, to count them. TAIL also has its share and its line.
+  // Every question keeps each host's name, to count them. TAIL also has its bounds and its line.
   answering = match question {
     :percentile(_) => row_bytes / 2
     :buckets => row_bytes / 2 + scales.position_count * bytes_per_listed_bucket

@@ -158,18 +158,18 @@ fn tail_lines(batches: [Batch], scale: Int, index: Int, rank: Int) -> List<Text>
   sorted = latencies_of(batches).map(latency => bucket_index(latency, scale)).sorted()
   in_bucket = sorted.count(other => other == index)
   from_rank = sorted[rank - 1..].count(other => other == index)
-  shares = hosts.map(host => {
+  counts = hosts.map(host => {
     own = latencies_of(batches.filter(batch => batch.host == host))
     indexes = own.map(latency => bucket_index(latency, scale))
     (indexes.count(other => other > index), indexes.count(other => other >= index), host, own.size)
   })
 
-  shares
-    .filter(share => share.1 > 0)
-    .sorted_by(share => {
-      (-(share.0 * (in_bucket - from_rank) + share.1 * from_rank), -share.0, share.2[..])
+  counts
+    .filter(own => own.1 > 0)
+    .sorted_by(own => {
+      (-(own.0 * (in_bucket - from_rank) + own.1 * from_rank), -own.0, own.2[..])
     })
-    .map(share => "host={share.2} at_least={share.0} at_most={share.1} count={share.3}")
+    .map(own => "host={own.2} at_least={own.0} at_most={own.1} count={own.3}")
 }
 
 fn pick<T: Copy>(choices: [T], edit rng: random.Rng) -> T { choices[rng.below(choices.size)] }

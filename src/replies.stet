@@ -110,6 +110,6 @@ fn point_line(point: Point) -> Text {
 }
 
 fn tail_line(tail: HostTail) -> Text {
-  HostTail { host, share, narrowed: _ } = tail
-  "host={host} at_least={share.at_least} at_most={share.at_most} count={share.total}"
+  HostTail { host, bounds, .. } = tail
+  "host={host} at_least={bounds.at_least} at_most={bounds.at_most} count={bounds.total}"
 }

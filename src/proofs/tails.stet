@@ -35,13 +35,13 @@ proof fn own_bucket_is_narrower(
   view.later_edges_have_fewer(host, start + width(scale), estimate.end())
 }
 
-proof fn heavier_may_have_more(heavier: TailShare, lighter: TailShare, undecided: Undecided) {
-  require 0 <= heavier.at_most - heavier.at_least <= undecided.count
-  require 0 <= lighter.at_most - lighter.at_least <= undecided.count
+proof fn heavier_may_have_more(heavier: Guess, lighter: Guess, undecided: Undecided) {
+  require 0 <= heavier.high - heavier.low <= undecided.count
+  require 0 <= lighter.high - lighter.low <= undecided.count
   require heavier.weight(undecided) >= lighter.weight(undecided)
 
-  spec most = min(heavier.at_most, heavier.at_least + undecided.tail_count)
-  spec fewest = max(lighter.at_least, lighter.at_most - (undecided.count - undecided.tail_count))
+  spec most = min(heavier.high, heavier.low + undecided.tail_count)
+  spec fewest = max(lighter.low, lighter.high - (undecided.count - undecided.tail_count))
   claim most >= fewest
 
   // A host's likely number is no more than the most that it can have.
@@ -52,35 +52,35 @@ proof fn heavier_may_have_more(heavier: TailShare, lighter: TailShare, undecided
 }
 
 proof fn heaviest_first_is_possible(tails: [HostTail], estimate: Estimate, undecided: Undecided) {
-  require every tail in tails { tail.is_narrowed() }
-  require tails.sum(tail => tail.share.at_most - tail.share.at_least) == estimate.count
-  require undecided.count == tails.sum(tail => tail.narrowed.at_most - tail.narrowed.at_least)
+  require every tail in tails { tail.is_guess_in_bounds() }
+  require tails.sum(tail => tail.bounds.at_most - tail.bounds.at_least) == estimate.count
+  require undecided.count == tails.sum(tail => tail.guess.high - tail.guess.low)
   require undecided.tail_count
-    == estimate.tail_count - tails.sum(tail => tail.narrowed.at_least - tail.share.at_least)
+    == estimate.tail_count - tails.sum(tail => tail.guess.low - tail.bounds.at_least)
   require every later in 0..tails.size {
     every earlier in 0..later {
-      tails[earlier].narrowed.weight(undecided) >= tails[later].narrowed.weight(undecided)
+      tails[earlier].guess.weight(undecided) >= tails[later].guess.weight(undecided)
     }
   }
 
   claim is_possible_order(tails, estimate)
   claim every later in 0..tails.size {
     every earlier in 0..later {
-      tails[earlier].share.at_most >= tails[later].share.fewest(estimate)
+      tails[earlier].bounds.at_most >= tails[later].bounds.fewest(estimate)
     }
   }
 
   spec spare = undecided.count - undecided.tail_count
   prove every later in 0..tails.size {
     every earlier in 0..later {
-      min(tails[earlier].narrowed.at_most, tails[earlier].narrowed.at_least + undecided.tail_count)
-        >= max(tails[later].narrowed.at_least, tails[later].narrowed.at_most - spare)
+      min(tails[earlier].guess.high, tails[earlier].guess.low + undecided.tail_count)
+        >= max(tails[later].guess.low, tails[later].guess.high - spare)
     }
   } by {
-    heavier_may_have_more(tails[earlier].narrowed, tails[later].narrowed, undecided)
+    heavier_may_have_more(tails[earlier].guess, tails[later].guess, undecided)
   }
 
   prove every tail in tails {
-    tail.share.at_most - tail.narrowed.at_most <= estimate.count - estimate.tail_count - spare
+    tail.bounds.at_most - tail.guess.high <= estimate.count - estimate.tail_count - spare
   }
 }

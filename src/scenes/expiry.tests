@@ -4,8 +4,8 @@ import tasks
 import server/scenarios { checkpoint, move_clock, power_loss, set_disk_fault, wait }
 import ../senders { Sent }
 import ./collector {
-  ask, ask_on, expired, expired_error, full, in_reply, invalid, moment, period, report, restart,
-  saved, sent_for, set_clock, shop_hour, total_count, with_server,
+  ask, ask_on, expired, expired_error, in_reply, invalid, moment, period, report, restart, saved,
+  sent_for, set_clock, shop_hour, total_count, with_server,
 }
 import ./samples { morning_tail, with_morning_reports }
 

@@ -1,4 +1,4 @@
-// Narrows the hosts' shares of the tail by their own buckets, where their scales differ.
+// Guesses each host's part of the tail from its own buckets, where the hosts' scales differ.
 //
 // Each host's observations are taken to fill its own buckets evenly. That's one set of latencies
 // that they could have had, so a host that always has less than another has less there too. It goes
@@ -9,7 +9,7 @@ part of tails
 // has positions, and `changes` has how many more parts each position has than the one before.
 data Spread {
   estimate: Estimate,
-  shares: read Map<Name, TailShare>,
+  hosts: read Map<Name, HostSummary>,
   changes: List<i128>,
   rows: ProofOnly<List<SeenRow>>,
 }
@@ -18,7 +18,7 @@ Spread is Tally {
   spec fn rows(self) -> [SeenRow] { @rows }
 
   fn add(edit self, row: SeenRow) {
-    scale = @shares[row.key.2].scale
+    scale = @hosts[row.key.2].scale
     for bucket in row.histogram.buckets {
       if not (@estimate.start <= bucket.start < @estimate.end()) { continue }
       offset = bucket_start(bucket.start, scale) - @estimate.start
@@ -32,12 +32,12 @@ Spread is Tally {
 }
 
 // Returns where in its bucket the percentile would be.
-fn likely_position(view: View, estimate: Estimate, shares: Map<Name, TailShare>) -> Position {
+fn likely_position(view: View, estimate: Estimate, hosts: Map<Name, HostSummary>) -> Position {
   claim estimate.covers(result)
 
   positions = width(estimate.scale)
   changes = List.filled(positions + 1, i128(0))
-  var spread = Spread { estimate, shares, changes, rows: proof_only([]) }
+  var spread = Spread { estimate, hosts, changes, rows: proof_only([]) }
   view.add_rows_to(edit spread)
 
   parts_before_tail = i128(estimate.count - estimate.tail_count) * positions
@@ -51,49 +51,50 @@ fn likely_position(view: View, estimate: Estimate, shares: Map<Name, TailShare>)
   panic("the percentile's bucket has some of the tail")
 }
 
-// Returns what a share of one bucket would be, with the percentile at this position in it. The
-// bounds are rounded outward.
-fn TailShare.spread_evenly(self, position: Position, scale: Scale) -> TailShare {
+// Guesses from bounds that differ by one bucket of this scale, with the percentile at this position
+// in it. The guess is rounded outward.
+fn TailBounds.spread_evenly(self, position: Position, scale: Scale) -> Guess {
   require @at_least <= @at_most
 
-  claim @at_least <= result.at_least <= result.at_most <= @at_most
+  claim @at_least <= result.low <= result.high <= @at_most
 
   in_bucket = i128(@at_most - @at_least)
   earlier_positions = position - bucket_start(position, scale)
   later_positions = width(scale) - earlier_positions - 1
-  TailShare {
-    ..self,
-    at_least: @at_least + Int(in_bucket * later_positions / width(scale)),
-    at_most: @at_most - Int(in_bucket * earlier_positions / width(scale)),
+  Guess {
+    low: @at_least + Int(in_bucket * later_positions / width(scale)),
+    high: @at_most - Int(in_bucket * earlier_positions / width(scale)),
   }
 }
 
-fn narrow(
+fn guess_by_own_buckets(
   edit tails: List<HostTail>,
   view: View,
   estimate: Estimate,
-  shares: Map<Name, TailShare>,
+  hosts: Map<Name, HostSummary>,
   position: Position,
 ) {
   proved require estimate.covers(position)
   proved require every tail in tails {
-    shares.get(tail.host) == tail.share and tail.share.is_of(tail.host, view, estimate)
+    hosts.get(tail.host) == tail.summary() and tail.summary().is_of(tail.host, view, estimate)
   }
 
   claim tails.size == (old tails).size
   claim every at in 0..tails.size {
-    tails[at].host == (old tails)[at].host and tails[at].share == (old tails)[at].share
+    tails[at].host == (old tails)[at].host and tails[at].summary() == (old tails)[at].summary()
   }
 
   claim every earlier in old tails {
     any tail in tails { tail.host == earlier.host }
   }
 
-  claim every tail in tails { tail.is_narrowed() and tail.is_possible_at(view, position) }
+  claim every tail in tails {
+    tail.is_guess_in_bounds() and tail.is_possible_at(view, position)
+  }
 
-  own = host_shares(view, Cut { position, scale: estimate.scale, known: shares })
+  own = summarize_hosts(view, Cut { position, scales: :own(hosts) })
   for edit tail in tails {
-    tail.narrowed = own[tail.host].spread_evenly(position, tail.share.scale)
-    proof own_bucket_is_narrower(view, tail.host, estimate, position, tail.share.scale)
+    tail.guess = own[tail.host].bounds.spread_evenly(position, tail.scale)
+    proof own_bucket_is_narrower(view, tail.host, estimate, position, tail.scale)
   }
 }
