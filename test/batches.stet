@@ -1,23 +1,22 @@
 // Runs the built server with readers that send many questions at a time, since work takes no time
 // in a scene.
-import settings
-import ./collector { start_server, stop_server }
-import ./crowds { Crowd, add_shop_hosts, check_crowd, minute }
+import ./collector { given_port, noon_minute, start_server, stop_server }
+import ./crowds { Crowd, add_shop_hosts, check_crowd }
 
-const small = "PERCENTILE 99 shop {minute} h1"
+const small = "PERCENTILE 99 shop {noon_minute} h1"
 
 fn naming(hosts: Size) -> Text {
-  "BUCKETS shop {minute} h1 " + List.filled_by(hosts, host => "x{host}").join(" ")
+  "BUCKETS shop {noon_minute} h1 " + List.filled_by(hosts, host => "x{host}").join(" ")
 }
 
 // The reply to each is different, so a reader can tell if any are out of order.
 const every_kind: List<Text> = [
   small,
-  "PERCENTILE 101 shop {minute}",
-  "BUCKETS shop {minute} h2",
-  "TAIL 99 2 shop {minute} h1 h2 h3",
-  "SERIES 50 1 shop {minute} h4",
-  "BUCKETS mail {minute}",
+  "PERCENTILE 101 shop {noon_minute}",
+  "BUCKETS shop {noon_minute} h2",
+  "TAIL 99 2 shop {noon_minute} h1 h2 h3",
+  "SERIES 50 1 shop {noon_minute} h4",
+  "BUCKETS mail {noon_minute}",
   "TAIL",
 ]
 
@@ -33,7 +32,7 @@ fn crowds() -> List<Crowd> {
 }
 
 fn main() {
-  port = settings.port("PORT") else panic("PORT isn't set")
+  port = given_port()
   server = start_server(port, "batches", memory: "2G")
   add_shop_hosts(port)
   check_crowd(port, Crowd { readers: 200, questions: [small], repeats: 100 }, "cart", 15_000)

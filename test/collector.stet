@@ -3,13 +3,19 @@
 // A script starts in an empty folder, with the program's path in PROGRAM and a free port in PORT.
 import exec
 import net
+import settings
 import streams
 import tasks
 
 pub const noon = 26_305_200
 pub const noon_minute = "2020-01-06T12:00:00Z 2020-01-06T12:01:00Z"
 pub const day = "2020-01-06T12:00:00Z 2020-01-07T12:00:00Z"
+
 pub const saved: u8 = 0
+pub const try_again: u8 = 1
+pub const full: u8 = 6
+
+pub fn given_port() -> net.Port { settings.port("PORT") else panic("PORT isn't set") }
 
 fn server_command(port: net.Port, data: Str, options: [Text]) -> exec.Command {
   program = Env.get("PROGRAM") else panic("PROGRAM isn't set")
@@ -48,24 +54,28 @@ pub fn stop_server(server: exec.Child) {
   if exec.stop(server, :term, 10s) is not :exited(0) { panic("the server didn't stop cleanly") }
 }
 
-// Builds a report with `count` observations in each of these buckets.
-pub fn datagram(
-  service: Str,
-  host: Str,
-  minute: Int,
-  first_index: Int,
-  size: Int,
-  count: u32 = 1,
+// It has `count` observations in each of `size` buckets, from `first_index` on. A second report for
+// the same service, host and minute needs another id.
+pub data Report {
+  service: Text = "shop",
+  host: Text = "web-1",
+  minute: Int = noon,
+  id: Int = 1,
   scale: u8 = 8,
-) -> List<u8> {
+  first_index: Int = 6_000,
+  size: Int = 1,
+  count: u32 = 1,
+}
+
+fn Report.datagram(self) -> List<u8> {
   var bytes = copy "FLH1".bytes
-  bytes.put_be32(u32(minute))
-  bytes.put_be64(u64(first_index))
-  bytes.extend(concat([[u8(service.size)], service, [u8(host.size)], host, [scale]]))
-  bytes.put_be16(u16(size))
-  for index in first_index..first_index + size {
+  bytes.put_be32(u32(@minute))
+  bytes.put_be64(u64(@id))
+  bytes.extend(concat([[u8(@service.size)], @service, [u8(@host.size)], @host, [@scale]]))
+  bytes.put_be16(u16(@size))
+  for index in @first_index..@first_index + @size {
     bytes.put_be16(u16(index))
-    bytes.put_be32(count)
+    bytes.put_be32(@count)
   }
 
   bytes
@@ -76,14 +86,18 @@ pub fn open_socket(port: net.Port) -> net.Socket {
   socket
 }
 
+pub fn send_once(socket: net.Socket, report: Report) {
+  if Udp.write(socket, report.datagram()) is not :sent { panic("the report couldn't be sent") }
+}
+
 // Sends a report until it's acknowledged, as a host does, and returns the status.
-pub fn deliver(socket: net.Socket, report: [u8]) -> u8 {
+pub fn deliver(socket: net.Socket, report: Report) -> u8 {
   for _ in 0..30 {
-    if Udp.write(socket, report) is not :sent { panic("the report couldn't be sent") }
+    send_once(socket, report)
     var reply = List<u8>()
     while tasks.limit_waits(1s, () => Udp.receive(socket, edit reply, 1_024)) is :ok(_, _) {
       status = reply.pop() else panic("an empty reply")
-      if report[4..].starts_with(reply[4..]) { return status }
+      if report.datagram()[4..].starts_with(reply[4..]) { return status }
       reply.clear()
     }
   }
@@ -91,9 +105,14 @@ pub fn deliver(socket: net.Socket, report: [u8]) -> u8 {
   panic("the report wasn't acknowledged")
 }
 
-// Unlike `deliver`, this doesn't let a second try hide a report that the server dropped.
-pub fn save_at_first_try(socket: net.Socket, report: [u8]) {
-  if Udp.write(socket, report) is not :sent { panic("the report couldn't be sent") }
+pub fn save(socket: net.Socket, report: Report) {
+  status = deliver(socket, report)
+  if status != saved { panic("a report got status {status}") }
+}
+
+// Unlike `save`, this doesn't let a second try hide a report that the server dropped.
+pub fn save_at_first_try(socket: net.Socket, report: Report) {
+  send_once(socket, report)
   var reply = List<u8>()
   _ = tasks.limit_waits(20s, () => Udp.receive(socket, edit reply, 1_024))
   if reply.last() != saved { panic("readers crowded out a report") }
@@ -123,7 +142,13 @@ pub fn read_lines(connection: net.Conn) -> List<Text> {
 // Returns just the first line, once the rest have followed.
 pub fn read_reply(connection: net.Conn) -> Text { read_lines(connection)[0] }
 
-pub fn check_reply(port: net.Port, request: Str, start: Str) {
-  first = read_reply(send_request(port, request))
-  if not first.starts_with(start) { panic("expected {start}, and got {first}") }
+pub fn check_start(line: Str, start: Str) {
+  if not line.starts_with(start) { panic("expected {start}, and got {line}") }
 }
+
+pub fn check_reply(port: net.Port, request: Str, start: Str) {
+  check_start(read_reply(send_request(port, request)), start)
+}
+
+// Names that no host has, which make a request nearly as long as it may be.
+pub fn absent_hosts() -> Text { List.filled_by(100_000, i => "host{i}").join(" ") }

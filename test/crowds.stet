@@ -1,23 +1,20 @@
 // Has hosts report to the built server while a crowd of readers keeps it busy.
 import net
 import tasks
-import ./collector { datagram, deliver, open_socket, read_lines, read_reply, saved, send_request }
-
-const ten_oclock = 29_987_160
-pub const minute = "2027-01-06T10:00:00Z 2027-01-06T10:01:00Z"
+import ./collector {
+  Report, noon_minute, open_socket, read_lines, read_reply, save, send_once, send_request,
+}
 
 // Each reader sends the questions `repeats` times in one write, reads the replies, and starts over.
 pub data Crowd { readers: Size, questions: List<Text>, repeats: Size }
 
-fn report(service: Str, host: Int) -> List<u8> {
-  datagram(service, "h{host}", ten_oclock, 1_200, 200, count: 3, scale: 6)
+fn report(service: Str, host: Int) -> Report {
+  Report { service, host: "h{host}", scale: 6, first_index: 1_200, size: 200, count: 3 }
 }
 
 pub fn add_shop_hosts(port: net.Port) {
   socket = open_socket(port)
-  for host in 0..200 {
-    if deliver(socket, report("shop", host)) != saved { panic("not saved") }
-  }
+  for host in 0..200 { save(socket, report("shop", host)) }
 }
 
 // Sends 500 reports a second, each just once.
@@ -27,7 +24,7 @@ fn report_evenly(port: net.Port, service: Str, hosts: Size) {
   for host in 0..hosts {
     early_by = start + 2ms * host - Clock.monotonic()
     if early_by > 0s { _ = tasks.sleep(early_by) }
-    if Udp.write(socket, report(service, host)) is not :sent { panic("a report wasn't sent") }
+    send_once(socket, report(service, host))
   }
 }
 
@@ -63,7 +60,7 @@ pub fn check_crowd(port: net.Port, crowd: Crowd, service: Str, hosts: Size) {
   // The last reports may still be waiting for the disk.
   var reply = ""
   for _ in 0..100 {
-    reply = read_reply(send_request(port, "PERCENTILE 50 {service} {minute}"))
+    reply = read_reply(send_request(port, "PERCENTILE 50 {service} {noon_minute}"))
     if reply.starts_with("OK count={600 * hosts} hosts={hosts} ") { return }
     _ = tasks.sleep(100ms)
   }

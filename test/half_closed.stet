@@ -1,15 +1,12 @@
 // Runs the built server with readers that close their sending side, as shell pipelines do. They
 // have to wait for memory, which has no limit in a scene.
 import net
-import settings
 import tasks
 import ./collector {
-  datagram, day, deliver, noon, open_socket, read_lines, save_at_first_try, saved, send_request,
-  start_server, stop_server,
+  Report, check_start, day, given_port, noon, noon_minute, open_socket, read_lines,
+  save_at_first_try, send_request, start_server, stop_server,
 }
-
-const senders = 200
-const full: u8 = 6
+import ./fleets { fill_memory, report_every_minute, senders }
 
 // When a reader closes its sending side.
 type Closing = not_at_all | at_once | while_waiting
@@ -23,7 +20,7 @@ fn ask(port: net.Port, request: Str, closing: Closing) -> List<Text> {
 
 fn lone_reply(port: net.Port, request: Str, start: Str) -> List<Text> {
   reply = ask(port, request, :not_at_all)
-  if not reply[0].starts_with(start) { panic("expected {start}, and got {reply[0]}") }
+  check_start(reply[0], start)
   reply
 }
 
@@ -55,7 +52,7 @@ fn check_mixed_crowd(port: net.Port) {
     () => {
       socket = open_socket(port)
       for minute in noon..noon + 50 {
-        save_at_first_try(socket, datagram("mail", "web-1", minute, 6_000, 16))
+        save_at_first_try(socket, Report { service: "mail", minute, size: 16 })
         _ = tasks.sleep(50ms)
       }
     },
@@ -64,12 +61,8 @@ fn check_mixed_crowd(port: net.Port) {
 
 fn check_long_period(port: net.Port) {
   server = start_server(port, "period", memory: "128M")
-  _ = tasks.map_index(senders, host => {
-    socket = open_socket(port)
-    for minute in noon..noon + 300 {
-      report = datagram("shop", "web-{host}", minute, 6_000, 16, count: 2)
-      if deliver(socket, report) != saved { panic("not saved") }
-    }
+  report_every_minute(port, 200, 300, (host, minute) => {
+    Report { host: "web-{host}", minute, size: 16, count: 2 }
   })
 
   request = "TAIL 99 10 shop {day}"
@@ -80,32 +73,16 @@ fn check_long_period(port: net.Port) {
 }
 
 // TAIL takes the most memory when the hosts' scales differ.
-fn host_report(host: Int) -> List<u8> {
+fn host_report(host: Int) -> Report {
   halvings = host % 9
-  datagram("shop", "web-{host}", noon, 6_000 >> halvings, 1, scale: u8(8 - halvings))
-}
-
-// New hosts report until they're refused. Returns how many were saved.
-fn fill_with_hosts(port: net.Port) -> Int {
-  saved_counts = tasks.map_index(senders, sender => {
-    socket = open_socket(port)
-    for round in 0..1_000 {
-      status = deliver(socket, host_report(round * senders + sender))
-      if status == full { return round }
-      if status != saved { panic("status {status}") }
-    }
-
-    panic("the memory never filled")
-  })
-
-  saved_counts.sum()
+  Report { host: "web-{host}", scale: u8(8 - halvings), first_index: 6_000 >> halvings }
 }
 
 fn check_full_collector(port: net.Port) {
   server = start_server(port, "full", memory: "128M")
-  hosts = fill_with_hosts(port)
+  hosts = fill_memory(port, (sender, round) => host_report(round * senders + sender))
   if hosts < 70_000 { panic("only {hosts} hosts fit") }
-  request = "TAIL 50 1000000 shop 2020-01-06T12:00:00Z 2020-01-06T12:01:00Z"
+  request = "TAIL 50 1000000 shop {noon_minute}"
   expected = lone_reply(port, request, "OK count={hosts} hosts={hosts} ")
   _ = tasks.all(
     () => tasks.map_index(8, _ => check_same(ask(port, request, :at_once), expected)),
@@ -138,7 +115,7 @@ fn check_longest_wait(port: net.Port) {
 }
 
 fn main() {
-  port = settings.port("PORT") else panic("PORT isn't set")
+  port = given_port()
   _ = tasks.all(
     () => {
       check_long_period(port)

@@ -1,10 +1,7 @@
 // Checks what the built server takes as a line, up to the end of a reader's input. A scene can't
 // close just a reader's sending side.
 import net
-import settings
-import ./collector {
-  datagram, deliver, noon, noon_minute, open_socket, saved, start_server, stop_server,
-}
+import ./collector { Report, given_port, noon_minute, open_socket, save, start_server, stop_server }
 
 const question = "PERCENTILE 100 shop {noon_minute} web-1"
 const reply = "OK count=3 hosts=1 scale=8 rank=3 low_ns=11360318 high_ns=11391120\n"
@@ -21,14 +18,11 @@ fn check_exchange(port: net.Port, sent: Str, expected: Str) {
 }
 
 fn main() {
-  port = settings.port("PORT") else panic("PORT isn't set")
+  port = given_port()
   server = start_server(port, "lines")
-  for report in [
-    datagram("shop", "web-1", noon, 6_000, 1, count: 3),
-    datagram("shop", "Web-1", noon, 6_100, 1),
-  ] {
-    if deliver(open_socket(port), report) != saved { panic("not saved") }
-  }
+  socket = open_socket(port)
+  save(socket, Report { host: "web-1", count: 3 })
+  save(socket, Report { host: "Web-1", first_index: 6_100 })
 
   check_exchange(port, "{question}\r\n", reply)
   check_exchange(port, "  {question.replace(" ", " \t")}  \n", reply)

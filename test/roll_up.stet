@@ -1,12 +1,11 @@
 // Kills the built server again and again while it rolls up five hours of a fleet.
 import exec
 import net
-import settings
-import tasks
 import ./collector {
-  datagram, day, deliver, noon, open_socket, read_lines, read_reply, save_at_first_try, saved,
+  Report, check_start, day, given_port, open_socket, read_lines, read_reply, save_at_first_try,
   send_request, start_server, stop_server,
 }
+import ./fleets { report_every_minute }
 
 const hours = 5
 const question = "TAIL 99 10 shop {day}"
@@ -16,14 +15,8 @@ fn start(port: net.Port, options: [Text]) -> exec.Child {
   start_server(port, "hours", "2G", options)
 }
 
-fn report_every_minute(port: net.Port) {
-  _ = tasks.map_index(200, host => {
-    socket = open_socket(port)
-    for minute in noon..noon + hours * 60 {
-      report = datagram("shop", "web-{host}", minute, 6_000 + host + minute % 7, 16, count: 2)
-      if deliver(socket, report) != saved { panic("not saved") }
-    }
-  })
+fn minute_report(host: Int, minute: Int) -> Report {
+  Report { host: "web-{host}", minute, first_index: 6_000 + host + minute % 7, size: 16, count: 2 }
 }
 
 fn check_service(port: net.Port, expected: [Text], duration: Duration) {
@@ -31,7 +24,7 @@ fn check_service(port: net.Port, expected: [Text], duration: Duration) {
   end = Clock.monotonic() + duration
   while Clock.monotonic() < end {
     now = Clock.now()
-    save_at_first_try(socket, datagram("shop", "new-{now.micros()}", now.seconds() / 60, 6_000, 1))
+    save_at_first_try(socket, Report { host: "new-{now.micros()}", minute: now.seconds() / 60 })
     if read_lines(send_request(port, question)) != expected { panic("the reply changed") }
   }
 }
@@ -47,11 +40,11 @@ fn has_reached_last_hour(port: net.Port, expected: [Text]) -> Bool {
 }
 
 fn main() {
-  port = settings.port("PORT") else panic("PORT isn't set")
+  port = given_port()
   first = start(port, [])
-  report_every_minute(port)
+  report_every_minute(port, 200, hours * 60, minute_report)
   expected = read_lines(send_request(port, question))
-  if not expected[0].starts_with("OK count=1920000 hosts=200 ") { panic("got {expected[0]}") }
+  check_start(expected[0], "OK count=1920000 hosts=200 ")
   stop_server(first)
 
   // Rolling up begins a second after the server starts, and each run lasts a little longer.

@@ -2,48 +2,21 @@
 // and more large questions than it could answer at once.
 import exec
 import net
-import settings
 import tasks
 import ./collector {
-  check_reply, datagram, day, deliver, noon, open_socket, read_reply, saved, send_request,
-  start_server, stop_server,
+  Report, absent_hosts, check_reply, check_start, day, deliver, full, given_port, noon, noon_minute,
+  open_socket, read_reply, save, saved, send_request, start_server, stop_server, try_again,
 }
-
-const host_count = 200
-const try_again: u8 = 1
-const full: u8 = 6
+import ./fleets { fill_with_minutes, report_every_minute, save_widest_row, senders }
 
 fn check_largest_messages(port: net.Port) {
-  socket = open_socket(port)
   name = "n".repeat(255)
-  for (first_index, size) in [(0, 10_829), (10_829, 1_459)] {
-    if deliver(socket, datagram(name, name, noon, first_index, size)) != saved {
-      panic("not saved")
-    }
-  }
-
-  others = List.filled_by(100_000, i => "host{i}").join(" ")
+  save_widest_row(open_socket(port), name, name)
   check_reply(
     port,
-    "BUCKETS {name} {day} {others} {name}",
+    "BUCKETS {name} {day} {absent_hosts()} {name}",
     "OK count=12288 hosts=1 scale=8 lines=12288",
   )
-}
-
-// Each host reports minute after minute, until it's refused. Returns how many reports were saved.
-fn fill_memory(port: net.Port) -> Int {
-  saved_counts = tasks.map_index(host_count, host => {
-    socket = open_socket(port)
-    for minute in 0..1_440 {
-      status = deliver(socket, datagram("shop", "web-{host}", noon + minute, 5_120, 256))
-      if status == full { return minute }
-      if status != saved { panic("status {status}") }
-    }
-
-    panic("the memory never filled")
-  })
-
-  saved_counts.sum()
 }
 
 fn wait_for_room(port: net.Port) {
@@ -52,7 +25,8 @@ fn wait_for_room(port: net.Port) {
   from = Moment.from_seconds(minute * 60)
   for attempt in 0..60 {
     _ = tasks.sleep(500ms)
-    if deliver(socket, datagram("new-{attempt}", "web-0", minute, 5_120, 256)) == full { continue }
+    report = Report { service: "new-{attempt}", minute, first_index: 5_120, size: 256 }
+    if deliver(socket, report) == full { continue }
     reply = read_reply(send_request(port, "BUCKETS new-{attempt} {from} {from + 1m}"))
     if reply == "OK count=256 hosts=1 scale=8 lines=256" { return }
   }
@@ -63,13 +37,13 @@ fn wait_for_room(port: net.Port) {
 fn check_full_memory(port: net.Port) {
   server = start_server(port, "full")
   check_largest_messages(port)
-  report_count = fill_memory(port)
+  report_count = fill_with_minutes(port)
   if report_count < 30_000 { panic("only {report_count} reports fit") }
 
   // Each row's 256 buckets have become 16, and no observation has been lost, even by a crash.
   total = report_count * 256
-  median = "OK count={total} hosts={host_count} scale=4 rank={total / 2}"
-    + " low_ns=1420039 high_ns=1482911"
+  median =
+    "OK count={total} hosts={senders} scale=4 rank={total / 2}" + " low_ns=1420039 high_ns=1482911"
   check_reply(port, "PERCENTILE 50 shop {day}", median)
   _ = exec.stop(server, :kill, 10s)
   restarted = start_server(port, "full")
@@ -86,7 +60,7 @@ fn check_full_memory(port: net.Port) {
 // The hosts keep trying, so some reports arrive while the expired rows are partly removed.
 fn check_full_of_expired_rows(port: net.Port) {
   server = start_server(port, "expired")
-  _ = fill_memory(port)
+  _ = fill_with_minutes(port)
   stop_server(server)
 
   restarted = start_server(port, "expired", options: ["--keep", "1h"])
@@ -94,7 +68,7 @@ fn check_full_of_expired_rows(port: net.Port) {
   tasks.each_index(40, host => {
     socket = open_socket(port)
     for _ in 0..3_000 {
-      status = deliver(socket, datagram("new", "web-{host}", minute, 6_000, 300))
+      status = deliver(socket, Report { service: "new", host: "web-{host}", minute, size: 300 })
       if status == saved { return }
       if status != try_again { panic("expired rows got a report status {status}") }
       _ = tasks.sleep(20ms)
@@ -115,13 +89,13 @@ fn check_full_of_expired_rows(port: net.Port) {
 }
 
 // A reply is largest when each row has a host of its own, with the longest name.
-fn long_report(host: Int) -> List<u8> { datagram("shop", host.zero_pad(255), noon, 5_120, 1) }
+fn long_report(host: Int, minute: Int) -> Report { Report { host: host.zero_pad(255), minute } }
 
 // This leaves room for fewer than a hundred more.
 const crowd_hosts = 13_800
 
 // Its answer takes over a third of the memory limit.
-const whole_tail = "TAIL 0 99999 shop 2020-01-06T12:00:00Z 2020-01-06T12:01:00Z"
+const whole_tail = "TAIL 0 99999 shop {noon_minute}"
 const whole_tail_start = "OK count=13800 hosts=13800 "
 
 fn ask_without_reading(port: net.Port) {
@@ -132,8 +106,7 @@ fn ask_without_reading(port: net.Port) {
 fn ask_and_close_sending_side(port: net.Port) {
   connection = send_request(port, whole_tail)
   Net.shutdown(connection)
-  first = read_reply(connection)
-  if not first.starts_with(whole_tail_start) { panic("got {first}") }
+  check_start(read_reply(connection), whole_tail_start)
 }
 
 // If stalled readers' replies hold the memory, the listener may give up on a wait after a second.
@@ -151,26 +124,17 @@ fn ask_until_answered(port: net.Port) {
 fn keep_reporting(port: net.Port, first_minute: Int, last_minute: Int) {
   socket = open_socket(port)
   for minute in first_minute..=last_minute {
-    status = deliver(socket, datagram("shop", "late", noon + minute, 5_120, 1))
-    if status != saved {
-      panic("readers crowded out a report, which got status {status}")
-    }
-
+    save(socket, Report { host: "late", minute: noon + minute })
     _ = tasks.sleep(50ms)
   }
 }
 
 fn check_crowd_of_readers(port: net.Port) {
   server = start_server(port, "crowd")
-  _ = tasks.map_index(100, first => {
-    socket = open_socket(port)
-    for host in first..crowd_hosts by 100 {
-      if deliver(socket, long_report(host)) != saved { panic("not saved") }
-    }
-  })
+  report_every_minute(port, crowd_hosts, 1, long_report)
 
   // These requests alone are as large as the memory limit.
-  longest_request = "BUCKETS shop {day} " + List.filled_by(100_000, i => "host{i}").join(" ")
+  longest_request = "BUCKETS shop {day} {absent_hosts()}"
   _ = tasks.all(
     () => tasks.map_index(16, _ => check_reply(port, whole_tail, whole_tail_start)),
     () => tasks.map_index(70, _ => check_reply(port, longest_request, "EMPTY")),
@@ -189,7 +153,7 @@ fn check_crowd_of_readers(port: net.Port) {
 }
 
 fn main() {
-  port = settings.port("PORT") else panic("PORT isn't set")
+  port = given_port()
   check_full_memory(port)
   check_full_of_expired_rows(port)
   check_crowd_of_readers(port)

@@ -1,12 +1,12 @@
 // Asks the built server for the longest series, with the most hosts, and in a crowd while reports
 // arrive. Work takes no time in a scene, so no report can arrive during a question there.
 import net
-import settings
 import tasks
 import ./collector {
-  datagram, deliver, noon, open_socket, read_lines, save_at_first_try, saved, send_request,
+  Report, absent_hosts, given_port, noon, open_socket, read_lines, save_at_first_try, send_request,
   start_server, stop_server,
 }
+import ./fleets { report_every_minute }
 
 const steps = 10_080
 const hosts = 3
@@ -17,14 +17,8 @@ const request = "SERIES 99 1 shop 2020-01-06T12:00:00Z 2020-01-13T12:00:00Z"
 const largest_count: u32 = 0xffff_ffff
 const step_total = hosts * Int(largest_count)
 
-fn report_every_minute(port: net.Port) {
-  _ = tasks.map_index(200, first => {
-    socket = open_socket(port)
-    for n in first..hosts * steps by 200 {
-      report = datagram("shop", "web-{n % hosts}", noon + n / hosts, 12_287, 1, largest_count)
-      if deliver(socket, report) != saved { panic("not saved") }
-    }
-  })
+fn largest_report(host: Int, minute: Int) -> Report {
+  Report { host: "web-{host}", minute, first_index: 12_287, count: largest_count }
 }
 
 fn count_in(line: Str) -> Int {
@@ -41,8 +35,7 @@ fn ask(port: net.Port, question: Str) -> List<Int> {
 }
 
 fn check_most_hosts(port: net.Port) {
-  others = List.filled_by(100_000, i => "host{i}").join(" ")
-  counts = ask(port, "{request} {others} web-1")
+  counts = ask(port, "{request} {absent_hosts()} web-1")
   if counts.any(count => count != largest_count) { panic("a step has the wrong count") }
 }
 
@@ -52,7 +45,7 @@ fn keep_reporting(port: net.Port) {
   socket = open_socket(port)
   for round in 0..rounds {
     for minute in [noon, noon + steps - 1] {
-      save_at_first_try(socket, datagram("shop", "late", minute, round, 1))
+      save_at_first_try(socket, Report { host: "late", minute, id: round, first_index: round })
     }
   }
 }
@@ -70,9 +63,9 @@ fn ask_until_reports_end(port: net.Port) {
 }
 
 fn main() {
-  port = settings.port("PORT") else panic("PORT isn't set")
+  port = given_port()
   server = start_server(port, "series")
-  report_every_minute(port)
+  report_every_minute(port, hosts, steps, largest_report)
   check_most_hosts(port)
   _ = tasks.all(
     () => tasks.map_index(40, _ => ask_until_reports_end(port)),

@@ -1,25 +1,19 @@
 // Runs the built server with rows that take a while to merge, since work takes no time in a scene.
 import net
-import settings
 import sockets { Sockets }
 import tasks
 import ./collector {
-  check_reply, datagram, day, deliver, noon, open_socket, read_reply, save_at_first_try, saved,
+  Report, check_reply, check_start, day, given_port, open_socket, read_reply, save_at_first_try,
   send_request, start_server, stop_server,
 }
+import ./fleets { save_widest_row }
 
 const wide_hosts = 60
 
 // These rows have every bucket, so a question about them takes a while.
 fn add_wide_rows(port: net.Port) {
   socket = open_socket(port)
-  for host in 0..wide_hosts {
-    for (first_index, size) in [(0, 10_829), (10_829, 1_459)] {
-      if deliver(socket, datagram("shop", "web-{host}", noon, first_index, size)) != saved {
-        panic("not saved")
-      }
-    }
-  }
+  for host in 0..wide_hosts { save_widest_row(socket, "shop", "web-{host}") }
 }
 
 fn check_questions_sent_together(port: net.Port) {
@@ -33,7 +27,7 @@ fn check_questions_sent_together(port: net.Port) {
 const reports_per_host = 10
 
 // Each report replaces a wide row, and the questions that began before it still hold the old one.
-fn ask_while_rows_change(port: net.Port, request: Str, readers: Size, first_index: Int) {
+fn ask_while_rows_change(port: net.Port, request: Str, readers: Size, first_id: Int) {
   _ = tasks.all(
     () => tasks.map_index(readers, reader => {
       _ = tasks.sleep(2s * reader / readers)
@@ -41,8 +35,8 @@ fn ask_while_rows_change(port: net.Port, request: Str, readers: Size, first_inde
     }),
     () => tasks.map_index(wide_hosts, host => {
       socket = open_socket(port)
-      for index in first_index..first_index + reports_per_host {
-        save_at_first_try(socket, datagram("shop", "web-{host}", noon, index, 1))
+      for id in first_id..first_id + reports_per_host {
+        save_at_first_try(socket, Report { host: "web-{host}", id, first_index: id })
       }
     }),
   )
@@ -58,8 +52,9 @@ fn check_questions_while_rows_change(port: net.Port) {
     ("PERCENTILE 50 shop {day} web-0 web-1 web-2 web-3", 200),
   ]
 
+  // The wide rows have used the ids 1 and 2.
   for round, (request, readers) in crowds {
-    ask_while_rows_change(port, request, readers, 1 + round * reports_per_host)
+    ask_while_rows_change(port, request, readers, 3 + round * reports_per_host)
   }
 
   total = wide_hosts * (12_288 + crowds.size * reports_per_host)
@@ -75,8 +70,7 @@ fn send_from_other_address(port: net.Port, request: Str) -> net.Conn {
 }
 
 fn time_of_reply(connection: net.Conn, start: Str) -> MonotonicTime {
-  first = read_reply(connection)
-  if not first.starts_with(start) { panic("expected {start}, and got {first}") }
+  check_start(read_reply(connection), start)
   Clock.monotonic()
 }
 
@@ -117,7 +111,7 @@ fn check_turns_of_long_requests(port: net.Port) {
 }
 
 fn main() {
-  port = settings.port("PORT") else panic("PORT isn't set")
+  port = given_port()
   server = start_server(port, "slow")
   add_wide_rows(port)
   check_questions_sent_together(port)

@@ -1,9 +1,8 @@
 // Starts the built server in ways that it has to refuse.
 import io
 import net
-import settings
 import ./collector {
-  datagram, deliver, failed_start, noon, noon_minute, open_socket, read_reply, saved, send_request,
+  Report, failed_start, given_port, noon_minute, open_socket, read_reply, save, send_request,
   start_server, stop_server,
 }
 
@@ -19,10 +18,7 @@ fn check_bad_options(port: net.Port) {
 
 fn check_data_in_use(port: net.Port) {
   server = start_server(port, "shared")
-  if deliver(open_socket(port), datagram("shop", "web-1", noon, 6_000, 1)) != saved {
-    panic("not saved")
-  }
-
+  save(open_socket(port), Report {})
   code = failed_start(net.Port(Int(port) + 1), "shared")
   if code != 3 {
     panic("a second server on the same data got the exit code {code}")
@@ -37,7 +33,7 @@ fn check_data_in_use(port: net.Port) {
 }
 
 fn main() {
-  port = settings.port("PORT") else panic("PORT isn't set")
+  port = given_port()
   check_bad_options(port)
   check_data_in_use(port)
 }
