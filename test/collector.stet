@@ -10,6 +10,7 @@ import tasks
 pub const noon = 26_305_200
 pub const noon_minute = "2020-01-06T12:00:00Z 2020-01-06T12:01:00Z"
 pub const day = "2020-01-06T12:00:00Z 2020-01-07T12:00:00Z"
+pub const longest_name = "n".repeat(255)
 
 pub const saved: u8 = 0
 pub const try_again: u8 = 1
