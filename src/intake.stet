@@ -2,8 +2,7 @@
 import net
 import tasks
 import server/rules
-import ./aging { Aging, Retention }
-import ./budgets { Budget }
+import ./config { Config }
 import ./reports { Report, Status }
 import ./state { database }
 
@@ -20,12 +19,12 @@ const arrivals = tasks.Notify.new()
 data Datagram { sender: net.Peer, bytes: List<u8> }
 
 // Runs until it's canceled, or the socket fails.
-pub fn serve(socket: net.Socket, budget: Budget, retention: Retention) {
+pub fn serve(socket: net.Socket, config: Config) {
   tasks.workers<Datagram>(
     max_tasks: max_reports_in_progress,
     limits: tasks.request_limits,
     () => next_datagram(socket),
-    datagram => handle_datagram(socket, datagram, budget, retention),
+    datagram => handle_datagram(socket, datagram, config),
   )
 }
 
@@ -46,25 +45,21 @@ fn next_datagram(socket: net.Socket) -> tasks.Next<Datagram> {
   }
 }
 
-fn handle_datagram(socket: net.Socket, datagram: Datagram, budget: Budget, retention: Retention) {
+fn handle_datagram(socket: net.Socket, datagram: Datagram, config: Config) {
   arrivals.wake_all()
 
   // Reply only to reports. Two servers that replied to each other's replies would never stop.
   envelope = reports.open_envelope(datagram.bytes) else return
-  status = if envelope.report() is some(report) {
-    save(report, budget, retention)
-  } else {
-    :invalid
-  }
+  status = if envelope.report() is some(report) { save(report, config) } else { :invalid }
 
   // If this is lost, the host sends its report again.
   _ = Udp.reply(socket, datagram.sender, envelope.acknowledgment(status))
 }
 
-fn save(report: Report, budget: Budget, retention: Retention) -> Status {
+fn save(report: Report, config: Config) -> Status {
   database.change(rules.no_caller(), (state, _) => {
     // This isn't `tx.now`, which stands still when the clock is put back a little.
-    state.record(report, Aging { now: Clock.now(), retention }, budget)
+    state.record(report, config.aging_now(), config.budget)
   }) catch e {
     Log.line("can't save a report: {e}")
     :try_again

@@ -12,6 +12,7 @@ import server/listener
 import server/saved_state
 import ./aging { Retention }
 import ./budgets { Budget }
+import ./config { Config }
 import ./intake
 import ./state { database }
 import ./talk
@@ -51,27 +52,24 @@ fn check_positive(option: Str, value: Duration?) {
   }
 }
 
-fn serve(address: net.Address, budget: Budget, retention: Retention) {
+fn serve(address: net.Address, config: Config) {
   socket = net.listen_udp(address.host, address.port)
   has_listened = listener.serve(
     address.host,
     address.port,
     talk.options,
     port => Console.line("listening on {address.line_with_port(port)}"),
-    connection => talk.handle_connection(edit connection, budget, retention),
+    connection => talk.handle_connection(edit connection, config),
     talk.send_goodbye,
     background: () => {
-      _ = tasks.all(
-        () => receive_reports(socket, budget, retention),
-        () => upkeep.run(budget, retention),
-      )
+      _ = tasks.all(() => receive_reports(socket, config), () => upkeep.run(config))
     },
   )
   if not has_listened { tasks.quit(1) }
 }
 
-fn receive_reports(socket: net.Socket, budget: Budget, retention: Retention) {
-  intake.serve(socket, budget, retention)
+fn receive_reports(socket: net.Socket, config: Config) {
+  intake.serve(socket, config)
   if not tasks.is_canceled() {
     Log.line("the socket for reports has failed")
     tasks.quit(1)
@@ -89,10 +87,13 @@ fn main() {
 
   check_positive("--keep", options.keep)
   check_positive("--hourly-after", options.hourly_after)
-  budget = memory_budget(options.memory)
-  retention = Retention { keep: options.keep, hourly_after: options.hourly_after }
+  config = Config {
+    budget: memory_budget(options.memory),
+    retention: Retention { keep: options.keep, hourly_after: options.hourly_after },
+  }
+
   data: Path = options.data?.path() else "data"
   with saved_state.Store = database.open_in(data) {
-    database.upkeep().run(() => serve(options.listen, budget, retention))
+    database.upkeep().run(() => serve(options.listen, config))
   }
 }

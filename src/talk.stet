@@ -4,8 +4,7 @@ import net
 import tasks
 import server/listener
 import server/slots
-import ./aging { Aging, Retention }
-import ./budgets { Budget }
+import ./config { Config }
 import ./costs
 import ./intake
 import ./patience
@@ -38,11 +37,7 @@ pub const options: listener.Options = listener.Options {
   memory_per_connection: 128 << 10,  // A request or reply of up to 64 KB doesn't wait for memory.
 }
 
-pub fn handle_connection(
-  edit connection: listener.Connection,
-  budget: Budget,
-  retention: Retention,
-) {
+pub fn handle_connection(edit connection: listener.Connection, config: Config) {
   // A reader that has closed its sending side may still be reading, so no wait may end for that.
   claim never uses Net.wait_for_close except [patience.reserve_memory]
   claim never uses Net.cancel_on_close
@@ -50,7 +45,7 @@ pub fn handle_connection(
   loop {
     connection.flush()      // or a reply would wait for the questions that were sent after its own
     connection.mark_idle()  // A shutdown doesn't wait for a connection that is between requests.
-    reply = read_and_answer(edit connection, budget, retention) catch Rejection(rejection) {
+    reply = read_and_answer(edit connection, config) catch Rejection(rejection) {
       connection.send("ERR {rejection.name}\n")
 
       // The client may be speaking some other protocol.
@@ -62,40 +57,27 @@ pub fn handle_connection(
   }
 }
 
-fn read_and_answer(
-  edit connection: listener.Connection,
-  budget: Budget,
-  retention: Retention,
-) -> Text {
+fn read_and_answer(edit connection: listener.Connection, config: Config) -> Text {
   line = connection.read_line(short_line_size) catch listener.EndReason.too_long {
-    return answer_long_line(edit connection, budget, retention)
+    return answer_long_line(edit connection, config)
   }
 
-  answer(edit connection, line, budget, retention)
+  answer(edit connection, line, config)
 }
 
 // Only so many long lines are read at once, or they'd hold the memory that they were all waiting
 // for. They may fill an eighth of the budget, and one address may have half of them.
-fn answer_long_line(
-  edit connection: listener.Connection,
-  budget: Budget,
-  retention: Retention,
-) -> Text {
-  max_lines = max(budget.bytes / 8 / max_line_size, 2)
+fn answer_long_line(edit connection: listener.Connection, config: Config) -> Text {
+  max_lines = max(config.budget.bytes / 8 / max_line_size, 2)
   reply = slots.run_when_free("long lines", () => max_lines, long_line_wait, max_lines / 2, () => {
     line = connection.read_line(max_line_size)
-    answer(edit connection, line, budget, retention)
+    answer(edit connection, line, config)
   })
 
   reply else fail listener.EndReason.full
 }
 
-fn answer(
-  edit connection: listener.Connection,
-  line: [u8],
-  budget: Budget,
-  retention: Retention,
-) -> Text {
+fn answer(edit connection: listener.Connection, line: [u8], config: Config) -> Text {
   give_way_to_reports()
 
   // Large questions take turns, or they'd use up the memory between them. One that's waiting holds
@@ -105,12 +87,10 @@ fn answer(
 
   // A view keeps alive every row that's replaced while it's read, which may be all of them. So a
   // question that isn't done in a moment lets go of its view, and starts again when it has a turn.
-  if tasks.limit_waits(quick_time, () => work_out(line, budget, retention)) is some(reply) {
-    return reply
-  }
+  if tasks.limit_waits(quick_time, () => work_out(line, config)) is some(reply) { return reply }
 
   reply = slots.run_when_free("slow questions", () => max_slow_questions, slow_wait, 1, () => {
-    work_out(line, budget, retention) else fail listener.EndReason.aborted
+    work_out(line, config) else fail listener.EndReason.aborted
   })
 
   reply else busy
@@ -125,13 +105,13 @@ fn give_way_to_reports() {
 }
 
 // Returns none if it's canceled or out of time.
-fn work_out(line: [u8], budget: Budget, retention: Retention) -> Text? {
+fn work_out(line: [u8], config: Config) -> Text? {
   // Reports mustn't wait while a long line is parsed, or a long period is merged.
-  aging = Aging { now: Clock.now(), retention }
+  aging = config.aging_now()
   snapshot = database.state()
   cores.compute(() => {
     Request { question, selection } = requests.parse(line)
-    replies.answer(View(snapshot, budget, selection, aging), question, aging)
+    replies.answer(View(snapshot, config.budget, selection, aging), question, aging)
   })
 }
 

@@ -1,8 +1,9 @@
 // Frees memory in the background.
 import tasks
 import server/rules
-import ./aging { Aging, Retention }
+import ./aging { Aging }
 import ./budgets { Budget }
+import ./config { Config }
 import ./histograms { min_bucket_limit }
 import ./scales
 import ./state { database }
@@ -15,13 +16,13 @@ const rows_per_batch = 100
 const work_per_batch = 2_000
 
 // Runs until it's canceled.
-pub fn run(budget: Budget, retention: Retention) {
+pub fn run(config: Config) {
   var logged_share = scales.position_count
   while tasks.sleep(1s) is :woke {
-    free_memory(budget, retention) catch e { Log.line("can't free memory: {e}") }
+    free_memory(config) catch e { Log.line("can't free memory: {e}") }
 
     // A share that's larger than any histogram isn't news.
-    share = min(database.state().share(budget), scales.position_count)
+    share = min(database.state().share(config.budget), scales.position_count)
     if share != logged_share { log_share(share) }
     logged_share = share
   }
@@ -36,15 +37,15 @@ fn log_share(share: Int) {
 
 // Shrinking comes last, since the others may leave room enough for the rows as they are. The clock
 // is read for each batch, since an hour may close in the middle of long work.
-fn free_memory(budget: Budget, retention: Retention) {
+fn free_memory(config: Config) {
   loop {
-    aging = Aging { now: Clock.now(), retention }
+    aging = config.aging_now()
     if database.state().has_expired_rows(aging) {
       remove_batch(aging)
     } else if database.state().has_rows_to_roll_up(aging) {
       roll_up_batch(aging)
-    } else if database.state().has_rows_to_shrink(budget) {
-      shrink_batch(budget)
+    } else if database.state().has_rows_to_shrink(config.budget) {
+      shrink_batch(config.budget)
     } else {
       return
     }
