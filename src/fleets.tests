@@ -25,7 +25,7 @@ pub fn Batch.sent(self, id: Int) -> Sent {
 
 pub fn ask(state: Frozen<State>, budget: Budget, line: Str, aging: Aging = at_noon) -> Text {
   request = requests.parse(line)
-  replies.answer(View(state, budget, request.selection, aging), request.question, aging)
+  replies.answer(View(state, budget, request.selection, aging), request.question)
 }
 
 pub fn field(line: Str, name: Str) -> Int {

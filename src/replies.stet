@@ -1,5 +1,4 @@
 // Answers a request in text. A reply's first line says how many more follow.
-import ./aging { Aging }
 import ./histograms { Histogram }
 import ./queries { Estimate, Summary }
 import ./reports { Minute }
@@ -9,14 +8,14 @@ import ./series { Point }
 import ./state { View }
 import ./tails { HostTail }
 
-pub fn answer(view: View, question: Question, aging: Aging) -> Text {
+pub fn answer(view: View, question: Question) -> Text {
   // No rows are read for a period that has an expired minute anywhere in it.
   claim before queries.summarize(asked) {
     every minute: Minute {
       if minute >= asked.selection.from {
-        not aging.is_expired_by_clock(minute)
+        not view.aging.is_expired_by_clock(minute)
           and not asked.state.is_expired_by_mark(minute)
-          and not asked.state.is_expired(minute, aging)
+          and not asked.state.is_expired(minute, view.aging)
       }
     }
   }
@@ -24,23 +23,23 @@ pub fn answer(view: View, question: Question, aging: Aging) -> Text {
   // Nor are any read for a period or a step that starts or ends inside a closed hour.
   claim before queries.summarize(asked) {
     every end in [asked.selection.from, asked.selection.until] {
-      end % 60 == 0 or not asked.state.is_closed(end, aging)
+      end % 60 == 0 or not asked.state.is_closed(end, view.aging)
     }
   }
 
   // An answer from the rows that are left would pass for the whole period's.
-  if view.state.kept_from(aging) is some(first) and view.selection.from < first {
+  if view.state.kept_from(view.aging) is some(first) and view.selection.from < first {
     return "ERR expired kept_from={time_text(first)}\n"
   }
 
-  from = view.state.round_down(view.selection.from, aging)
-  until = view.state.round_up(view.selection.until, aging)
+  from = view.state.round_down(view.selection.from, view.aging)
+  until = view.state.round_up(view.selection.until, view.aging)
   if from != view.selection.from or until != view.selection.until {
     return "ERR hourly from={time_text(from)} until={time_text(until)}\n"
   }
 
-  if question is :series(_, size) and series.cuts_closed_hour(view, size, aging) {
-    open_from = view.state.open_from(aging) else panic("an hour is closed")
+  if question is :series(_, size) and series.cuts_closed_hour(view, size) {
+    open_from = view.state.open_from(view.aging) else panic("an hour is closed")
     return "ERR step_in_closed_hour open_from={time_text(open_from)}\n"
   }
 

@@ -1,5 +1,4 @@
 // Gives a percentile for each step of a period.
-import ./aging { Aging }
 import ./percentiles { Percentile }
 import ./queries { Estimate }
 import ./reports { Minute }
@@ -45,8 +44,8 @@ pub fn steps(selection: Selection, size: StepSize) -> List<Step> {
 
 // Returns whether a step starts inside a closed hour. The hour's row would all go to the step that
 // has its first minute.
-pub fn cuts_closed_hour(view: View, size: StepSize, aging: Aging) -> Bool {
-  steps(view.selection, size).any(step => view.state.round_down(step.from, aging) != step.from)
+pub fn cuts_closed_hour(view: View, size: StepSize) -> Bool {
+  steps(view.selection, size).any(step => view.state.round_down(step.from, view.aging) != step.from)
 }
 
 // What PERCENTILE would say of one step.

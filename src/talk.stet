@@ -111,7 +111,7 @@ fn work_out(line: [u8], config: Config) -> Text? {
   snapshot = database.state()
   cores.compute(() => {
     Request { question, selection } = requests.parse(line)
-    replies.answer(View(snapshot, config.budget, selection, aging), question, aging)
+    replies.answer(View(snapshot, config.budget, selection, aging), question)
   })
 }
 

@@ -16,8 +16,14 @@ fn State.period_rows(self, selection: Selection) -> store.Iter<RowKey, Row> {
 // This doesn't visit the rows.
 pub fn State.count_rows(self, selection: Selection) -> Size { @period_rows(selection).count() }
 
-// The selected rows, as they were at one moment.
-pub data View { state: Frozen<State>, budget: Budget, selection: Selection, is_rolling_up: Bool }
+// The selected rows as they were at one moment, and the clock's reading at that moment.
+pub data View {
+  state: Frozen<State>,
+  budget: Budget,
+  selection: Selection,
+  aging: Aging,
+  is_rolling_up: Bool,
+}
 
 pub fn View.new(
   take state: Frozen<State>,
@@ -26,7 +32,7 @@ pub fn View.new(
   aging: Aging,
 ) -> View {
   is_rolling_up = state.has_rows_to_roll_up(aging)
-  View { state, budget, selection, is_rolling_up }
+  View { state, budget, selection, aging, is_rolling_up }
 }
 
 pub spec fn View.selects(self, key: RowKey) -> Bool {
