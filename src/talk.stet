@@ -7,7 +7,7 @@ import server/slots
 import ./config { Config }
 import ./costs
 import ./intake
-import ./patience
+import ./memory_wait
 import ./replies
 import ./requests { Rejection, Request }
 import ./state { View, database }
@@ -39,7 +39,7 @@ pub const options: listener.Options = listener.Options {
 
 pub fn handle_connection(edit connection: listener.Connection, config: Config) {
   // A reader that has closed its sending side may still be reading, so no wait may end for that.
-  claim never uses Net.wait_for_close except [patience.reserve_memory]
+  claim never uses Net.wait_for_close except [memory_wait.reserve_memory]
   claim never uses Net.cancel_on_close
 
   loop {
@@ -77,23 +77,11 @@ fn answer_long_line(edit connection: listener.Connection, config: Config) -> Tex
   reply else fail listener.EndReason.full
 }
 
+// A question waits for the reports, then for memory, and then for a turn if it proves to be slow.
 fn answer(edit connection: listener.Connection, line: [u8], config: Config) -> Text {
   give_way_to_reports()
-
-  // Large questions take turns, or they'd use up the memory between them. One that's waiting holds
-  // only its line, since a parsed request is far larger, and a view keeps old rows alive.
-  needed = costs.memory_needed(line, database.state())
-  patience.reserve_memory(edit connection, needed) catch listener.EndReason.full { return busy }
-
-  // A view keeps alive every row that's replaced while it's read, which may be all of them. So a
-  // question that isn't done in a moment lets go of its view, and starts again when it has a turn.
-  if tasks.limit_waits(quick_time, () => work_out(line, config)) is some(reply) { return reply }
-
-  reply = slots.run_when_free("slow questions", () => max_slow_questions, slow_wait, 1, () => {
-    work_out(line, config) else fail listener.EndReason.aborted
-  })
-
-  reply else busy
+  if not wait_for_memory(edit connection, line) { return busy }
+  work_out_quickly(line, config) else work_out_in_turn(line, config) else busy
 }
 
 // The intake gets only about one datagram for each round of the tasks that are ready to run, and a
@@ -102,6 +90,28 @@ fn answer(edit connection: listener.Connection, line: [u8], config: Config) -> T
 fn give_way_to_reports() {
   slots.run_when_free("questions", () => 1, forever, none, intake.wait_to_catch_up)
     else fail listener.EndReason.aborted
+}
+
+// Large questions take turns, or they'd use up the memory between them. One that's waiting holds
+// only its line, since a parsed request is far larger, and a view keeps old rows alive. Returns
+// false if the wait ran out.
+fn wait_for_memory(edit connection: listener.Connection, line: [u8]) -> Bool {
+  needed = costs.memory_needed(line, database.state())
+  memory_wait.reserve_memory(edit connection, needed) catch listener.EndReason.full { return false }
+  true
+}
+
+// A view keeps alive every row that's replaced while it's read, which may be all of them. So a
+// question that isn't done in a moment lets go of its view, and this returns none.
+fn work_out_quickly(line: [u8], config: Config) -> Text? {
+  tasks.limit_waits(quick_time, () => work_out(line, config))
+}
+
+// Starts again with a new view, once the question has a turn. Returns none if it doesn't get one.
+fn work_out_in_turn(line: [u8], config: Config) -> Text? {
+  slots.run_when_free("slow questions", () => max_slow_questions, slow_wait, 1, () => {
+    work_out(line, config) else fail listener.EndReason.aborted
+  })
 }
 
 // Returns none if it's canceled or out of time.
