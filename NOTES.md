@@ -30,7 +30,7 @@
 ### Connections and turns
 - `--listen` can't have port 0, since UDP and TCP use the same number.
 - There are at most as many connections as fit in half of the process's memory limit, at 128 KB each.
-- An unknown command, a line of over 1 MiB, or a long request that doesn't get its turn, closes the reader's connection. Other errors leave it open.
+- An unknown command or an empty line, a line of over 1 MiB, or a long request that doesn't get its turn, closes the reader's connection. Other errors leave it open.
 - One request of over 32 KB is read at a time for each 8 MB of `--memory`, or two if that's more, and an address may have half of those places. One that waits 20 s for its turn gets `ERR busy`.
 - Questions start one at a time, each after the reports that are waiting, or about 64 of them in a flood. That wait has no limit, and never ends in `ERR busy`.
 - A question that isn't parsed and answered in 20 ms starts again when it has a turn, with the rows as they are then. Two of those are answered at a time, and an address may have one of the places. One that waits 60 s for its turn gets `ERR busy`.

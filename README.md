@@ -1,11 +1,17 @@
 # Fleet latency percentiles
-A collector that merges latency histograms from many hosts into true fleetwide percentiles. Hosts send histograms over UDP, each at a resolution of its own. Readers ask over TCP for any percentile of any hosts and period, and get bounds on it, and the hosts that supply the slow tail.
+This is a server, called the *collector*, that tells you how slow a service is across all of its hosts, and which hosts are to blame.
+
+Averaging each host's own 99th percentile doesn't give the fleet's. So here each host counts its latencies in the buckets of a histogram, and sends that to the collector every minute. The collector merges the histograms, and you can ask it for any percentile of any hosts and period. It answers with a range that holds the true latency, even if some hosts use wider buckets than others.
 
 ## Running it
+Build the collector, and start it:
+
     stet build
     tmp/main --listen 127.0.0.1:9000 --data data
 
-It saves what it's sent in the data folder. There's no sign-in, so keep it on a private network. This Python plays two hosts and a reader:
+Hosts report to that port over UDP, and readers ask their questions on it over TCP. There's no sign-in, so keep it on a private network.
+
+While it's running, run this Python. It reports one minute of the service `shop` from two hosts, and then asks for the 99th percentile and up to ten hosts that are behind it.
 
 ```python
 import collections, socket, struct
@@ -34,6 +40,45 @@ OK count=1000 hosts=2 scale=3 rank=990 low_ns=39903169 high_ns=43514715 tail_hos
 host=web-2 at_least=8 at_most=15 count=95
 host=web-1 at_least=0 at_most=5 count=905
 ```
+
+The first line says that the two hosts measured 1,000 latencies, or *observations*. The 99th percentile is the 990th fastest of them, and it's between 39.9 and 43.5 ms. (It's really 40 ms.) The range is 9% wide because `web-2` chose scale 3, and an answer is never finer than the coarsest histogram in it.
+
+The other two lines are the hosts that may have some of the *tail*, which is the observations that are at least as slow as the percentile. Of `web-2`'s 95 observations, the 8 that took 900 ms are certainly in the tail. Another 7 are in the same bucket as the percentile and could be on either side of it, which makes at most 15. `web-1` has at most 5, so `web-2` is the host to look at.
+
+The collector saves its data in the `--data` folder, and keeps it until you say otherwise. `--memory` limits the memory for histograms, `--keep` expires old minutes, and `--hourly-after` rolls them up into hours, as the sections below explain. It exits with 2 for a bad option, 3 if another collector is using the folder, 4 if the data is damaged, and 1 for any other failure.
+
+## What you can rely on
+
+### What's proved
+The compiler proves these for every input. The proofs begin once a report or a question has been parsed, and end with the numbers for the reply. They assume that Stet's storage library works as it says.
+
+- **The true percentile is in the range that you're given,** so long as the hosts put each latency in the right bucket. The answer counts each histogram that was found for your question exactly once. Finding those of the right service and period is only tested.
+- **No observation is lost or counted twice.** A report that's counted adds just its own observations, to its own host, service and minute. One that's repeated or refused changes nothing. Combining buckets and rolling up hours keep each observation with its host, service and hour, in a bucket that covers it. Only expiry removes any.
+- **An answer never claims more precision than it has.** It's no finer than the coarsest histogram in it. Saved buckets are combined only as far as it takes to merge them with coarser ones, or to fit their share of the memory.
+- **The order of reports doesn't change the buckets,** as long as the same ones are saved, nothing expires or is rolled up, and `--memory` stays the same. That's proved for each change to the data, and whole histories are only tested.
+- **TAIL's bounds on a host are true, and it doesn't rank a host after one that must have less of the tail.** Every host that may be in the tail is ranked once. The proof of the order relies on two sums that are checked on every call. Where the buckets leave the order open, it's a guess, which is only tested.
+- **A SERIES' steps cover its period with no gap or overlap.** Each step gets the numbers that PERCENTILE would give for it, and all are read at one moment. That their counts add up to PERCENTILE's for the whole period is only tested.
+- **You get no numbers for a period that's partly gone.** That's one with an expired minute, or one that starts or ends inside a closed hour. The same goes for a SERIES' steps.
+- **A new report is accepted if it's within the limits and there's room for it.** It's refused as expired or closed only if its minute is. Expired data never gets it refused as full or coarsened, though it may have to be sent again.
+
+### What's only tested
+- A report that's acknowledged as saved is on disk, and counts once, through simulated races, crashes and disk faults.
+- Datagrams and requests are read correctly, each question goes through the right calculations, and the reply has their results. Random histories of reports, expiry and roll-ups check the replies against the raw latencies.
+- Each refusal has the right status or error, with the right times, and a repeat is acknowledged as saved.
+- Old minutes are removed and closed hours are rolled up when the clock and the options say so, and no sooner. That gives their memory back before anything else is coarsened. A roll-up changes no reply if memory is ample, even across a crash.
+- Crowds of readers take turns, don't keep reports out and get their replies in order, even if their questions are large, slow or sent in batches. One that has closed its sending side is treated like any other.
+- The collector stays within its memory limit. The proofs cover only its own estimate of what the histograms use.
+
+## Limits
+- There's no quota for a sender or a service. One that reports under ever-new names or minutes can coarsen everyone's history, and fill the collector.
+- Buckets that were combined to save memory are never split again, so that precision doesn't come back when an expiry or a roll-up frees some. Where memory is short, the same reports therefore give the same buckets only if neither falls between them. Combining lags the reports by about a second, and either one in that time can spare a histogram that was still waiting.
+- If hundreds of 1 MB requests come at once, many may get `ERR busy`. A request that's estimated to need more than the process's whole limit always does, even on an empty collector.
+- A full collector with a limit as small as 32M may give even a lone TAIL `ERR busy`.
+- Restarting with a lower `--memory` coarsens the saved data for good.
+- If a host has reported ahead, a brief jump of the collector's clock can shut current reports out for up to a day, with `--keep` or `--hourly-after`.
+- An hour that's partly expired goes whole when it closes, even without `--keep`. With a short `--keep`, that can leave almost nothing.
+- A large expiry can take far longer than seconds on a slow disk.
+- TAIL's order for a very coarse host is a guess, and can put a healthy one first. In one trial, one of 20 hosts at scale 6 was made 15% slower, and a healthy one reported at scale 0. The healthy one led `TAIL 99` in 18 fleets of 30, and in none when it reported at scale 3.
 
 ## Reports
 A host sends each histogram in one UDP datagram. Numbers are big-endian, and only the scale is signed.
@@ -72,10 +117,14 @@ A datagram may be as large as UDP allows, but one over about 1,400 bytes is like
 ## Questions
 A reader connects to the same port over TCP, and sends one request on each line. It may send any number at a time, and gets the replies in order. Reports that are waiting go first.
 
+A request is one of these, with the command in capitals and spaces or tabs between the words. It has to end with a newline, which may follow a carriage return.
+
     PERCENTILE p service from until [host …]
     SERIES p step service from until [host …]
     TAIL p n service from until [host …]
     BUCKETS service from until [host …]
+
+PERCENTILE gives one percentile, and SERIES gives one for each step of the period. TAIL adds the hosts that supply the slow tail, and BUCKETS lists the merged histogram.
 
 `p` is from 0 to 100, with up to 15 decimal places. `from` and `until` are whole minutes in RFC 3339, and `until` isn't included. With no hosts named, all of them count.
 
@@ -85,7 +134,9 @@ The reply is `EMPTY` if there are no such observations, `ERR reason` for a bad r
 - `rank` is the percentile's place among the observations, fastest first. Its latency is from `low_ns` to `high_ns`, inclusive.
 - `lines`, if it's there, is how many more lines follow. BUCKETS has one for each bucket that isn't empty.
 
-The *tail* is the observations that are at least as slow as the percentile. TAIL gives the number of hosts that may have some, as `tail_hosts`, and a line for each of the `n` that are likely to have most. Of a host's `count` observations, from `at_least` to `at_most` are in the tail. The difference is those that share the percentile's own bucket.
+### Which hosts are slow
+TAIL gives the number of hosts that may have some of the tail, as `tail_hosts`, and a line for each of the `n` that are likely to have most. Of a host's `count` observations, from `at_least` to `at_most` are in the tail. The difference is those that share the percentile's own bucket.
+
 No host is listed after one that must have less of the tail, whatever latencies lie behind what BUCKETS shows for each host alone. If it shows them all at the same scale, they're ranked by giving each observation in the percentile's bucket the same chance of being in the tail. Otherwise each host's observations are taken to fill its own buckets evenly, so the order can tell hosts apart where the bounds can't. That takes two to three times as long.
 
 ### A percentile step by step
@@ -101,7 +152,7 @@ from=2027-01-06T10:03:00.000Z until=2027-01-06T10:05:00.000Z count=10 hosts=1 sc
 There's a line for each step that has observations, earliest first. Its fields are for that step alone, so a coarse histogram widens only its own step's bounds. All the lines are read at one moment, and their counts add up to the first line's, even while reports arrive. With `--hourly-after`, no step may start or end inside a closed hour (see Hours).
 
 ## Memory
-The collector keeps a histogram for each service, minute and host, or just one for a host's hour that's rolled up. `--memory` says how much they may use, and is a quarter of the process's limit (`STET_MEMORY`, or else the container's or the machine's) unless you set it lower. It needs a unit, as in `512M` or `536870912B`. Each histogram gets an equal share of buckets, rounded down to a power of two, and one that has more is coarsened until it fits. Once they can't all have 16 buckets, new reports are refused. The log says whenever the share changes.
+The collector keeps a histogram, or *row*, for each service, minute and host, or just one for a host's hour that's rolled up. `--memory` says how much they may use, and is a quarter of the process's limit (`STET_MEMORY`, or else the container's or the machine's) unless you set it lower. It needs a unit, as in `512M` or `536870912B`. Each histogram gets an equal share of buckets, rounded down to a power of two, and one that has more is coarsened until it fits. Once they can't all have 16 buckets, new reports are refused, and old ones aren't dropped to make room. The log says whenever the share changes.
 
 Readers use the memory that's left. A large question waits until there's enough for its answer, and gets `ERR busy` if that takes too long. If other readers' unread replies hold the memory, too long can be a second, so ask again. A request of over 32 KB also waits its turn to be read, and a question that takes over 20 ms waits its turn to be answered. A new connection also gets `ERR busy` if there are too many. A reader that stops reading a large reply is disconnected after a minute, or after two seconds if memory is short. So a reply is whole only when its last line has arrived, with the newline.
 
@@ -109,19 +160,8 @@ A reader may close its sending side once it has asked. It waits as long as any o
 
 With `--memory 512M` and short names, about 1.1 million histograms fit. In one such run, the collector took 15,000 reports a second, used under 170 MB, and found a percentile of them all in 0.3 s. In another, a SERIES of them all in 10,080 steps took 0.8 s.
 
-### Limits
-- There's no quota for a sender or a service. One that reports under ever-new names or minutes can coarsen everyone's history, and fill the collector.
-- Buckets that were combined to save memory are never split again, so that precision doesn't come back when an expiry or a roll-up frees some. Where memory is short, the same reports therefore give the same buckets only if neither falls between them. Combining lags the reports by about a second, and either one in that time can spare a row that was still waiting.
-- If hundreds of 1 MB requests come at once, many may get `ERR busy`. A request that's estimated to need more than the process's whole limit always does, even on an empty collector.
-- A full collector with a limit as small as 32M may give even a lone TAIL `ERR busy`.
-- Restarting with a lower `--memory` coarsens the saved data for good.
-- If a host has reported ahead, a brief jump of the collector's clock can shut current reports out for up to a day, with `--keep` or `--hourly-after`.
-- An hour that's partly expired goes whole when it closes, even without `--keep`. With a short `--keep`, that can leave almost nothing.
-- A large expiry can take far longer than seconds on a slow disk.
-- TAIL's order for a very coarse host is a guess, and can put a healthy one first. In one trial, one of 20 hosts at scale 6 was made 15% slower, and a healthy one reported at scale 0. The healthy one led `TAIL 99` in 18 fleets of 30, and in none when it reported at scale 3.
-
 ## Expiry
-Nothing expires unless you pass `--keep`, as in `--keep 168h` for a week. A minute then expires as soon as it ended that long ago by the collector's clock, whether or not it has rows, and its rows are removed within seconds.
+Nothing expires unless you pass `--keep`, as in `--keep 168h` for a week. A minute then expires as soon as it ended that long ago by the collector's clock, whether or not it has rows, and its rows are usually removed within seconds.
 - A report for an expired minute gets status 7 and changes nothing, even if it's a repeat. An invalid one still gets 2, and one with no observations gets 0.
 - Expired rows never get another report refused as full, or coarsened. Until they're removed, a report that would get status 6, or be coarsened to save memory, gets 1 and changes nothing. Send it again in a second or two.
 - A question whose period starts in an expired minute gets `ERR expired kept_from=TIME`, where TIME is the first minute that hasn't expired.
@@ -148,48 +188,3 @@ The 169th hour is there because an hour expires whole. This keeps one to two hou
 | `2h` | 256 buckets | 2.2% (scale 5) | 4.4% (scale 4) |
 
 The hosts sent log-normal latencies at scale 6, in about 310 buckets a minute and 520 an hour. Hours that fit in the share would stay at 1.1%. The run didn't take a week: each closed hour was sent as one report from each host, and the second row comes from adding a third hour of minutes. A question about the whole week took about a second.
-
-## What's proved
-A *row* is one host's histogram for one service and minute, or for an hour that's rolled up. A minute is *marked as expired* once it, or a later one, has lost a row. An hour is *marked as closed* once anything in it, or in a later one, has been rolled up. The proofs cover saving a parsed report, and each calculation behind an answer. That a question is put through the right calculations, with its own percentile and step, is only tested. The proofs take the store's word for what its tables do.
-
-**Saving a report**
-- A report that's counted adds exactly its own observations to its own row, each in the bucket that covers it. No other row changes, and the row is no finer than the report or than it was.
-- A refusal, a repeat or an empty report changes nothing. A report with observations is given the status `saved` only if its row has its receipt, which is its id and a 64-bit hash of its buckets.
-- A report with observations is given the status `expired` exactly when its minute is too old for `--keep`, is marked as expired, or is in a closed hour with such a minute. So one that's too old takes no memory from the others. Otherwise it's given `closed` exactly when its hour is closed.
-- A new report is saved if it's within the limits above, its minute hasn't expired, its hour isn't closed, and the memory has 2,000 bytes to spare once every row has 16 buckets. The one exception is that it may be told to try again while an expired row remains.
-- While an expired row remains, no report is given the status `full`, and one that's counted is coarsened only to match its row, or its row to match it.
-
-**Every change to the saved data.** These are also checked as each change is made.
-- A row keeps each of its observations, never gets finer, and keeps its receipts until it's rolled up. It's removed only once its minute is marked as expired, or its host's hour has its observations and the total of all rows is unchanged. Neither mark ever goes back.
-- An hour's row is made, or gains observations, only in an hour that's marked as closed, and with the total of all rows unchanged.
-- A minute's total changes only by rising along with a receipt whose id is new to it, in a minute that isn't marked as expired or closed. Receipts don't hold counts, so the exact amount is proved just of the function that saves reports.
-
-**Rolling up**
-- A batch leaves each host's hour of a service alone, or replaces all its rows with one. That one has exactly their observations, each in the bucket that covers it, at the coarsest of their scales.
-- Only a closed hour is rolled up, and doing so closes no other.
-
-**Memory and order**
-- Shrinking moves no observation out of the bucket that covers it. Expiry touches nothing from its cutoff on.
-- A share of more than 16 buckets fits in `--memory`, by the collector's estimate of its own use. A report never raises the share, and what it adds to that estimate depends only on its names and whether its row is new.
-- Saving a report or shrinking coarsens a row only as far as it takes to match a coarser report, or to fit the share at that time. A question sees each row as it will be once it's shrunk, except that it sees hours as they're saved while a roll-up is unfinished.
-- The same reports give the same buckets in any order, as long as nothing expires or is rolled up, and `--memory` stays the same. That's proved for one change at a time, and whole histories are only tested.
-
-**Answers**
-- No rows are merged for a period that has an expired minute in it, or for a period or step that starts or ends inside a closed hour.
-- The merged histogram has the observations of every selected row once, and counts each of their hosts once. It's no finer than any of those rows, and no coarser than the coarsest of them once they're shrunk to their share.
-- The rank is the nearest rank. For any latencies that the merged histogram could have come from, the one with that rank is from `low_ns` to `high_ns`. Neither is more than a nanosecond outside its bucket. The table of edges behind that is checked by exact arithmetic in each build.
-- A row's true number of observations in the tail is within its two bounds, which differ by just those in the percentile's own bucket. A host's `at_least`, `at_most` and `count` are the sums over its selected rows.
-- TAIL ranks each host that may be in the tail once. For any two, the hosts' own buckets allow a tail in which the earlier has at least as many as the later. That the hosts' counts add up to the percentile's bucket, and that the percentile could be where the ranking puts it, are checked on every call.
-- A SERIES' steps follow each other, and each minute of the period is in exactly one. Each step that has observations gets the numbers that PERCENTILE would give for it, earliest first, and all are read at one moment. That their counts add up to the whole period's is only tested.
-
-## What's only tested
-- Which rows belong to a service and period, since that's a range of the store's keys. Picking the named hosts from them is proved. The tests of a SERIES' counts include reports that arrive meanwhile.
-- Reading datagrams and requests, passing the proved numbers on to the reply and writing it, the rest of TAIL's order and keeping its first `n` hosts, and that `ERR expired`, `ERR hourly` and `ERR step_in_closed_hour` are the replies for just the periods that call for them, with the right times. Random histories of several services, with repeats, full memory, expiry, roll-ups and a clock that moves both ways, go through all of that, and each reply is compared with the raw latencies. TAIL's order is also compared with what BUCKETS shows for each host.
-- That reports and questions are judged by the collector's real clock, `--keep` and `--hourly-after`.
-- Which status any other refusal gets, that a repeat is acknowledged as saved, and that expired rows put off only the reports that are short of memory.
-- That old rows do get removed, and no sooner than the sections Expiry and Hours say, that large ones get shrunk only after that, and that their memory is given back.
-- That closed hours do get rolled up, before any shrinking, and give their memory back. That a reply is the same before, during and after, through crashes and disk faults.
-- That an acknowledged report is on disk, and counts once, through simulated races, crashes and disk faults.
-- That crowds of large or slow questions take turns, and don't keep reports out, on a full collector or while reports change the rows that they're reading. That rests on estimates of their memory.
-- That readers who send their questions in batches don't keep reports out, and get all their replies in order.
-- That a reader that has closed its sending side waits as long as any other, and gets the same reply.
