@@ -50,7 +50,7 @@ The collector saves its data in the `--data` folder, and keeps it until you say 
 ## What you can rely on
 
 ### What's proved
-The compiler proves these for every input. The proofs begin once a report or a question has been parsed, and end with the numbers for the reply. They assume that Stet's storage library works as it says.
+The compiler proves these for every input. The proofs cover what's done with a report once it's parsed, and each calculation behind an answer. The code that connects those to the network, the clock and the disk is only tested, and Stet's storage library is taken to work as it says.
 
 - **The true percentile is in the range that you're given,** so long as the hosts put each latency in the right bucket. The answer counts each histogram that was found for your question exactly once. Finding those of the right service and period is only tested.
 - **No observation is lost or counted twice.** A report that's counted adds just its own observations, to its own host, service and minute. One that's repeated or refused changes nothing. Combining buckets and rolling up hours keep each observation with its host, service and hour, in a bucket that covers it. Only expiry removes any.
@@ -59,15 +59,15 @@ The compiler proves these for every input. The proofs begin once a report or a q
 - **TAIL's bounds on a host are true, and it doesn't rank a host after one that must have less of the tail.** Every host that may be in the tail is ranked once. The proof of the order relies on two sums that are checked on every call. Where the buckets leave the order open, it's a guess, which is only tested.
 - **A SERIES' steps cover its period with no gap or overlap.** Each step gets the numbers that PERCENTILE would give for it, and all are read at one moment. That their counts add up to PERCENTILE's for the whole period is only tested.
 - **You get no numbers for a period that's partly gone.** That's one with an expired minute, or one that starts or ends inside a closed hour. The same goes for a SERIES' steps.
-- **A new report is accepted if it's within the limits and there's room for it.** It's refused as expired or closed only if its minute is. Expired data never gets it refused as full or coarsened, though it may have to be sent again.
+- **A new report is accepted if it's within the limits and there's room for it,** unless the disk fails. It's refused as expired or closed only if its minute is. Expired data never gets it refused as full or coarsened, though it may have to be sent again.
 
 ### What's only tested
 - A report that's acknowledged as saved is on disk, and counts once, through simulated races, crashes and disk faults.
 - Datagrams and requests are read correctly, each question goes through the right calculations, and the reply has their results. Random histories of reports, expiry and roll-ups check the replies against the raw latencies.
 - Each refusal has the right status or error, with the right times, and a repeat is acknowledged as saved.
-- Old minutes are removed and closed hours are rolled up when the clock and the options say so, and no sooner. That gives their memory back before anything else is coarsened. A roll-up changes no reply if memory is ample, even across a crash.
+- Old minutes are removed and closed hours are rolled up when the clock and the options say so, and no sooner. That gives their memory back, and comes before the background work of combining buckets. A roll-up changes no reply if memory is ample, even across a crash.
 - Crowds of readers take turns, don't keep reports out and get their replies in order, even if their questions are large, slow or sent in batches. One that has closed its sending side is treated like any other.
-- The collector stays within its memory limit. The proofs cover only its own estimate of what the histograms use.
+- A full collector keeps working within a small memory limit. The proofs cover only its own estimate of what the histograms use.
 
 ## Limits
 - There's no quota for a sender or a service. One that reports under ever-new names or minutes can coarsen everyone's history, and fill the collector.
