@@ -38,6 +38,7 @@
 
 ### Memory, expiry and hours
 - A row that's over its share of the memory is coarsened even if others leave theirs unused. The share depends only on what has been reported, and not on its order, which is how rule 3 holds.
+- A question sees each row as it will be once it's shrunk to its share, except that it sees hours as they're saved while a roll-up is unfinished.
 - `--keep` goes by the collector's clock, so a clock that jumps ahead removes rows early, and for good. With `--hourly-after` it likewise rolls up the current hour, whose reports then get status 8 even once the clock is right.
 - A question is judged by the clock when its rows are read, so one whose first minute expires while it waits gets `ERR expired`, and one that cuts an hour that closes meanwhile gets `ERR hourly` or `ERR step_in_closed_hour`.
 - A report for a closed hour gets 8 where it would otherwise get 3, 4, 5 or 6.
